@@ -1,0 +1,24 @@
+# Notes
+
+## Open questions
+SPEC.md is a brief, so these were decided without the owner.
+- **Can the base be weak?** It's taken to be strong, with one hydroxide for each unit, like NaOH.
+- **Can the flask begin with a salt of a weak acid, as in a buffer?** No. Each acid begins with all
+  of its protons. A dilute base can truly lower the pH of an alkaline salt, which would break rule 2.
+- **Are the strength constants Ka or pKa?** They're pKa values, as tables list them.
+- **What's the "stated tolerance"?** None is stated, so the library states 1e-6, for pH and shares.
+- **How steep is steep?** The caller says, in pH per mL, since it depends on the size of the flask.
+- **Is every dye that changes within a steep stretch recommended?** Only if that stretch has an
+  endpoint. A very weak acid's pH leaps on the first drop, and a dye that changes there measures
+  nothing. It gets a verdict of its own.
+- **Do stretches stop at the last volume that's passed?** No. They belong to the whole curve, so
+  that coarse or few volumes can't hide one or invent one.
+
+## Rules that must always hold
+1. The pH that I'm given is the one at which the charges balance, within the tolerance.
+2. Adding strong base never lowers the pH.
+3. Each acid's shares sum to one, within the tolerance.
+4. A dye is recommended only if its whole range lies within a steep stretch.
+5. Reordering the volumes only reorders the results.
+6. A bad number or a wrong array size never crashes my lecture. It's refused, and my arrays are left
+   as they were.
