@@ -35,3 +35,14 @@ pub fn Solute.shares(self, hydrogen: F64) -> List<F64> {
   for edit amount in amounts { amount /= total }
   amounts
 }
+
+// Returns the moles of protons that a liter of the sample has lost from this acid.
+pub fn Solute.anion_charge(self, hydrogen: F64) -> F64 {
+  @concentration * mean_protons_lost(@shares(hydrogen))
+}
+
+fn mean_protons_lost(shares: [F64]) -> F64 {
+  var mean = 0.0
+  for lost, share in shares { mean += F64(lost) * share }
+  mean
+}

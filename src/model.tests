@@ -1,0 +1,50 @@
+// Flasks for the tests, and a slow textbook model of them that uses none of the library's code.
+
+pub data Flask { acids: List<(F64, List<F64>)>, sample_ml: F64 = 25.0, base: F64 = 0.1 }
+
+// Returns the share of each form, from the products of the constants.
+pub fn shares(pkas: [F64], ph: F64) -> List<F64> {
+  terms = List.filled_by(pkas.size + 1, k => 10.0.pow(F64(k) * ph - pkas[..k].sum()))
+  terms.map(term => term / terms.sum())
+}
+
+// Returns the positive charge less the negative, in mol/L.
+pub fn Flask.net_charge(self, volume_ml: F64, ph: F64) -> F64 {
+  total_ml = @sample_ml + volume_ml
+  var charge = 10.0.pow(-ph) - 10.0.pow(ph - 14.0) + @base * volume_ml / total_ml
+  for (concentration, pkas) in @acids {
+    for lost, share in shares(pkas, ph) {
+      charge -= F64(lost) * share * concentration * @sample_ml / total_ml
+    }
+  }
+
+  charge
+}
+
+pub fn Flask.ph(self, volume_ml: F64) -> F64 {
+  var low = -4.0, high = 18.0
+  for _ in 0..55 {
+    middle = (low + high) / 2.0
+    if @net_charge(volume_ml, middle) > 0.0 { low = middle } else { high = middle }
+  }
+
+  low
+}
+
+// A flask in whole numbers, for a test to generate. Most generated floats would be refused.
+pub data Recipe { acids: List<Ingredient>, sample: Level, base: Level } where acids.size <= 4
+pub data Ingredient { level: Level, pka_tenths: List<PkaTenths> } where 1 <= pka_tenths.size <= 6
+pub type PkaTenths = Int where -100 <= it <= 200
+pub type Level = Int where -5 <= it <= 60
+
+fn amount(level: Level) -> F64 { 10.0.pow(F64(-level) / 10.0) }
+
+pub fn Recipe.flask(self) -> Flask {
+  Flask {
+    acids: @acids.map(
+      acid => (amount(acid.level), acid.pka_tenths.sorted().map(n => F64(n) / 10.0))
+    ),
+    sample_ml: 100.0 * amount(@sample).sqrt(),
+    base: amount(@base),
+  }
+}

@@ -1,0 +1,29 @@
+// The pH scale in whole billionths, so that a search along it is exact and always ends.
+
+pub const per_ph = 1_000_000_000
+
+// An acid or a base would need 1,000 mol/L to reach these.
+pub const lowest = -3 * per_ph
+pub const highest = 17 * per_ph
+
+pub type Tick = Int where lowest <= it <= highest
+
+pub fn to_ph(tick: Tick) -> F64 { F64(tick) / F64(per_ph) }
+
+// Given that `holds` is true at `from` and false at `to`, returns a tick between them where it's
+// true, and is false at the next.
+pub fn last_where(from: Tick, to: Tick, holds: pure fn(Tick) -> Bool) -> Tick {
+  require from < to
+
+  claim from <= result < to
+  claim result == from or holds(result)
+  claim result + 1 == to or not holds(result + 1)
+
+  var low = from, high = to
+  while high - low > 1 {
+    middle = low + (high - low) / 2
+    if holds(middle) { low = middle } else { high = middle }
+  }
+
+  low
+}
