@@ -17,6 +17,8 @@ pub fn Curve.ph_at(self, volume_ml: F64) -> F64 { ticks.to_ph(@tick_at(volume_ml
 
 // Returns the last tick that `volume_ml` of base is enough to reach.
 pub fn Curve.tick_at(self, volume_ml: F64) -> Tick {
+  claim result == searched(self, ticks.lowest, ticks.highest, volume_ml)
+
   // Every search begins with the whole scale. Beginning near the last answer would be quicker, but
   // rounding could then make the answer depend on the order of the volumes.
   ticks.last_where(ticks.lowest, ticks.highest, tick => @volume_at(tick) <= volume_ml)
@@ -36,4 +38,33 @@ pub fn Curve.volume_at(self, tick: Tick) -> F64 {
   for solute in @solutes { charge.add(solute.anion_charge(hydrogen)) }
 
   @sample_ml * charge.value() / (@base_concentration - excess_hydroxide)
+}
+
+pub proof fn ph_never_falls(curve: Curve, less_ml: F64, more_ml: F64) {
+  require less_ml <= more_ml
+
+  claim curve.ph_at(less_ml) <= curve.ph_at(more_ml)
+
+  searches_keep_order(curve, ticks.lowest, ticks.highest, less_ml, more_ml)
+  prove curve.tick_at(less_ml) <= curve.tick_at(more_ml)
+  ticks.to_ph_keeps_order(curve.tick_at(less_ml), curve.tick_at(more_ml))
+}
+
+// Two searches take the same steps until the one with more base goes up and the other goes down. So
+// this holds however `volume_at` rounds.
+proof fn searches_keep_order(curve: Curve, low: Tick, high: Tick, less_ml: F64, more_ml: F64) {
+  require low < high, less_ml <= more_ml
+  decreases high - low
+
+  claim searched(curve, low, high, less_ml) <= searched(curve, low, high, more_ml)
+
+  if high - low > 1 {
+    middle = low + (high - low) / 2
+    searches_keep_order(curve, low, middle, less_ml, more_ml)
+    searches_keep_order(curve, middle, high, less_ml, more_ml)
+  }
+}
+
+spec fn searched(curve: Curve, low: Tick, high: Tick, volume_ml: F64) -> Tick {
+  ticks.bisected(low, high, tick => curve.volume_at(tick) <= volume_ml)
 }

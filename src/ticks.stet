@@ -15,15 +15,33 @@ pub fn to_ph(tick: Tick) -> F64 { F64(tick) / F64(per_ph) }
 pub fn last_where(from: Tick, to: Tick, holds: pure fn(Tick) -> Bool) -> Tick {
   require from < to
 
+  claim result == bisected(from, to, holds)
   claim from <= result < to
   claim result == from or holds(result)
   claim result + 1 == to or not holds(result + 1)
 
   var low = from, high = to
   while high - low > 1 {
+    invariant bisected(low, high, holds) == bisected(from, to, holds)
+
     middle = low + (high - low) / 2
     if holds(middle) { low = middle } else { high = middle }
   }
 
   low
+}
+
+// The same search as a recursion, for proofs that compare two searches.
+pub spec fn bisected(low: Tick, high: Tick, holds: pure fn(Tick) -> Bool) -> Tick {
+  decreases high - low
+
+  claim if low < high { low <= result < high }
+
+  if high - low <= 1 { return low }
+  middle = low + (high - low) / 2
+  if holds(middle) { bisected(middle, high, holds) } else { bisected(low, middle, holds) }
+}
+
+pub proof fn to_ph_keeps_order(low: Tick, high: Tick) {
+  claim if low <= high { to_ph(low) <= to_ph(high) } by { cases low == high }
 }
