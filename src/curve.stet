@@ -43,11 +43,15 @@ pub fn Curve.volume_at(self, tick: Tick) -> F64 {
 pub proof fn ph_never_falls(curve: Curve, less_ml: F64, more_ml: F64) {
   require less_ml <= more_ml
 
-  claim curve.ph_at(less_ml) <= curve.ph_at(more_ml)
+  claim if curve.ph_at(less_ml) returns earlier and curve.ph_at(more_ml) returns later {
+    earlier <= later
+  }
 
   searches_keep_order(curve, ticks.lowest, ticks.highest, less_ml, more_ml)
-  prove curve.tick_at(less_ml) <= curve.tick_at(more_ml)
-  ticks.to_ph_keeps_order(curve.tick_at(less_ml), curve.tick_at(more_ml))
+  ticks.to_ph_keeps_order(
+    searched(curve, ticks.lowest, ticks.highest, less_ml),
+    searched(curve, ticks.lowest, ticks.highest, more_ml),
+  )
 }
 
 // Two searches take the same steps until the one with more base goes up and the other goes down. So
