@@ -40,6 +40,14 @@ pub fn Curve.volume_at(self, tick: Tick) -> F64 {
   @sample_ml * charge.value() / (@base_concentration - excess_hydroxide)
 }
 
+pub fn Curve.form_count(self) -> Int { @solutes.sum(solute => solute.form_count()) }
+
+// Returns the shares of each acid's forms, one acid after another.
+pub fn Curve.shares_at(self, ph: F64) -> List<F64> {
+  hydrogen = from_p_scale(ph)
+  @solutes.flat_map(solute => solute.shares(hydrogen))
+}
+
 pub proof fn ph_never_falls(curve: Curve, less_ml: F64, more_ml: F64) {
   require less_ml <= more_ml
 

@@ -1,0 +1,30 @@
+// Why a call was refused.
+
+// A case about an item holds its index, and one about an array's size holds the size that's needed.
+pub type Problem =
+  | bad_sample_volume
+  | bad_base_concentration
+  | bad_acid_concentration(Size)
+  | bad_pkas(Size)
+  | too_much_acid
+  | bad_volume(Size)
+  | wrong_ph_size(Size)
+  | wrong_shares_size(Int)
+
+pub Problem is Shown {
+  fn text(self) -> Text { @message() }
+}
+
+// Says what's wrong, in words to show to the lecturer.
+export fn Problem.message(self) -> Text {
+  match self {
+    :bad_sample_volume => "sample_ml must be from 1e-100 to 1e100"
+    :bad_base_concentration => "base_concentration must be from 1e-100 to 100 mol/L"
+    :bad_acid_concentration(at) => "acids[{at}].concentration must be finite, and 0 or more"
+    :bad_pkas(at) => "acids[{at}].pkas must be one or more finite numbers, from the lowest up"
+    :too_much_acid => "the acids must have at most 100 mol/L of protons between them"
+    :bad_volume(at) => "volumes_ml[{at}] must be finite, and 0 or more"
+    :wrong_ph_size(needed) => "ph must have a size of {needed}"
+    :wrong_shares_size(needed) => "shares must have a size of {needed}"
+  }
+}

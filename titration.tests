@@ -1,0 +1,100 @@
+import random
+import ./src/acid { Acid }
+import ./src/model { Flask, Recipe }
+
+const vinegar = Flask { acids: [(0.1, [4.76])] }
+
+fn prepared(flask: Flask) -> Experiment {
+  var acids = List<Acid>()
+  for acid in flask.acids { acids.push(Acid { concentration: acid.0, pkas: acid.1 }) }
+  Experiment(Setup { acids, sample_ml: flask.sample_ml, base_concentration: flask.base })
+}
+
+data Point { ph: F64, shares: List<F64> }
+
+fn Experiment.points(self, volumes_ml: [F64]) -> List<Point> {
+  width = @form_count()
+  var ph = List.filled(volumes_ml.size, F64.nan())
+  var shares = List.filled(volumes_ml.size * width, F64.nan())
+  @fill(volumes_ml, edit ph, edit shares)
+  List.filled_by(ph.size, at => Point { ph: ph[at], shares: shares[at * width..][..width] })
+}
+
+fn in_ml(drops: [u16]) -> List<F64> { drops.map(count => F64(count) / 20.0) }
+
+test "the pH and the shares match the textbook model" (recipe: Recipe, drops: [u16; 3]) {
+  flask = recipe.flask()
+  volumes_ml = in_ml(drops)
+  for at, point in prepared(flask).points(volumes_ml) {
+    ph = flask.ph(volumes_ml[at])
+    expect point.ph.is_near(ph, tolerance)
+
+    shares = flask.acids.flat_map(acid => model.shares(acid.1, ph))
+    expect point.shares.size == shares.size
+    for k, share in shares { expect point.shares[k].is_near(share, tolerance) }
+  }
+}
+
+test "adding base never lowers the pH" (recipe: Recipe, drops: [u16; 6]) {
+  points = prepared(recipe.flask()).points(in_ml(drops.sorted()))
+  for at in 1..points.size { expect points[at - 1].ph <= points[at].ph }
+}
+
+test "reordering the volumes only reorders the results" (
+  recipe: Recipe,
+  drops: [u16; 6],
+  seed: u16,
+) {
+  var order = List.filled_by(drops.size, at => at)
+  var rng = random.new(seed)
+  rng.shuffle(edit order)
+
+  experiment = prepared(recipe.flask())
+  points = experiment.points(in_ml(drops))
+  expect experiment.points(in_ml(order.map(at => drops[at]))) == order.map(at => points[at])
+}
+
+test "no volumes give no results" { expect prepared(vinegar).points([]).is_empty() }
+
+test "the most extreme numbers that are accepted still give a pH and shares" {
+  flask = Flask {
+    acids: [(each(0.0, 5e-324, 50.0), [each(-1e308, 7.0), each(7.0, 1e308)])],
+    sample_ml: each(1e-100, 1e100),
+    base: each(1e-100, 100.0),
+  }
+
+  for point in prepared(flask).points([0.0, 5e-324, flask.sample_ml, F64.max_value()]) {
+    expect -2.0 - tolerance <= point.ph <= 16.0 + tolerance
+    expect point.shares.sum().is_near(1.0, tolerance)
+  }
+}
+
+test "a number that's negative or not finite is refused" {
+  bad = each(-1.0, F64.nan(), F64.infinity())
+  expect prepared(Flask { ..vinegar, sample_ml: bad }) fails :bad_sample_volume
+  expect prepared(Flask { ..vinegar, base: bad }) fails :bad_base_concentration
+  expect prepared(Flask { acids: [(0.1, [3.0]), (bad, [4.0])] }) fails :bad_acid_concentration(1)
+  expect prepared(vinegar).points([1.0, 2.0, bad]) fails :bad_volume(2)
+}
+
+test "an empty flask, a burette of water and an impossible strength are refused" {
+  expect prepared(Flask { ..vinegar, sample_ml: 0.0 }) fails :bad_sample_volume
+  expect prepared(Flask { ..vinegar, base: each(0.0, 100.1) }) fails :bad_base_concentration
+
+  crowded = Flask { acids: [(each(30.0, 1e308), [1.0, 2.0]), (40.1, [3.0])] }
+  expect prepared(crowded) fails :too_much_acid
+}
+
+test "constants that are missing, not finite or falling are refused" {
+  cases: List<List<F64>> = [[], [F64.nan()], [2.0, F64.infinity()], [7.1e-3, 6.3e-8]]
+  expect prepared(Flask { acids: [(0.1, each(cases))] }) fails :bad_pkas(0)
+}
+
+test "a call that's refused leaves the arrays alone" {
+  experiment = prepared(vinegar)
+  var ph = [9.0; 2], shares = [9.0; 4]
+  expect experiment.fill([1.0, -1.0], edit ph, edit shares) fails :bad_volume(1)
+  expect experiment.fill([1.0], edit ph, edit shares) fails :wrong_ph_size(1)
+  expect experiment.fill([1.0, 2.0], edit ph, edit shares[..3]) fails :wrong_shares_size(4)
+  expect ph == [9.0; 2] and shares == [9.0; 4]
+}
