@@ -4,20 +4,30 @@ import ./src/model { Flask, Recipe }
 
 const vinegar = Flask { acids: [(0.1, [4.76])] }
 
-fn prepared(flask: Flask) -> Experiment {
+fn prepared(flask: Flask, steep_slope: F64 = 1.0) -> Experiment {
   var acids = List<Acid>()
   for acid in flask.acids { acids.push(Acid { concentration: acid.0, pkas: acid.1 }) }
-  Experiment(Setup { acids, sample_ml: flask.sample_ml, base_concentration: flask.base })
+  Experiment(Setup {
+    acids,
+    sample_ml: flask.sample_ml,
+    base_concentration: flask.base,
+    steep_slope,
+  })
 }
 
-data Point { ph: F64, shares: List<F64> }
+data Point { ph: F64, shares: List<F64>, is_steep: Bool }
 
 fn Experiment.points(self, volumes_ml: [F64]) -> List<Point> {
   width = @form_count()
   var ph = List.filled(volumes_ml.size, F64.nan())
   var shares = List.filled(volumes_ml.size * width, F64.nan())
-  @fill(volumes_ml, edit ph, edit shares)
-  List.filled_by(ph.size, at => Point { ph: ph[at], shares: shares[at * width..][..width] })
+  var is_steep = List.filled(volumes_ml.size, true)
+  @fill(volumes_ml, edit ph, edit shares, edit is_steep)
+  List.filled_by(ph.size, at => Point {
+    ph: ph[at],
+    shares: shares[at * width..][..width],
+    is_steep: is_steep[at],
+  })
 }
 
 fn in_ml(drops: [u16]) -> List<F64> { drops.map(count => F64(count) / 20.0) }
@@ -74,6 +84,7 @@ test "a number that's negative or not finite is refused" {
   expect prepared(Flask { ..vinegar, sample_ml: bad }) fails :bad_sample_volume
   expect prepared(Flask { ..vinegar, base: bad }) fails :bad_base_concentration
   expect prepared(Flask { acids: [(0.1, [3.0]), (bad, [4.0])] }) fails :bad_acid_concentration(1)
+  expect prepared(vinegar, bad) fails :bad_steep_slope
   expect prepared(vinegar).points([1.0, 2.0, bad]) fails :bad_volume(2)
 }
 
@@ -92,9 +103,59 @@ test "constants that are missing, not finite or falling are refused" {
 
 test "a call that's refused leaves the arrays alone" {
   experiment = prepared(vinegar)
-  var ph = [9.0; 2], shares = [9.0; 4]
-  expect experiment.fill([1.0, -1.0], edit ph, edit shares) fails :bad_volume(1)
-  expect experiment.fill([1.0], edit ph, edit shares) fails :wrong_ph_size(1)
-  expect experiment.fill([1.0, 2.0], edit ph, edit shares[..3]) fails :wrong_shares_size(4)
-  expect ph == [9.0; 2] and shares == [9.0; 4]
+  var ph = [9.0; 2], shares = [9.0; 4], is_steep = [true; 2]
+  expect experiment.fill([1.0, -1.0], edit ph, edit shares, edit is_steep) fails :bad_volume(1)
+  expect experiment.fill([1.0], edit ph, edit shares, edit is_steep) fails :wrong_ph_size(1)
+  expect experiment.fill(
+    [1.0, 2.0],
+    edit ph,
+    edit shares[..3],
+    edit is_steep,
+  ) fails :wrong_shares_size(4)
+  expect experiment.fill(
+    [1.0, 2.0],
+    edit ph,
+    edit shares,
+    edit is_steep[..1],
+  ) fails :wrong_is_steep_size(2)
+  expect ph == [9.0; 2] and shares == [9.0; 4] and is_steep == [true; 2]
+}
+
+test "a strong acid is steep within 1 / ln 10 mL of its endpoint" {
+  experiment = prepared(Flask { acids: [(0.1, [-7.0])] })
+  [jump] = experiment.steep_stretches() else panic("expected one stretch")
+  expect jump.start_ml.is_near(24.56, 0.01) and jump.end_ml.is_near(25.43, 0.01)
+  expect jump.low_ph.is_near(3.05, 0.01) and jump.high_ph.is_near(10.93, 0.01)
+
+  points = experiment.points([24.5, jump.start_ml, 25.0, jump.end_ml, 25.5])
+  expect points.map(point => point.is_steep) == [false, true, true, true, false]
+}
+
+test "a very weak acid is steep only at the first drop" {
+  experiment = prepared(Flask { acids: [(0.1, [9.24])] })
+  [leap] = experiment.steep_stretches() else panic("expected one stretch")
+  expect leap.start_ml == 0.0 and leap.end_ml < 0.5
+  expect experiment.points([0.0, 25.0]).map(point => point.is_steep) == [true, false]
+}
+
+test "the stretches are where the model's curve is steep" (recipe: Recipe, power: u8) {
+  flask = recipe.flask()
+  limit = 10.0.powi(Int(power % 5) - 2)
+  experiment = prepared(flask, limit)
+  for stretch in experiment.steep_stretches() {
+    expect flask.ph(stretch.start_ml).is_near(stretch.low_ph, tolerance)
+    expect flask.ph(stretch.end_ml).is_near(stretch.high_ph, tolerance)
+  }
+
+  // The model's slope is a difference of two close volumes, so it's only good to a few digits.
+  low = flask.ph(0.0)
+  high = flask.ph(1e30)
+  for step in 1..100 {
+    ph = low + (high - low) * F64(step) / 100.0
+    if experiment.steep_stretches().any(stretch => stretch.low_ph <= ph <= stretch.high_ph) {
+      expect flask.slope(ph) > 0.999 * limit
+    } else {
+      expect flask.slope(ph) < 1.001 * limit
+    }
+  }
 }

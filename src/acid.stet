@@ -90,6 +90,16 @@ pub fn Solute.anion_charge(self, hydrogen: F64) -> F64 {
   @concentration * mean_protons_lost(@shares(hydrogen))
 }
 
+// Returns how fast `anion_charge` grows as the natural log of `hydrogen` falls. For each mole of
+// acid, that's the variance of the number of protons lost.
+pub fn Solute.buffering(self, hydrogen: F64) -> F64 {
+  shares = @shares(hydrogen)
+  mean = mean_protons_lost(shares)
+  var variance = 0.0
+  for lost, share in shares { variance += (F64(lost) - mean).powi(2) * share }
+  @concentration * variance
+}
+
 fn mean_protons_lost(shares: [F64]) -> F64 {
   var mean = 0.0
   for lost, share in shares { mean += F64(lost) * share }

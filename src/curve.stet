@@ -10,6 +10,8 @@ import ./ticks { Tick }
 // The ion product of water at 25 °C.
 const kw = 1e-14
 
+const ln_10 = 10.0.ln()
+
 pub data Curve { solutes: List<Solute>, sample_ml: F64, base_concentration: F64 }
 
 // Returns the pH at which the charges balance, once `volume_ml` of base has been added.
@@ -38,6 +40,18 @@ pub fn Curve.volume_at(self, tick: Tick) -> F64 {
   for solute in @solutes { charge.add(solute.anion_charge(hydrogen)) }
 
   @sample_ml * charge.value() / (@base_concentration - excess_hydroxide)
+}
+
+// Returns the pH gained for each mL of base at this pH, from the derivative of `volume_at`.
+pub fn Curve.slope_at(self, tick: Tick) -> F64 {
+  volume_ml = @volume_at(tick)
+  if not volume_ml.is_finite() { return 0.0 }
+
+  hydrogen = from_p_scale(ticks.to_ph(tick))
+  hydroxide = kw / hydrogen
+  by_acids = @sample_ml * @solutes.sum(solute => solute.buffering(hydrogen))
+  by_water = (@sample_ml + volume_ml) * (hydrogen + hydroxide)
+  (@base_concentration - (hydroxide - hydrogen)) / (ln_10 * (by_acids + by_water))
 }
 
 pub fn Curve.form_count(self) -> Int { @solutes.sum(solute => solute.form_count()) }

@@ -31,6 +31,17 @@ pub fn Flask.ph(self, volume_ml: F64) -> F64 {
   low
 }
 
+// Returns the pH gained for each mL, from two points that are close to `ph`.
+pub fn Flask.slope(self, ph: F64) -> F64 { 2e-5 / (@volume_ml(ph + 1e-5) - @volume_ml(ph - 1e-5)) }
+
+// The flask's total charge is linear in the volume, so two volumes show where it's zero.
+fn Flask.volume_ml(self, ph: F64) -> F64 {
+  far_ml = 1e6 * @sample_ml
+  near = @net_charge(0.0, ph) * @sample_ml
+  far = @net_charge(far_ml, ph) * (@sample_ml + far_ml)
+  far_ml * near / (near - far)
+}
+
 // A flask in whole numbers, for a test to generate. Most generated floats would be refused.
 pub data Recipe { acids: List<Ingredient>, sample: Level, base: Level } where acids.size <= 4
 pub data Ingredient { level: Level, pka_tenths: List<PkaTenths> } where 1 <= pka_tenths.size <= 6

@@ -4,12 +4,14 @@
 pub type Problem =
   | bad_sample_volume
   | bad_base_concentration
+  | bad_steep_slope
   | bad_acid_concentration(Size)
   | bad_pkas(Size)
   | too_much_acid
   | bad_volume(Size)
   | wrong_ph_size(Size)
   | wrong_shares_size(Int)
+  | wrong_is_steep_size(Size)
 
 pub Problem is Shown {
   fn text(self) -> Text { @message() }
@@ -20,11 +22,13 @@ export fn Problem.message(self) -> Text {
   match self {
     :bad_sample_volume => "sample_ml must be from 1e-100 to 1e100"
     :bad_base_concentration => "base_concentration must be from 1e-100 to 100 mol/L"
+    :bad_steep_slope => "steep_slope must be from 1e-100 to 1e100 pH per mL"
     :bad_acid_concentration(at) => "acids[{at}].concentration must be finite, and 0 or more"
     :bad_pkas(at) => "acids[{at}].pkas must be one or more finite numbers, from the lowest up"
     :too_much_acid => "the acids must have at most 100 mol/L of protons between them"
     :bad_volume(at) => "volumes_ml[{at}] must be finite, and 0 or more"
     :wrong_ph_size(needed) => "ph must have a size of {needed}"
     :wrong_shares_size(needed) => "shares must have a size of {needed}"
+    :wrong_is_steep_size(needed) => "is_steep must have a size of {needed}"
   }
 }

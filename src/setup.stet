@@ -12,6 +12,9 @@ pub data Setup {
   sample_ml: F64,
   // The strong base's hydroxide, in mol/L.
   base_concentration: F64,
+  // The curve is steep where the pH rises by at least this much for each mL. 1 suits a titration
+  // that takes about 25 mL.
+  steep_slope: F64,
 }
 
 // No solution is this strong, since water itself is only 55 mol/L. Far beyond it, rounding would
@@ -26,6 +29,7 @@ const max_scale = 1e100
 pub fn Setup.curve(self) -> Curve fails Problem {
   if not min_scale <= @sample_ml <= max_scale { fail :bad_sample_volume }
   if not min_scale <= @base_concentration <= max_concentration { fail :bad_base_concentration }
+  if not min_scale <= @steep_slope <= max_scale { fail :bad_steep_slope }
 
   for at, acid in @acids {
     if not is_amount(acid.concentration) { fail :bad_acid_concentration(at) }
