@@ -1,6 +1,7 @@
 // Titration curves for a mixture of acids and a strong base, for a program in C to display.
 
 import ./src/curve { Curve }
+import ./src/endpoints { Endpoint }
 import ./src/problem { Problem }
 import ./src/setup { Setup, is_amount }
 import ./src/stretches { Stretch }
@@ -10,16 +11,24 @@ import ./src/stretches { Stretch }
 export const tolerance = 1e-6
 
 // A flask and a burette whose numbers have been checked. It never changes once it's made.
-pub type Experiment { curve: Curve, stretches: List<Stretch> }
+pub type Experiment { curve: Curve, stretches: List<Stretch>, endpoints: List<Endpoint> }
 
 // Prepares an experiment. It keeps no pointer into `setup`.
 export fn Experiment.new(setup: Setup) -> Experiment fails Problem {
   whole = setup.curve()
-  Experiment { curve: whole, stretches: stretches.find(whole, setup.steep_slope) }
+  steep = stretches.find(whole, setup.steep_slope)
+  Experiment {
+    curve: whole,
+    stretches: steep,
+    endpoints: endpoints.find(setup.acids, whole, steep),
+  }
 }
 
 // Returns the steep stretches of the whole curve, in order of volume.
 export fn Experiment.steep_stretches(self) -> [Stretch] { @stretches }
+
+// Returns the endpoints, whether or not they can be seen, in order of volume.
+export fn Experiment.all_endpoints(self) -> [Endpoint] { @endpoints }
 
 // Returns how many shares there are for each volume. An acid has one more form than it has pKas.
 export fn Experiment.form_count(self) -> Int { @curve.form_count() }

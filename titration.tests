@@ -159,3 +159,40 @@ test "the stretches are where the model's curve is steep" (recipe: Recipe, power
     }
   }
 }
+
+// Returns each endpoint's volume, and the stretch that shows it.
+fn sightings(flask: Flask) -> List<(F64, Size?)> {
+  prepared(flask)
+    .all_endpoints()
+    .map(endpoint => (endpoint.volume_ml.round_to(6), endpoint.stretch))
+}
+
+test "acetic acid's endpoint is alkaline" {
+  experiment = prepared(vinegar)
+  [endpoint] = experiment.all_endpoints() else panic("expected one endpoint")
+  expect endpoint.pka == 4.76 and endpoint.ph.is_near(8.7295372, tolerance)
+}
+
+test "phosphoric acid shows two of its three endpoints" {
+  flask = Flask { acids: [(0.1, [2.15, 7.2, 12.35])] }
+  expect sightings(flask) == [(25.0, 0), (50.0, 1), (75.0, none)]
+}
+
+test "citric acid shows only its last endpoint" {
+  flask = Flask { acids: [(0.1, [3.13, 4.76, 6.4])] }
+  expect sightings(flask) == [(25.0, none), (50.0, none), (75.0, 0)]
+}
+
+test "a mixture's endpoints go by strength, and not by the order of its acids" {
+  flask = Flask { acids: [(0.1, [9.25]), (0.02, [-7.0])] }
+  expect sightings(flask) == [(5.0, 0), (30.0, none)]
+}
+
+test "acids of one strength share an endpoint, and one that's absent has none" {
+  expect sightings(Flask { acids: [(0.06, [4.0]), (0.0, [9.0]), (0.04, [4.0])] }) == [(25.0, 0)]
+  expect sightings(Flask { acids: [] }).is_empty()
+}
+
+test "a trace of acid doesn't borrow another's jump" {
+  expect sightings(Flask { acids: [(0.1, [-7.0]), (1e-4, [16.0])] }) == [(25.0, 0), (25.025, none)]
+}
