@@ -1,6 +1,7 @@
 // Titration curves for a mixture of acids and a strong base, for a program in C to display.
 
 import ./src/curve { Curve }
+import ./src/dyes { Dye, Verdict }
 import ./src/endpoints { Endpoint }
 import ./src/problem { Problem }
 import ./src/setup { Setup, is_amount }
@@ -54,4 +55,37 @@ export fn Experiment.fill(
     shares[at * width..(at + 1) * width].copy_from(@curve.shares_at(ph[at]))
     is_steep[at] = @stretches.any(stretch => stretch.has_volume(volume_ml))
   }
+}
+
+// Writes a verdict for each dye.
+export fn Experiment.judge_dyes(self, dyes: [Dye], edit verdicts: [Verdict]) fails Problem {
+  claim succeeds == (verdicts.size == dyes.size and every dye in dyes { dye.is_valid() })
+  claim if fails { verdicts == old verdicts }
+  claim if succeeds {
+    every at, dye in dyes { @is_fair(dye, verdicts[at]) }
+  }
+
+  if dyes.find_where(dye => not dye.is_valid()) is some(at) { fail :bad_dye(at) }
+  if verdicts.size != dyes.size { fail :wrong_verdicts_size(dyes.size) }
+
+  for at, dye in dyes { verdicts[at] = dye.verdict(@stretches, @endpoints) }
+}
+
+// A lecturer is never sent a dye that fades slowly or marks nothing, nor denied one that would
+// work.
+spec fn Experiment.is_fair(self, dye: Dye, verdict: Verdict) -> Bool {
+  match verdict {
+    :recommended(at) => @changes_within(dye, at) and @shows_endpoint(at)
+    :no_endpoint(at) => @changes_within(dye, at) and not @shows_endpoint(at)
+    :not_steep => every at in 0..@steep_stretches().size { not @changes_within(dye, at) }
+  }
+}
+
+spec fn Experiment.changes_within(self, dye: Dye, at: Int) -> Bool {
+  @steep_stretches().get(at) is some(stretch)
+    and stretch.low_ph <= dye.low_ph <= dye.high_ph <= stretch.high_ph
+}
+
+spec fn Experiment.shows_endpoint(self, at: Int) -> Bool {
+  any endpoint in @all_endpoints() { endpoint.stretch is some(shown_by) and shown_by == at }
 }

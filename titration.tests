@@ -196,3 +196,49 @@ test "acids of one strength share an endpoint, and one that's absent has none" {
 test "a trace of acid doesn't borrow another's jump" {
   expect sightings(Flask { acids: [(0.1, [-7.0]), (1e-4, [16.0])] }) == [(25.0, 0), (25.025, none)]
 }
+
+const methyl_orange = Dye { low_ph: 3.1, high_ph: 4.4 }
+const bromothymol_blue = Dye { low_ph: 6.0, high_ph: 7.6 }
+const phenolphthalein = Dye { low_ph: 8.2, high_ph: 10.0 }
+
+fn Experiment.verdicts(self, dyes: [Dye]) -> List<Verdict> {
+  var verdicts = List.filled(dyes.size, Verdict.recommended(99))
+  @judge_dyes(dyes, edit verdicts)
+  verdicts
+}
+
+test "the dyes are the ones that textbooks give" {
+  shelf = [methyl_orange, bromothymol_blue, phenolphthalein]
+  expect prepared(vinegar).verdicts(shelf) == [:not_steep, :not_steep, :recommended(0)]
+
+  strong = prepared(Flask { acids: [(0.1, [-7.0])] })
+  expect strong.verdicts(shelf) == [:recommended(0), :recommended(0), :recommended(0)]
+}
+
+test "a dye may fill a stretch, but not overhang it at all" {
+  experiment = prepared(vinegar)
+  Stretch { low_ph, high_ph, .. } = experiment.steep_stretches()[0]
+  expect experiment.verdicts([Dye { low_ph, high_ph }]) == [:recommended(0)]
+  expect experiment.verdicts([Dye { low_ph: low_ph.nextafter(0.0), high_ph }]) == [:not_steep]
+  expect experiment.verdicts([Dye { low_ph, high_ph: high_ph.nextafter(14.0) }]) == [:not_steep]
+}
+
+test "a dye with an end in each of two stretches isn't recommended" {
+  experiment = prepared(Flask { acids: [(0.1, [2.15, 7.2, 12.35])] })
+  shelf = [(4.5, 5.0), (9.5, 10.0), (4.5, 10.0)].map(((low_ph, high_ph)) => Dye { low_ph, high_ph })
+  expect experiment.verdicts(shelf) == [:recommended(0), :recommended(1), :not_steep]
+}
+
+test "a dye that changes at the first drop, far from the endpoint, isn't recommended" {
+  boric = prepared(Flask { acids: [(0.1, [9.24])] })
+  expect boric.verdicts([Dye { low_ph: 5.2, high_ph: 6.8 }]) == [:no_endpoint(0)]
+}
+
+test "a bad dye or a wrong size is refused, and no verdict is written" {
+  experiment = prepared(vinegar)
+  bad = Dye { low_ph: 9.0, high_ph: each(8.0, F64.nan(), F64.infinity()) }
+  var verdicts = [Verdict.no_endpoint(9); 2]
+  expect experiment.judge_dyes([phenolphthalein, bad], edit verdicts) fails :bad_dye(1)
+  expect experiment.judge_dyes([phenolphthalein], edit verdicts) fails :wrong_verdicts_size(1)
+  expect verdicts == [Verdict.no_endpoint(9); 2]
+}
