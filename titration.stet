@@ -44,6 +44,31 @@ export fn Experiment.fill(
   edit shares: [F64],
   edit is_steep: [Bool],
 ) fails Problem {
+  claim succeeds
+    == (volumes_ml.all(volume => volume.is_finite() and volume >= 0.0)
+      and ph.size == volumes_ml.size
+      and shares.size == volumes_ml.size * @form_count()
+      and is_steep.size == volumes_ml.size)
+
+  claim if fails {
+    identical(ph, old ph) and identical(shares, old shares) and is_steep == old is_steep
+  }
+
+  // Each result depends on its own volume alone, so reordering the volumes only reorders them.
+  claim if succeeds {
+    every at, volume in volumes_ml { identical(ph[at], @curve.ph_at(volume)) }
+  }
+
+  claim if succeeds {
+    every at, level in ph {
+      identical(row(shares, at, @form_count()), @curve.shares_at(level))
+    }
+  }
+
+  claim if succeeds {
+    every at, volume in volumes_ml { is_steep[at] == @is_in_stretch(volume) }
+  }
+
   width = @form_count()
   if volumes_ml.find_where(volume => not is_amount(volume)) is some(at) { fail :bad_volume(at) }
   if ph.size != volumes_ml.size { fail :wrong_ph_size(volumes_ml.size) }
@@ -51,10 +76,23 @@ export fn Experiment.fill(
   if is_steep.size != volumes_ml.size { fail :wrong_is_steep_size(volumes_ml.size) }
 
   for at, volume_ml in volumes_ml {
+    invariant every done in 0..at { identical(ph[done], @curve.ph_at(volumes_ml[done])) }
+    invariant every done in 0..at {
+      identical(row(shares, done, width), @curve.shares_at(ph[done]))
+    }
+
+    invariant every done in 0..at { is_steep[done] == @is_in_stretch(volumes_ml[done]) }
+
     ph[at] = @curve.ph_at(volume_ml)
     shares[at * width..(at + 1) * width].copy_from(@curve.shares_at(ph[at]))
     is_steep[at] = @stretches.any(stretch => stretch.has_volume(volume_ml))
   }
+}
+
+spec fn row(shares: [F64], at: Int, width: Int) -> [F64] { shares[at * width..(at + 1) * width] }
+
+spec fn Experiment.is_in_stretch(self, volume_ml: F64) -> Bool {
+  any stretch in @steep_stretches() { stretch.start_ml <= volume_ml <= stretch.end_ml }
 }
 
 // Writes a verdict for each dye.
