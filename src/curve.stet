@@ -58,8 +58,30 @@ pub fn Curve.form_count(self) -> Int { @solutes.sum(solute => solute.form_count(
 
 // Returns the shares of each acid's forms, one acid after another.
 pub fn Curve.shares_at(self, ph: F64) -> List<F64> {
+  claim result.size == forms_before(@solutes, @solutes.size)
+  claim every at in 0..@solutes.size { is_whole(result, @solutes, at) }
+
   hydrogen = from_p_scale(ph)
-  @solutes.flat_map(solute => solute.shares(hydrogen))
+  var shares = List<F64>()
+  for at, solute in @solutes {
+    invariant shares.size == forms_before(@solutes, at)
+    invariant every done in 0..at { is_whole(shares, @solutes, done) }
+
+    shares.extend(solute.shares(hydrogen))
+  }
+
+  shares
+}
+
+// Whether one acid's part of a row of shares sums to one.
+spec fn is_whole(shares: [F64], solutes: [Solute], at: Int) -> Bool {
+  start = forms_before(solutes, at)
+  end = forms_before(solutes, at + 1)
+  0 <= start <= end <= shares.size and acid.sums_to_one(shares[start..end])
+}
+
+spec fn forms_before(solutes: [Solute], at: Int) -> Int {
+  solutes[..at].sum(solute => solute.kas.size + 1)
 }
 
 pub proof fn ph_never_falls(curve: Curve, less_ml: F64, more_ml: F64) {
