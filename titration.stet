@@ -95,18 +95,13 @@ spec fn Experiment.is_in_stretch(self, volume_ml: F64) -> Bool {
   any stretch in @steep_stretches() { stretch.start_ml <= volume_ml <= stretch.end_ml }
 }
 
-// Writes a verdict for each dye.
-export fn Experiment.judge_dyes(self, dyes: [Dye], edit verdicts: [Verdict]) fails Problem {
-  claim succeeds == (verdicts.size == dyes.size and every dye in dyes { dye.is_valid() })
-  claim if fails { verdicts == old verdicts }
-  claim if succeeds {
-    every at, dye in dyes { @is_fair(dye, verdicts[at]) }
-  }
+// Says whether a dye changes color within a steep stretch, and whether that shows an endpoint.
+export fn Experiment.judge(self, dye: Dye) -> Verdict fails Problem {
+  claim succeeds == (-F64.infinity() < dye.low_ph <= dye.high_ph < F64.infinity())
+  claim if succeeds { @is_fair(dye, result) }
 
-  if dyes.find_where(dye => not dye.is_valid()) is some(at) { fail :bad_dye(at) }
-  if verdicts.size != dyes.size { fail :wrong_verdicts_size(dyes.size) }
-
-  for at, dye in dyes { verdicts[at] = dye.verdict(@stretches, @endpoints) }
+  if not dye.is_valid() { fail :bad_dye }
+  dye.verdict(@stretches, @endpoints)
 }
 
 // A lecturer is never sent a dye that fades slowly or marks nothing, nor denied one that would

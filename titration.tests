@@ -201,11 +201,7 @@ const methyl_orange = Dye { low_ph: 3.1, high_ph: 4.4 }
 const bromothymol_blue = Dye { low_ph: 6.0, high_ph: 7.6 }
 const phenolphthalein = Dye { low_ph: 8.2, high_ph: 10.0 }
 
-fn Experiment.verdicts(self, dyes: [Dye]) -> List<Verdict> {
-  var verdicts = List.filled(dyes.size, Verdict.recommended(99))
-  @judge_dyes(dyes, edit verdicts)
-  verdicts
-}
+fn Experiment.verdicts(self, dyes: [Dye]) -> List<Verdict> { dyes.map(dye => @judge(dye)) }
 
 test "the dyes are the ones that textbooks give" {
   shelf = [methyl_orange, bromothymol_blue, phenolphthalein]
@@ -234,11 +230,7 @@ test "a dye that changes at the first drop, far from the endpoint, isn't recomme
   expect boric.verdicts([Dye { low_ph: 5.2, high_ph: 6.8 }]) == [:no_endpoint(0)]
 }
 
-test "a bad dye or a wrong size is refused, and no verdict is written" {
-  experiment = prepared(vinegar)
+test "a dye whose range is backward or not finite is refused" {
   bad = Dye { low_ph: 9.0, high_ph: each(8.0, F64.nan(), F64.infinity()) }
-  var verdicts = [Verdict.no_endpoint(9); 2]
-  expect experiment.judge_dyes([phenolphthalein, bad], edit verdicts) fails :bad_dye(1)
-  expect experiment.judge_dyes([phenolphthalein], edit verdicts) fails :wrong_verdicts_size(1)
-  expect verdicts == [Verdict.no_endpoint(9); 2]
+  expect prepared(vinegar).judge(bad) fails :bad_dye
 }

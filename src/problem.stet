@@ -12,8 +12,7 @@ pub type Problem =
   | wrong_ph_size(Size)
   | wrong_shares_size(Int)
   | wrong_is_steep_size(Size)
-  | bad_dye(Size)
-  | wrong_verdicts_size(Size)
+  | bad_dye
 
 pub Problem is Shown {
   fn text(self) -> Text { @message() }
@@ -32,7 +31,6 @@ export fn Problem.message(self) -> Text {
     :wrong_ph_size(needed) => "ph must have a size of {needed}"
     :wrong_shares_size(needed) => "shares must have a size of {needed}"
     :wrong_is_steep_size(needed) => "is_steep must have a size of {needed}"
-    :bad_dye(at) => "dyes[{at}] must have a finite range, with low_ph at most high_ph"
-    :wrong_verdicts_size(needed) => "verdicts must have a size of {needed}"
+    :bad_dye => "a dye must have a finite range, with low_ph at most high_ph"
   }
 }
