@@ -12,8 +12,8 @@ pub data Setup {
   sample_ml: F64,
   // The strong base's hydroxide, in mol/L.
   base_concentration: F64,
-  // The curve is steep where the pH rises by at least this much for each mL. 1 suits a titration
-  // that takes about 25 mL.
+  // The curve is steep where the pH rises by at least this much for each mL. For a titration that
+  // takes about 25 mL, try 0.5.
   steep_slope: F64,
 }
 
