@@ -11,3 +11,6 @@ compile() {
 compile lecture
 dist/lecture > dist/lecture.txt
 diff hosts/c/lecture.txt dist/lecture.txt
+
+compile check
+dist/check

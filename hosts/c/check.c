@@ -1,0 +1,190 @@
+// Tests the built library from C, with more inputs and more precision than the Stet tests have.
+#include <math.h>
+#include <pthread.h>
+#include <stdio.h>
+#include <stdlib.h>
+#include <string.h>
+#include "titration.h"
+
+#define EXPECT(condition) expect(condition, #condition, __LINE__)
+
+enum { MAX_ACIDS = 6, MAX_PKAS = 8, THREADS = 4 };
+
+static void expect(bool is_true, const char *condition, int line) {
+  if (is_true) return;
+  fprintf(stderr, "check.c:%d: failed: %s\n", line, condition);
+  exit(1);
+}
+
+static double between(double low, double high) { return low + (high - low) * drand48(); }
+
+static titration_Experiment prepare(const titration_Setup *setup) {
+  titration_ExperimentOrProblem made = titration_Experiment_new(setup);
+  EXPECT(made.kind == titration_ExperimentOrProblem_ok);
+  return made.ok;
+}
+
+typedef struct {
+  double *ph, *shares;
+  bool *is_steep;
+} Results;
+
+static Results fill(const titration_Experiment *experiment, const double *volumes_ml, size_t count) {
+  size_t cells = count * titration_Experiment_form_count(experiment);
+  Results results = {malloc(count * sizeof(double)), malloc(cells * sizeof(double)), malloc(count)};
+  titration_NothingOrProblem filled = titration_Experiment_fill(
+    experiment, (titration_F64Slice){volumes_ml, count},
+    (titration_MutableF64Slice){results.ph, count},
+    (titration_MutableF64Slice){results.shares, cells},
+    (titration_MutableBoolSlice){results.is_steep, count});
+  EXPECT(filled.kind == titration_NothingOrProblem_ok);
+  return results;
+}
+
+static void free_results(Results results) {
+  free(results.ph);
+  free(results.shares);
+  free(results.is_steep);
+}
+
+// The positive charge less the negative, by the textbook formula.
+static long double net_charge(const titration_Setup *setup, long double volume_ml, long double ph) {
+  long double anions = 0;
+  for (size_t i = 0; i < setup->acids.size; i++) {
+    titration_Acid acid = setup->acids.data[i];
+    long double term = 1, total = 1, lost = 0;
+    for (size_t k = 0; k < acid.pkas.size; k++) {
+      term *= powl(10, ph - acid.pkas.data[k]);
+      total += term;
+      lost += (k + 1) * term;
+    }
+    anions += acid.concentration * lost / total;
+  }
+
+  long double moles = setup->base_concentration * volume_ml - anions * setup->sample_ml;
+  return powl(10, -ph) - powl(10, ph - 14) + moles / (setup->sample_ml + volume_ml);
+}
+
+static void check_point(const titration_Setup *setup, const titration_Experiment *experiment,
+                        double volume_ml) {
+  Results results = fill(experiment, &volume_ml, 1);
+  EXPECT(net_charge(setup, volume_ml, results.ph[0] - titration_tolerance) > 0);
+  EXPECT(net_charge(setup, volume_ml, results.ph[0] + titration_tolerance) < 0);
+
+  const double *share = results.shares;
+  for (size_t i = 0; i < setup->acids.size; i++) {
+    double sum = 0;
+    for (size_t form = 0; form <= setup->acids.data[i].pkas.size; form++) sum += *share++;
+    EXPECT(fabs(sum - 1) <= titration_tolerance);
+  }
+  free_results(results);
+}
+
+// The endpoints are where rounding matters most.
+static void check_curve(const titration_Setup *setup) {
+  titration_Experiment experiment = prepare(setup);
+  check_point(setup, &experiment, 0);
+  check_point(setup, &experiment, 1e300);
+
+  titration_EndpointSlice endpoints = titration_Experiment_all_endpoints(&experiment);
+  for (size_t i = 0; i < endpoints.size; i++) {
+    check_point(setup, &experiment, endpoints.data[i].volume_ml);
+    check_point(setup, &experiment, endpoints.data[i].volume_ml * between(0, 2));
+  }
+
+  titration_StretchSlice stretches = titration_Experiment_steep_stretches(&experiment);
+  for (size_t i = 0; i < stretches.size; i++) {
+    titration_Stretch stretch = stretches.data[i];
+    EXPECT(0 <= stretch.start_ml && stretch.start_ml <= stretch.end_ml && isfinite(stretch.end_ml));
+    EXPECT(i == 0 || stretches.data[i - 1].high_ph < stretch.low_ph);
+  }
+  titration_drop_Experiment(&experiment);
+}
+
+// Tries mixtures whose numbers span this many powers of ten, down from the strongest allowed.
+static void test_random_mixtures(double decades) {
+  for (int round = 0; round < 150; round++) {
+    double pkas[MAX_ACIDS][MAX_PKAS];
+    titration_Acid acids[MAX_ACIDS];
+    size_t count = 1 + lrand48() % MAX_ACIDS;
+    for (size_t i = 0; i < count; i++) {
+      size_t protons = 1 + lrand48() % MAX_PKAS;
+      double pka = between(-15, 10), spread = between(0, 12);
+      for (size_t k = 0; k < protons; k++) pkas[i][k] = pka += between(0, spread);
+      acids[i] = (titration_Acid){
+        .concentration = 100 * pow(10, -between(0, decades)) / (count * protons),
+        .pkas = {pkas[i], protons},
+      };
+    }
+
+    titration_Setup setup = {.acids = {acids, count}};
+    setup.sample_ml = pow(10, between(-decades, decades));
+    setup.base_concentration = 100 * pow(10, -between(0, decades));
+    setup.steep_slope = pow(10, between(-decades, decades));
+    check_curve(&setup);
+  }
+}
+
+static const double acetic_pka = 4.76;
+static const titration_Acid acetic = {.concentration = 0.1, .pkas = {&acetic_pka, 1}};
+static const titration_Setup vinegar = {
+  .acids = {&acetic, 1}, .sample_ml = 25, .base_concentration = 0.1, .steep_slope = 0.5,
+};
+
+static void *fill_both_ways(void *experiment) {
+  size_t half = 125000, count = 2 * half;
+  double *volumes_ml = malloc(count * sizeof(double));
+  for (size_t i = 0; i < half; i++) volumes_ml[i] = volumes_ml[count - 1 - i] = 50.0 * i / half;
+
+  Results results = fill(experiment, volumes_ml, count);
+  for (size_t i = 0; i < half; i++) {
+    size_t twin = count - 1 - i;
+    EXPECT(results.ph[i] <= results.ph[i + 1]);
+    EXPECT(results.ph[i] == results.ph[twin] && results.is_steep[i] == results.is_steep[twin]);
+    EXPECT(memcmp(&results.shares[2 * i], &results.shares[2 * twin], 2 * sizeof(double)) == 0);
+  }
+  free_results(results);
+  free(volumes_ml);
+  return NULL;
+}
+
+static void test_a_million_volumes_on_threads(void) {
+  titration_Experiment experiment = prepare(&vinegar);
+  pthread_t threads[THREADS];
+  for (int i = 0; i < THREADS; i++) {
+    EXPECT(pthread_create(&threads[i], NULL, fill_both_ways, &experiment) == 0);
+  }
+  for (int i = 0; i < THREADS; i++) pthread_join(threads[i], NULL);
+  titration_drop_Experiment(&experiment);
+}
+
+static void test_empty_arrays_may_be_null(void) {
+  titration_Setup water = vinegar;
+  water.acids = (titration_AcidSlice){NULL, 0};
+  titration_Experiment experiment = prepare(&water);
+  free_results(fill(&experiment, NULL, 0));
+  titration_drop_Experiment(&experiment);
+}
+
+static void test_a_refusal_names_the_acid(void) {
+  titration_Acid acids[] = {acetic, {.concentration = NAN, .pkas = acetic.pkas}};
+  titration_Setup setup = vinegar;
+  setup.acids = (titration_AcidSlice){acids, 2};
+  titration_ExperimentOrProblem made = titration_Experiment_new(&setup);
+  EXPECT(made.kind == titration_ExperimentOrProblem_failed);
+
+  const char *expected = "acids[1].concentration must be finite, and 0 or more";
+  titration_Text message = titration_Problem_message(&made.failed);
+  EXPECT(message.size == strlen(expected) && memcmp(message.data, expected, message.size) == 0);
+  titration_drop_Text(&message);
+}
+
+int main(void) {
+  srand48(1);
+  test_random_mixtures(0.1);
+  test_random_mixtures(8);
+  test_random_mixtures(100);
+  test_a_million_volumes_on_threads();
+  test_empty_arrays_may_be_null();
+  test_a_refusal_names_the_acid();
+}
