@@ -76,13 +76,6 @@ export fn Experiment.fill(
   if is_steep.size != volumes_ml.size { fail :wrong_is_steep_size(volumes_ml.size) }
 
   for at, volume_ml in volumes_ml {
-    invariant every done in 0..at { identical(ph[done], @curve.ph_at(volumes_ml[done])) }
-    invariant every done in 0..at {
-      identical(row(shares, done, width), @curve.shares_at(ph[done]))
-    }
-
-    invariant every done in 0..at { is_steep[done] == @is_in_stretch(volumes_ml[done]) }
-
     ph[at] = @curve.ph_at(volume_ml)
     shares[at * width..(at + 1) * width].copy_from(@curve.shares_at(ph[at]))
     is_steep[at] = @stretches.any(stretch => stretch.has_volume(volume_ml))

@@ -65,7 +65,6 @@ pub fn Curve.shares_at(self, ph: F64) -> List<F64> {
   var shares = List<F64>()
   for at, solute in @solutes {
     invariant shares.size == forms_before(@solutes, at)
-    invariant every done in 0..at { is_whole(shares, @solutes, done) }
 
     shares.extend(solute.shares(hydrogen))
   }

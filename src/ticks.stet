@@ -43,5 +43,5 @@ pub spec fn bisected(low: Tick, high: Tick, holds: pure fn(Tick) -> Bool) -> Tic
 }
 
 pub proof fn to_ph_keeps_order(low: Tick, high: Tick) {
-  claim if low <= high { to_ph(low) <= to_ph(high) } by { cases low == high }
+  claim if low <= high { to_ph(low) <= to_ph(high) }
 }
