@@ -22,3 +22,14 @@ SPEC.md is a brief, so these were decided without the owner.
 5. Reordering the volumes only reorders the results.
 6. A bad number or a wrong array size never crashes my lecture. It's refused, and my arrays are left
    as they were.
+
+## Other rules that a user would notice
+- The base may be up to 100 mol/L, and so may the acids' protons between them. No real solution is
+  stronger, and far beyond that the tolerance couldn't be kept.
+- The sample's volume, the base's concentration and the steep slope must be at least 1e-100, and
+  none may pass 1e100, so that no result overflows.
+- An acid's pKas may tie, but are refused if they fall, since they're then most likely Kas.
+- Protons with the same pKa share one endpoint, and an acid at a concentration of 0 has none.
+- An endpoint can be seen if it lies in a steep stretch, and its pH is above its own pKa and below the
+  mixture's next one. Two endpoints that are a few drops apart may share a stretch.
+- A stretch includes both of its ends, and a dye's range may be a single pH.
