@@ -2,6 +2,9 @@ import random
 import ./src/acid { Acid }
 import ./src/model { Flask, Recipe }
 
+// The tolerance that README.md states. It's written out, so that it can't drift with the library's.
+const promised = 1e-6
+
 const vinegar = Flask { acids: [(0.1, [4.76])] }
 
 fn prepared(flask: Flask, steep_slope: F64 = 1.0) -> Experiment {
@@ -32,16 +35,18 @@ fn Experiment.points(self, volumes_ml: [F64]) -> List<Point> {
 
 fn in_ml(drops: [u16]) -> List<F64> { drops.map(count => F64(count) / 20.0) }
 
+test "the library states the tolerance that was promised" { expect tolerance == promised }
+
 test "the pH and the shares match the textbook model" (recipe: Recipe, drops: [u16; 3]) {
   flask = recipe.flask()
   volumes_ml = in_ml(drops)
   for at, point in prepared(flask).points(volumes_ml) {
     ph = flask.ph(volumes_ml[at])
-    expect point.ph.is_near(ph, tolerance)
+    expect point.ph.is_near(ph, promised)
 
     shares = flask.acids.flat_map(acid => model.shares(acid.1, ph))
     expect point.shares.size == shares.size
-    for k, share in shares { expect point.shares[k].is_near(share, tolerance) }
+    for k, share in shares { expect point.shares[k].is_near(share, promised) }
   }
 }
 
@@ -74,8 +79,8 @@ test "the most extreme numbers that are accepted still give a pH and shares" {
   }
 
   for point in prepared(flask).points([0.0, 5e-324, flask.sample_ml, F64.max_value()]) {
-    expect -2.0 - tolerance <= point.ph <= 16.0 + tolerance
-    expect point.shares.sum().is_near(1.0, tolerance)
+    expect -2.0 - promised <= point.ph <= 16.0 + promised
+    expect point.shares.sum().is_near(1.0, promised)
   }
 }
 
@@ -143,8 +148,8 @@ test "the stretches are where the model's curve is steep" (recipe: Recipe, power
   limit = 10.0.powi(Int(power % 5) - 2)
   experiment = prepared(flask, limit)
   for stretch in experiment.steep_stretches() {
-    expect flask.ph(stretch.start_ml).is_near(stretch.low_ph, tolerance)
-    expect flask.ph(stretch.end_ml).is_near(stretch.high_ph, tolerance)
+    expect flask.ph(stretch.start_ml).is_near(stretch.low_ph, promised)
+    expect flask.ph(stretch.end_ml).is_near(stretch.high_ph, promised)
   }
 
   // The model's slope is a difference of two close volumes, so it's only good to a few digits.
@@ -170,7 +175,7 @@ fn sightings(flask: Flask) -> List<(F64, Size?)> {
 test "acetic acid's endpoint is alkaline" {
   experiment = prepared(vinegar)
   [endpoint] = experiment.all_endpoints() else panic("expected one endpoint")
-  expect endpoint.pka == 4.76 and endpoint.ph.is_near(8.7295372, tolerance)
+  expect endpoint.pka == 4.76 and endpoint.ph.is_near(8.7295372, promised)
 }
 
 test "phosphoric acid shows two of its three endpoints" {

@@ -10,6 +10,9 @@
 
 enum { MAX_ACIDS = 6, MAX_PKAS = 8, THREADS = 4 };
 
+// The tolerance that README.md states. It's written out, so that it can't drift with the library's.
+static const double promised = 1e-6;
+
 static void expect(bool is_true, const char *condition, int line) {
   if (is_true) return;
   fprintf(stderr, "check.c:%d: failed: %s\n", line, condition);
@@ -68,14 +71,14 @@ static long double net_charge(const titration_Setup *setup, long double volume_m
 static void check_point(const titration_Setup *setup, const titration_Experiment *experiment,
                         double volume_ml) {
   Results results = fill(experiment, &volume_ml, 1);
-  EXPECT(net_charge(setup, volume_ml, results.ph[0] - titration_tolerance) > 0);
-  EXPECT(net_charge(setup, volume_ml, results.ph[0] + titration_tolerance) < 0);
+  EXPECT(net_charge(setup, volume_ml, results.ph[0] - promised) > 0);
+  EXPECT(net_charge(setup, volume_ml, results.ph[0] + promised) < 0);
 
   const double *share = results.shares;
   for (size_t i = 0; i < setup->acids.size; i++) {
     double sum = 0;
     for (size_t form = 0; form <= setup->acids.data[i].pkas.size; form++) sum += *share++;
-    EXPECT(fabs(sum - 1) <= titration_tolerance);
+    EXPECT(fabs(sum - 1) <= promised);
   }
   free_results(results);
 }
@@ -180,6 +183,7 @@ static void test_a_refusal_names_the_acid(void) {
 }
 
 int main(void) {
+  EXPECT(titration_tolerance == promised);
   srand48(1);
   test_random_mixtures(0.1);
   test_random_mixtures(8);
