@@ -16,6 +16,8 @@ pub type Experiment { curve: Curve, stretches: List<Stretch>, endpoints: List<En
 
 // Prepares an experiment. It keeps no pointer into `setup`.
 export fn Experiment.new(setup: Setup) -> Experiment fails Problem {
+  claim succeeds == setup.is_allowed()
+
   whole = setup.curve()
   steep = stretches.find(whole, setup.steep_slope)
   Experiment {

@@ -85,7 +85,7 @@ test "the most extreme numbers that are accepted still give a pH and shares" {
 }
 
 test "a number that's negative or not finite is refused" {
-  bad = each(-1.0, F64.nan(), F64.infinity())
+  bad = each(-1.0, -5e-324, F64.nan(), F64.infinity(), -F64.infinity())
   expect prepared(Flask { ..vinegar, sample_ml: bad }) fails :bad_sample_volume
   expect prepared(Flask { ..vinegar, base: bad }) fails :bad_base_concentration
   expect prepared(Flask { acids: [(0.1, [3.0]), (bad, [4.0])] }) fails :bad_acid_concentration(1)
@@ -101,9 +101,28 @@ test "an empty flask, a burette of water and an impossible strength are refused"
   expect prepared(crowded) fails :too_much_acid
 }
 
+test "a number at its limit is accepted" {
+  expect prepared(Flask { ..vinegar, sample_ml: 1e-100, base: 1e-100 }, 1e-100) succeeds
+  expect prepared(Flask { ..vinegar, sample_ml: 1e100, base: 100.0 }, 1e100) succeeds
+  expect prepared(Flask { acids: [(30.0, [1.0, 2.0]), (40.0, [3.0])] }) succeeds
+}
+
+test "a number that's one double past its limit is refused" {
+  too_small = 1e-100.nextafter(0.0)
+  scale = each(too_small, 1e100.nextafter(1e101))
+  expect prepared(Flask { ..vinegar, sample_ml: scale }) fails :bad_sample_volume
+  expect prepared(vinegar, scale) fails :bad_steep_slope
+
+  too_strong = 100.0.nextafter(101.0)
+  base = each(too_small, too_strong)
+  expect prepared(Flask { ..vinegar, base }) fails :bad_base_concentration
+  expect prepared(Flask { acids: [(too_strong / 2.0, [1.0, 2.0])] }) fails :too_much_acid
+}
+
 test "constants that are missing, not finite or falling are refused" {
   cases: List<List<F64>> = [[], [F64.nan()], [2.0, F64.infinity()], [7.1e-3, 6.3e-8]]
   expect prepared(Flask { acids: [(0.1, each(cases))] }) fails :bad_pkas(0)
+  expect prepared(Flask { acids: [(0.1, [4.0, 4.0]), (0.0, [5.0, 4.0])] }) fails :bad_pkas(1)
 }
 
 test "a call that's refused leaves the arrays alone" {

@@ -27,6 +27,9 @@ const max_scale = 1e100
 
 // Returns the curve that this describes, or fails with the first thing that's wrong with it.
 pub fn Setup.curve(self) -> Curve fails Problem {
+  claim succeeds == @is_allowed()
+  claim if succeeds { @is_described_by(result) }
+
   if not min_scale <= @sample_ml <= max_scale { fail :bad_sample_volume }
   if not min_scale <= @base_concentration <= max_concentration { fail :bad_base_concentration }
   if not min_scale <= @steep_slope <= max_scale { fail :bad_steep_slope }
@@ -36,14 +39,45 @@ pub fn Setup.curve(self) -> Curve fails Problem {
     if not are_pkas(acid.pkas) { fail :bad_pkas(at) }
   }
 
-  protons = math.exact_sum(@acids.map(acid => acid.concentration * F64(acid.pkas.size)))
-  if protons > max_concentration { fail :too_much_acid }
+  if @proton_concentration() > max_concentration { fail :too_much_acid }
 
   Curve {
     solutes: @acids.map(acid => Solute(acid)),
     sample_ml: @sample_ml,
     base_concentration: @base_concentration,
   }
+}
+
+// The limits that NOTES.md gives. They're written out, so that they can't drift with the constants.
+pub spec fn Setup.is_allowed(self) -> Bool {
+  1e-100 <= @sample_ml <= 1e100
+    and 1e-100 <= @base_concentration <= 100.0
+    and 1e-100 <= @steep_slope <= 1e100
+    and (every acid in @acids { is_acid(acid) })
+    and not @proton_concentration() > 100.0
+}
+
+spec fn is_acid(acid: Acid) -> Bool {
+  0.0 <= acid.concentration < F64.infinity()
+    and acid.pkas.size >= 1
+    and (every pka in acid.pkas { -F64.infinity() < pka < F64.infinity() })
+    and every k in 1..acid.pkas.size { acid.pkas[k - 1] <= acid.pkas[k] }
+}
+
+// Whether a curve has this flask and burette, with each acid in its place.
+spec fn Setup.is_described_by(self, curve: Curve) -> Bool {
+  curve.sample_ml == @sample_ml
+    and curve.base_concentration == @base_concentration
+    and curve.solutes.size == @acids.size
+    and every at, acid in @acids {
+      curve.solutes[at].concentration == acid.concentration
+        and curve.solutes[at].kas.size == acid.pkas.size
+    }
+}
+
+// Returns the mol/L of protons that the acids have between them.
+fn Setup.proton_concentration(self) -> F64 {
+  math.exact_sum(@acids.map(acid => acid.concentration * F64(acid.pkas.size)))
 }
 
 pub fn is_amount(number: F64) -> Bool { number.is_finite() and number >= 0.0 }

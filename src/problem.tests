@@ -1,0 +1,15 @@
+fn shown(problem: Problem) -> Text { "{problem}" }
+
+test shown {
+  :bad_sample_volume         => "sample_ml must be from 1e-100 to 1e100"
+  :bad_base_concentration    => "base_concentration must be from 1e-100 to 100 mol/L"
+  :bad_steep_slope           => "steep_slope must be from 1e-100 to 1e100 pH per mL"
+  :bad_acid_concentration(2) => "acids[2].concentration must be finite, and 0 or more"
+  :bad_pkas(2)               => "acids[2].pkas must be one or more finite numbers, from the lowest up"
+  :too_much_acid             => "the acids must have at most 100 mol/L of protons between them"
+  :bad_volume(2)             => "volumes_ml[2] must be finite, and 0 or more"
+  :wrong_ph_size(3)          => "ph must have a size of 3"
+  :wrong_shares_size(6)      => "shares must have a size of 6"
+  :wrong_is_steep_size(3)    => "is_steep must have a size of 3"
+  :bad_dye                   => "a dye must have a finite range, with low_ph at most high_ph"
+}
