@@ -13,10 +13,15 @@ export const tolerance = 1e-6
 
 // A flask and a burette whose numbers have been checked. It never changes once it's made.
 pub type Experiment { curve: Curve, stretches: List<Stretch>, endpoints: List<Endpoint> }
+  claim every endpoint in @endpoints { endpoint.is_in_its_stretch(@stretches) }
 
 // Prepares an experiment. It keeps no pointer into `setup`.
 export fn Experiment.new(setup: Setup) -> Experiment fails Problem {
   claim succeeds == setup.is_allowed()
+  claim if succeeds { endpoints.are_all_listed(result.endpoints, setup.acids) }
+  claim if succeeds {
+    every endpoint in result.endpoints { endpoint.is_seen_rightly(setup.acids, result.stretches) }
+  }
 
   whole = setup.curve()
   steep = stretches.find(whole, setup.steep_slope)

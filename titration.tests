@@ -221,6 +221,30 @@ test "a trace of acid doesn't borrow another's jump" {
   expect sightings(Flask { acids: [(0.1, [-7.0]), (1e-4, [16.0])] }) == [(25.0, 0), (25.025, none)]
 }
 
+test "an endpoint isn't seen if the next acid has already reacted there" {
+  // Both lie in the one jump, but at the first the pH is about 4.3, which is past the trace's pKa.
+  flask = Flask { acids: [(0.1, [-7.0]), (1e-4, [2.0])] }
+  expect prepared(flask).points([25.0])[0].is_steep
+  expect sightings(flask) == [(25.0, none), (25.025, 0)]
+}
+
+test "the endpoints are where the model has them" (recipe: Recipe, power: u8) {
+  flask = recipe.flask()
+  experiment = prepared(flask, 10.0.powi(Int(power % 5) - 2))
+  found = experiment.all_endpoints()
+  expect found.map(endpoint => endpoint.pka) == flask.different_pkas()
+
+  for at, endpoint in found {
+    expect (endpoint.volume_ml / flask.equivalent_ml(endpoint.pka)).is_near(1.0, 1e-12)
+    expect endpoint.ph.is_near(flask.ph(endpoint.volume_ml), promised)
+    expect at == 0 or found[at - 1].volume_ml <= endpoint.volume_ml
+    if endpoint.stretch is some(shown_by) {
+      stretch = experiment.steep_stretches()[shown_by]
+      expect stretch.low_ph - promised <= endpoint.ph <= stretch.high_ph + promised
+    }
+  }
+}
+
 const methyl_orange = Dye { low_ph: 3.1, high_ph: 4.4 }
 const bromothymol_blue = Dye { low_ph: 6.0, high_ph: 7.6 }
 const phenolphthalein = Dye { low_ph: 8.2, high_ph: 10.0 }

@@ -42,6 +42,18 @@ fn Flask.volume_ml(self, ph: F64) -> F64 {
   far_ml * near / (near - far)
 }
 
+// Returns each pKa in the flask once, from the lowest up.
+pub fn Flask.different_pkas(self) -> List<F64> {
+  var pkas = @acids.flat_map(acid => acid.1).sorted_by(pka => pka)
+  pkas.dedup()
+  pkas
+}
+
+// Returns the mL of base that match every proton whose pKa is at most this one.
+pub fn Flask.equivalent_ml(self, highest_pka: F64) -> F64 {
+  @acids.sum(acid => acid.0 * F64(acid.1.count(pka => pka <= highest_pka))) * @sample_ml / @base
+}
+
 // A flask in whole numbers, for a test to generate. Most generated floats would be refused.
 pub data Recipe { acids: List<Ingredient>, sample: Level, base: Level } where acids.size <= 4
 pub data Ingredient { level: Level, pka_tenths: List<PkaTenths> } where 1 <= pka_tenths.size <= 6
