@@ -30,6 +30,6 @@ SPEC.md is a brief, so these were decided without the owner.
   none may pass 1e100, so that no result overflows.
 - An acid's pKas may tie, but are refused if they fall, since they're then most likely Kas.
 - Protons with the same pKa share one endpoint, and an acid at a concentration of 0 has none.
-- An endpoint can be seen if it lies in a steep stretch, and its pH is above its own pKa and below the
-  mixture's next one. Two endpoints that are a few drops apart may share a stretch.
+- An endpoint can be seen if it lies in a steep stretch, and its pH is at or above its own pKa and
+  below the mixture's next one. Two endpoints that are a few drops apart may share a stretch.
 - A stretch includes both of its ends, and a dye's range may be a single pH.

@@ -228,6 +228,12 @@ test "an endpoint isn't seen if the next acid has already reacted there" {
   expect sightings(flask) == [(25.0, none), (25.025, 0)]
 }
 
+test "a jump still shows an endpoint when its pH ties with a trace's pKa" {
+  flask = Flask { acids: [(0.05, [-7.0]), (1e-20, [7.0])] }
+  expect prepared(flask).all_endpoints().map(endpoint => endpoint.ph) == [7.0, 7.0]
+  expect sightings(flask) == [(12.5, none), (12.5, 0)]
+}
+
 test "the endpoints are where the model has them" (recipe: Recipe, power: u8) {
   flask = recipe.flask()
   experiment = prepared(flask, 10.0.powi(Int(power % 5) - 2))

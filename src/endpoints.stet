@@ -48,8 +48,9 @@ pub fn find(acids: [Acid], curve: Curve, stretches: [Stretch]) -> List<Endpoint>
     ph = curve.ph_at(volume_ml)
 
     // A trace of acid can have its endpoint inside another acid's jump without reacting there. So
-    // most of these protons must be gone, and most of the next must remain.
-    is_distinct = proton.pka < ph < next_pka
+    // most of these protons must be gone, and most of the next must remain. A pH is rounded down,
+    // so one that ties with a pKa counts as past it.
+    is_distinct = proton.pka <= ph < next_pka
     prove has_pka(acids, proton.pka)
     prove if at + 1 < protons.size { has_pka(acids, next_pka) and proton.pka < next_pka }
     prove every other in protons { other.pka <= proton.pka or next_pka <= other.pka }
@@ -97,9 +98,9 @@ pub spec fn Endpoint.is_seen_rightly(self, acids: [Acid], stretches: [Stretch]) 
   (@stretch is not none) == (is_steep and stands_apart(acids, @pka, @ph))
 }
 
-// Whether a pH is above this pKa, and below every higher one in the flask.
+// Whether a pH is at or above this pKa, and below every higher one in the flask.
 spec fn stands_apart(acids: [Acid], pka: F64, ph: F64) -> Bool {
-  pka < ph and every acid in acids {
+  pka <= ph and every acid in acids {
     acid.concentration == 0.0 or every other in acid.pkas { other <= pka or ph < other }
   }
 }

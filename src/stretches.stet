@@ -13,8 +13,17 @@ pub fn Stretch.has_volume(self, volume_ml: F64) -> Bool { @start_ml <= volume_ml
 // its slope barely differs from the caller's limit.
 const scan_step = ticks.per_ph / 1000
 
+// The 0.001 pH that README.md promises. The claims use this, so that they can't drift with the
+// step.
+const resolution = 1_000_000
+
 // Returns the stretches where the pH rises by at least `steep_slope` for each mL, in order.
 pub fn find(curve: Curve, steep_slope: F64) -> List<Stretch> {
+  claim are_in_order(result)
+  claim every stretch in result { stretch.is_steep(curve, steep_slope) }
+  claim are_all_listed(result, curve, steep_slope)
+
+  proof ticks.to_ph_always_rises()
   first = curve.tick_at(0.0)
   last = curve.tick_at(F64.max_value())
   runs(first, last, tick => curve.slope_at(tick) >= steep_slope).map(((low, high)) => Stretch {
@@ -26,11 +35,86 @@ pub fn find(curve: Curve, steep_slope: F64) -> List<Stretch> {
   })
 }
 
+// Whether each stretch rises, and ends at a lower pH than any later one starts.
+pub spec fn are_in_order(stretches: [Stretch]) -> Bool {
+  every at, stretch in stretches {
+    stretch.low_ph < stretch.high_ph and every k in 0..at { stretches[k].high_ph < stretch.low_ph }
+  }
+}
+
+// Whether a stretch ends just where the curve stops being steep, and hides no wide gap.
+pub spec fn Stretch.is_steep(self, curve: Curve, steep_slope: F64) -> Bool {
+  first = curve.tick_at(0.0)
+  last = curve.tick_at(F64.max_value())
+  any run: (Tick, Tick) {
+    @low_ph == ticks.to_ph(run.0)
+      and @high_ph == ticks.to_ph(run.1)
+      and identical(@start_ml, if run.0 == first { 0.0 } else { curve.volume_at(run.0) })
+      and identical(@end_ml, curve.volume_at(run.1))
+      and is_run(run, first, last, tick => curve.slope_at(tick) >= steep_slope)
+      and has_no_wide_gap(run, tick => curve.slope_at(tick) >= steep_slope)
+  }
+}
+
+// Whether each 0.001 pH of the curve that's steep throughout lies within one of the stretches.
+pub spec fn are_all_listed(stretches: [Stretch], curve: Curve, steep_slope: F64) -> Bool {
+  every from in curve.tick_at(0.0)..=curve.tick_at(F64.max_value()) - resolution {
+    if holds_widely(from, tick => curve.slope_at(tick) >= steep_slope) {
+      any stretch in stretches {
+        stretch.low_ph <= ticks.to_ph(from) and ticks.to_ph(from + resolution) <= stretch.high_ph
+      }
+    }
+  }
+}
+
 // Returns the first and last tick of each run of two or more where `holds` is true.
 fn runs(first: Tick, last: Tick, holds: pure fn(Tick) -> Bool) -> List<(Tick, Tick)> {
+  claim every run in result { run.0 < run.1 and is_run(run, first, last, holds) }
+  claim are_apart(result)
+  claim every run in result { has_no_wide_gap(run, holds) } by {
+    prove every tick in run.0..=run.1 - resolution { holds(next_scanned(first, tick)) }
+  }
+
+  claim every tick in first..=last - resolution {
+    if holds_widely(tick, holds) {
+      any run in result { run.0 <= tick and tick + resolution <= run.1 }
+    }
+  } by {
+    if holds_widely(tick, holds) {
+      scanned = next_scanned(first, tick)
+      prove first <= scanned < last
+      prove holds(scanned) and holds(scanned + 1)
+      prove is_covered(result, scanned)
+      if result.first_where(run => run.0 <= scanned <= run.1) is some(run) {
+        prove is_run(run, first, last, holds)
+        prove run.0 <= tick
+        prove tick + resolution <= run.1
+      }
+    }
+  }
+
   var found = List<(Tick, Tick)>()
   var start: Tick? = if holds(first) { first } else { none }
-  for from in first..last by scan_step {
+  var from = first
+  while from < last {
+    invariant first <= from <= max(first, last)
+    invariant from == last or (from - first) % scan_step == 0
+    invariant (start is not none) == holds(from)
+    invariant if start is some(low) {
+      first <= low <= from and holds(low) and (low == first or not holds(low - 1))
+    }
+
+    invariant every run in found {
+      is_run(run, first, last, holds) and run.1 < (start else from)
+    }
+
+    invariant are_apart(found)
+    invariant every tick in first..=from {
+      if (tick - first) % scan_step == 0 {
+        holds(tick) == (is_covered(found, tick) or (start is some(low) and low <= tick))
+      }
+    }
+
     to = min(from + scan_step, last)
     match (start, holds(to)) {
       (none, true) => start = ticks.last_where(from, to, tick => not holds(tick)) + 1
@@ -40,8 +124,47 @@ fn runs(first: Tick, last: Tick, holds: pure fn(Tick) -> Bool) -> List<(Tick, Ti
       }
       else => {}
     }
+
+    from = to
   }
 
   if start is some(low) { found.push((low, last)) }
   found.filter(((low, high)) => low < high)
+}
+
+// Whether `holds` is true at both ends of a run, and false just outside them.
+spec fn is_run(run: (Tick, Tick), first: Tick, last: Tick, holds: pure fn(Tick) -> Bool) -> Bool {
+  (low, high) = run
+  first <= low <= high <= last
+    and holds(low)
+    and holds(high)
+    and (low == first or not holds(low - 1))
+    and (high == last or not holds(high + 1))
+}
+
+spec fn are_apart(found: [(Tick, Tick)]) -> Bool {
+  every later in 0..found.size {
+    every k in 0..later { found[k].1 < found[later].0 }
+  }
+}
+
+spec fn is_covered(found: [(Tick, Tick)], tick: Int) -> Bool {
+  any run in found { run.0 <= tick <= run.1 }
+}
+
+spec fn has_no_wide_gap(run: (Tick, Tick), holds: pure fn(Tick) -> Bool) -> Bool {
+  every from in run.0..=run.1 - resolution {
+    any tick in from..from + resolution { holds(tick) }
+  }
+}
+
+spec fn holds_widely(from: Tick, holds: pure fn(Tick) -> Bool) -> Bool {
+  from + resolution <= ticks.highest and every tick in from..=from + resolution { holds(tick) }
+}
+
+// The first tick from this one on that the scan stops at.
+spec fn next_scanned(first: Int, tick: Int) -> Int {
+  claim tick <= result < tick + scan_step and (result - first) % scan_step == 0
+
+  first + (tick - first).ceil_div(scan_step) * scan_step
 }

@@ -45,3 +45,27 @@ pub spec fn bisected(low: Tick, high: Tick, holds: pure fn(Tick) -> Bool) -> Tic
 pub proof fn to_ph_keeps_order(low: Tick, high: Tick) {
   claim if low <= high { to_ph(low) <= to_ph(high) }
 }
+
+// No two ticks round to the same pH.
+pub proof fn to_ph_always_rises() {
+  claim every low: Tick {
+    every high: Tick {
+      if low < high { to_ph(low) < to_ph(high) }
+    }
+  } by {
+    if low < high {
+      next_tick_is_higher(low)
+      to_ph_keeps_order(low + 1, high)
+    }
+  }
+}
+
+proof fn next_tick_is_higher(tick: Tick) {
+  require tick < highest
+
+  claim to_ph(tick) < to_ph(tick + 1)
+
+  prove -3e9 <= F64(tick) <= 17e9 and -3e9 <= F64(tick + 1) <= 17e9
+  prove F64(tick + 1) - F64(tick) >= 0.5
+  prove to_ph(tick + 1) - to_ph(tick) >= 1e-10
+}
