@@ -13,14 +13,29 @@ export const tolerance = 1e-6
 
 // A flask and a burette whose numbers have been checked. It never changes once it's made.
 pub type Experiment { curve: Curve, stretches: List<Stretch>, endpoints: List<Endpoint> }
+  claim stretches.are_in_order(@stretches)
   claim every endpoint in @endpoints { endpoint.is_in_its_stretch(@stretches) }
 
 // Prepares an experiment. It keeps no pointer into `setup`.
 export fn Experiment.new(setup: Setup) -> Experiment fails Problem {
   claim succeeds == setup.is_allowed()
-  claim if succeeds { endpoints.are_all_listed(result.endpoints, setup.acids) }
+  claim if succeeds { setup.is_described_by(result.curve) }
   claim if succeeds {
-    every endpoint in result.endpoints { endpoint.is_seen_rightly(setup.acids, result.stretches) }
+    stretches.are_all_listed(result.steep_stretches(), result.curve, setup.steep_slope)
+  }
+
+  claim if succeeds {
+    every stretch in result.steep_stretches() { stretch.is_steep(result.curve, setup.steep_slope) }
+  }
+
+  claim if succeeds {
+    endpoints.are_all_listed(result.all_endpoints(), setup.acids)
+  }
+
+  claim if succeeds {
+    every endpoint in result.all_endpoints() {
+      endpoint.is_seen_rightly(setup.acids, result.steep_stretches())
+    }
   }
 
   whole = setup.curve()
@@ -99,6 +114,12 @@ spec fn Experiment.is_in_stretch(self, volume_ml: F64) -> Bool {
 export fn Experiment.judge(self, dye: Dye) -> Verdict fails Problem {
   claim succeeds == (-F64.infinity() < dye.low_ph <= dye.high_ph < F64.infinity())
   claim if succeeds { @is_fair(dye, result) }
+
+  // Stretches don't overlap, so no other one could have made a dye useful.
+  claim if succeeds {
+    (result is :recommended(_))
+      == any at in 0..@steep_stretches().size { @changes_within(dye, at) and @shows_endpoint(at) }
+  }
 
   if not dye.is_valid() { fail :bad_dye }
   dye.verdict(@stretches, @endpoints)

@@ -184,6 +184,21 @@ test "the stretches are where the model's curve is steep" (recipe: Recipe, power
   }
 }
 
+test "the stretches are apart in volume, and end where the model's slope meets the limit" (
+  recipe: Recipe,
+  power: u8,
+) {
+  flask = recipe.flask()
+  limit = 10.0.powi(Int(power % 5) - 2)
+  found = prepared(flask, limit).stretches
+  for at, stretch in found {
+    expect 0.0 <= stretch.start_ml < stretch.end_ml
+    expect at == 0 or found[at - 1].end_ml < stretch.start_ml
+    expect stretch.start_ml == 0.0 or (flask.slope(stretch.low_ph) / limit).is_near(1.0, 0.001)
+    expect (flask.slope(stretch.high_ph) / limit).is_near(1.0, 0.001)
+  }
+}
+
 // Returns each endpoint's volume, and the stretch that shows it.
 fn sightings(flask: Flask) -> List<(F64, Size?)> {
   prepared(flask)
@@ -271,6 +286,10 @@ test "a dye may fill a stretch, but not overhang it at all" {
   expect experiment.verdicts([Dye { low_ph, high_ph }]) == [:recommended(0)]
   expect experiment.verdicts([Dye { low_ph: low_ph.nextafter(0.0), high_ph }]) == [:not_steep]
   expect experiment.verdicts([Dye { low_ph, high_ph: high_ph.nextafter(14.0) }]) == [:not_steep]
+}
+
+test "a dye's range may be a single pH" {
+  expect prepared(vinegar).judge(Dye { low_ph: 9.0, high_ph: 9.0 }) == :recommended(0)
 }
 
 test "a dye with an end in each of two stretches isn't recommended" {

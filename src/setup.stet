@@ -65,7 +65,7 @@ spec fn is_acid(acid: Acid) -> Bool {
 }
 
 // Whether a curve has this flask and burette, with each acid in its place.
-spec fn Setup.is_described_by(self, curve: Curve) -> Bool {
+pub spec fn Setup.is_described_by(self, curve: Curve) -> Bool {
   curve.sample_ml == @sample_ml
     and curve.base_concentration == @base_concentration
     and curve.solutes.size == @acids.size

@@ -68,11 +68,15 @@ static long double net_charge(const titration_Setup *setup, long double volume_m
   return powl(10, -ph) - powl(10, ph - 14) + moles / (setup->sample_ml + volume_ml);
 }
 
+static bool balances(const titration_Setup *setup, double volume_ml, double ph) {
+  return net_charge(setup, volume_ml, ph - promised) > 0 &&
+         net_charge(setup, volume_ml, ph + promised) < 0;
+}
+
 static void check_point(const titration_Setup *setup, const titration_Experiment *experiment,
                         double volume_ml) {
   Results results = fill(experiment, &volume_ml, 1);
-  EXPECT(net_charge(setup, volume_ml, results.ph[0] - promised) > 0);
-  EXPECT(net_charge(setup, volume_ml, results.ph[0] + promised) < 0);
+  EXPECT(balances(setup, volume_ml, results.ph[0]));
 
   const double *share = results.shares;
   for (size_t i = 0; i < setup->acids.size; i++) {
@@ -100,6 +104,9 @@ static void check_curve(const titration_Setup *setup) {
     titration_Stretch stretch = stretches.data[i];
     EXPECT(0 <= stretch.start_ml && stretch.start_ml <= stretch.end_ml && isfinite(stretch.end_ml));
     EXPECT(i == 0 || stretches.data[i - 1].high_ph < stretch.low_ph);
+    EXPECT(i == 0 || stretches.data[i - 1].end_ml < stretch.start_ml);
+    EXPECT(balances(setup, stretch.start_ml, stretch.low_ph));
+    EXPECT(balances(setup, stretch.end_ml, stretch.high_ph));
   }
   titration_drop_Experiment(&experiment);
 }
