@@ -23,21 +23,44 @@ pub fn Solute.form_count(self) -> Int { @kas.size + 1 }
 // Returns the share of each form, when hydrogen ions are at `hydrogen` mol/L.
 pub fn Solute.shares(self, hydrogen: F64) -> List<F64> {
   claim result.size == @form_count()
+  claim are_fractions(result)
   claim sums_to_one(result)
 
   // The textbook formula multiplies all the constants, and can overflow. This works outward from
   // the commonest form instead, so that each amount is at most the one before it.
   commonest = @kas.count(ka => ka > hydrogen)
   var amounts = List.filled(@form_count(), 1.0)
-  for k in commonest..@kas.size { amounts[k + 1] = amounts[k] * (@kas[k] / hydrogen) }
-  for k in reverse 0..commonest { amounts[k] = amounts[k + 1] * (hydrogen / @kas[k]) }
+  for k in commonest..@kas.size {
+    invariant are_fractions(amounts) and amounts[commonest] == 1.0
+
+    amounts[k + 1] = amounts[k] * ratio(@kas[k], hydrogen)
+  }
+
+  for k in reverse 0..commonest {
+    invariant are_fractions(amounts) and amounts[commonest] == 1.0
+
+    amounts[k] = amounts[k + 1] * ratio(hydrogen, @kas[k])
+  }
 
   normalized(amounts)
 }
 
-// The bound on rounding grows with each form, so this only speaks of acids with up to 1,000.
+// Returns how common a form is beside its neighbor on the way to the commonest. Rounding can swap
+// two Kas that are all but equal, so numbers that are out of order count as a tie.
+fn ratio(lesser: F64, greater: F64) -> F64 {
+  claim 0.0 <= result <= 1.0
+
+  // Neither is ever negative, but they come from `pow`, which the prover can't follow.
+  if 0.0 <= lesser < greater { lesser / greater } else { 1.0 }
+}
+
+pub spec fn are_fractions(numbers: [F64]) -> Bool {
+  every number in numbers { 0.0 <= number <= 1.0 }
+}
+
+// The bound on rounding grows with each form, so this only speaks of acids with up to 100 million.
 pub spec fn sums_to_one(shares: [F64]) -> Bool {
-  shares.size > 1000 or (added(shares) - 1.0).abs() <= 1e-6
+  shares.size > 100_000_000 or (added(shares) - 1.0).abs() <= 1e-6
 }
 
 // The sum that a caller's own loop gives, with its rounding.
@@ -48,41 +71,59 @@ spec fn added(numbers: [F64]) -> F64 {
 
 // Turns amounts that are relative to the commonest form into shares of the whole.
 fn normalized(amounts: [F64]) -> List<F64> {
-  // Rounding can swap two Kas that are all but equal, so an amount may be a hair over 1.
-  require every amount in amounts { 0.0 <= amount <= 1.5 }
-  require any amount in amounts { amount == 1.0 }
+  proved require are_fractions(amounts)
+  proved require any amount in amounts { amount == 1.0 }
 
   claim result.size == amounts.size
+  claim are_fractions(result)
   claim sums_to_one(result)
 
-  spec is_few = amounts.size <= 1000
+  spec is_few = amounts.size <= 100_000_000
   var total = 0.0
   for at, amount in amounts {
     invariant identical(total, added(amounts[..at]))
-    invariant if is_few { 0.0 <= total <= 2.0 * F64(at) }
-    invariant if is_few {
-      every k in 0..at { amounts[k] <= total }
-    }
+    invariant 0.0 <= total
+    invariant if is_few { total <= 2.0 * F64(at) }
+    invariant every k in 0..at { amounts[k] <= total }
+    invariant every k in 0..=at { 0.0 <= added(amounts[..k]) <= total }
 
     total += amount
   }
 
-  prove if is_few { 1.0 <= total <= 2000.0 }
+  prove 1.0 <= total
+  prove if is_few { total <= 2e8 }
   var shares = List<F64>()
-  spec var part = 0.0
-  spec var sum = 0.0
   for at, amount in amounts {
-    invariant identical(part, added(amounts[..at])) and identical(sum, added(shares))
-    invariant if is_few { 0.0 <= part <= 2.0 * F64(at) }
-    invariant if is_few { 0.0 <= sum <= 2.0 * F64(at) }
-    invariant if is_few { (sum - part / total).abs() <= F64(at) * 1e-10 }
+    invariant are_fractions(shares)
+    invariant if is_few { keeps_pace(added(shares), added(amounts[..at]), total, at) }
+
+    prove identical(added(amounts[..at + 1]), added(amounts[..at]) + amount)
+    proof if is_few {
+      one_more_share(added(shares), added(amounts[..at]), amount, total, at)
+    }
 
     shares.push(amount / total)
-    spec part += amount
-    spec sum += amount / total
   }
 
   shares
+}
+
+// Whether `count` shares add up to their amounts' part of the total, but for rounding.
+spec fn keeps_pace(sum: F64, part: F64, total: F64, count: Size) -> Bool {
+  0.0 <= sum <= 2.0 and (sum - part / total).abs() <= F64(count) * 9e-15
+}
+
+proof fn one_more_share(sum: F64, part: F64, amount: F64, total: F64, count: Size) {
+  require count < 100_000_000, 1.0 <= total <= 2e8
+  require 0.0 <= amount <= 1.0, 0.0 <= part <= total, part + amount <= total
+  require keeps_pace(sum, part, total, count)
+
+  claim keeps_pace(sum + amount / total, part + amount, total, count + 1)
+
+  prove 0.0 <= part / total <= 1.0
+  prove 0.0 <= amount / total <= 1.0
+  prove 0.0 <= (part + amount) / total <= 1.0
+  prove (part / total + amount / total - (part + amount) / total).abs() <= 2e-15
 }
 
 // Returns the moles of protons that a liter of the sample has lost from this acid.

@@ -26,6 +26,18 @@ test "an acid with hundreds of protons doesn't overflow" {
   expect shares[400].is_near(1.0, 1e-9) and shares[0] == 0.0
 }
 
+test "Kas that rounding has swapped still give even shares" {
+  hydrogen = 1e-7
+  solute = Solute { concentration: 0.1, kas: [hydrogen.nextafter(0.0), hydrogen.nextafter(1.0)] }
+  expect are_near(solute.shares(hydrogen), [1.0 / 3.0; 3])
+}
+
+test "a million forms that are equally common sum to one" {
+  shares = shares_at(List.filled(999_999, 7.0), 7.0)
+  expect shares.all(share => share == 1e-6)
+  expect shares.sum().is_near(1.0, 1e-9)
+}
+
 test "shares sum to one" (hundredths: List<i16>, level: u8) {
   shares = shares_at(hundredths.sorted().map(n => F64(n) / 100.0), F64(level) / 13.0 - 3.0)
   expect shares.sum().is_near(1.0, 1e-12)

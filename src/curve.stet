@@ -59,6 +59,7 @@ pub fn Curve.form_count(self) -> Int { @solutes.sum(solute => solute.form_count(
 // Returns the shares of each acid's forms, one acid after another.
 pub fn Curve.shares_at(self, ph: F64) -> List<F64> {
   claim result.size == forms_before(@solutes, @solutes.size)
+  claim acid.are_fractions(result)
   claim every at in 0..@solutes.size { is_whole(result, @solutes, at) }
 
   hydrogen = from_p_scale(ph)
