@@ -1,5 +1,9 @@
 // Titration curves for a mixture of acids and a strong base, for a program in C to display.
 
+// A panic would abort the lecture, and an endless loop would hang it.
+must only panic explicitly
+must terminate
+
 import ./src/curve { Curve }
 import ./src/dyes { Dye, Verdict }
 import ./src/endpoints { Endpoint }
@@ -18,6 +22,7 @@ pub type Experiment { curve: Curve, stretches: List<Stretch>, endpoints: List<En
 
 // Prepares an experiment. It keeps no pointer into `setup`.
 export fn Experiment.new(setup: Setup) -> Experiment fails Problem {
+  claim never panics
   claim succeeds == setup.is_allowed()
   claim if succeeds { setup.is_described_by(result.curve) }
   claim if succeeds {
@@ -66,6 +71,7 @@ export fn Experiment.fill(
   edit shares: [F64],
   edit is_steep: [Bool],
 ) fails Problem {
+  claim never panics except [curve.too_many_forms]
   claim succeeds
     == (volumes_ml.all(volume => volume.is_finite() and volume >= 0.0)
       and ph.size == volumes_ml.size
@@ -92,9 +98,10 @@ export fn Experiment.fill(
   }
 
   width = @form_count()
+  cells = volumes_ml.size.saturating_mul(width)  // No array is as large as the largest Int.
   if volumes_ml.find_where(volume => not is_amount(volume)) is some(at) { fail :bad_volume(at) }
   if ph.size != volumes_ml.size { fail :wrong_ph_size(volumes_ml.size) }
-  if shares.size != volumes_ml.size * width { fail :wrong_shares_size(volumes_ml.size * width) }
+  if shares.size != cells { fail :wrong_shares_size(cells) }
   if is_steep.size != volumes_ml.size { fail :wrong_is_steep_size(volumes_ml.size) }
 
   for at, volume_ml in volumes_ml {
@@ -112,6 +119,7 @@ spec fn Experiment.is_in_stretch(self, volume_ml: F64) -> Bool {
 
 // Says whether a dye changes color within a steep stretch, and whether that shows an endpoint.
 export fn Experiment.judge(self, dye: Dye) -> Verdict fails Problem {
+  claim never panics
   claim succeeds == (-F64.infinity() < dye.low_ph <= dye.high_ph < F64.infinity())
   claim if succeeds { @is_fair(dye, result) }
 

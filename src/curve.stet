@@ -54,7 +54,20 @@ pub fn Curve.slope_at(self, tick: Tick) -> F64 {
   (@base_concentration - (hydroxide - hydrogen)) / (ln_10 * (by_acids + by_water))
 }
 
-pub fn Curve.form_count(self) -> Int { @solutes.sum(solute => solute.form_count()) }
+pub fn Curve.form_count(self) -> Int {
+  claim result == forms_before(@solutes, @solutes.size)
+
+  var count = 0
+  for at, solute in @solutes {
+    invariant count == forms_before(@solutes, at)
+
+    count = count.checked_add(solute.form_count()) else too_many_forms()
+  }
+
+  count
+}
+
+pub fn too_many_forms() -> never { panic("no memory can hold the constants of 2^63 forms") }
 
 // Returns the shares of each acid's forms, one acid after another.
 pub fn Curve.shares_at(self, ph: F64) -> List<F64> {

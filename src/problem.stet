@@ -20,6 +20,8 @@ pub Problem is Shown {
 
 // Says what's wrong, in words to show to the lecturer.
 export fn Problem.message(self) -> Text {
+  claim never panics
+
   match self {
     :bad_sample_volume => "sample_ml must be from 1e-100 to 1e100"
     :bad_base_concentration => "base_concentration must be from 1e-100 to 100 mol/L"
