@@ -32,9 +32,14 @@ typedef struct {
   bool *is_steep;
 } Results;
 
+// A caller needn't clear its arrays, so they may hold NaNs, and bytes that aren't valid bools.
+static void *garbage(size_t size) { return memset(malloc(size + 1), 0xff, size); }
+
 static Results fill(const titration_Experiment *experiment, const double *volumes_ml, size_t count) {
   size_t cells = count * titration_Experiment_form_count(experiment);
-  Results results = {malloc(count * sizeof(double)), malloc(cells * sizeof(double)), malloc(count)};
+  Results results = {
+    garbage(count * sizeof(double)), garbage(cells * sizeof(double)), garbage(count),
+  };
   titration_NothingOrProblem filled = titration_Experiment_fill(
     experiment, (titration_F64Slice){volumes_ml, count},
     (titration_MutableF64Slice){results.ph, count},
@@ -135,6 +140,21 @@ static void test_random_mixtures(double decades) {
   }
 }
 
+// Random mixtures never land on a limit itself, so this tries each combination of them.
+static void test_the_limits(void) {
+  const double scales[] = {1e-100, 1e100}, bases[] = {1e-100, 100};
+  const double concentrations[] = {5e-324, 100}, pkas[] = {-300, 4.76, 7, 300};
+  for (int i = 0; i < 64; i++) {
+    titration_Acid acid = {.concentration = concentrations[i % 2], .pkas = {&pkas[i / 2 % 4], 1}};
+    check_curve(&(titration_Setup){
+      .acids = {&acid, 1},
+      .sample_ml = scales[i / 8 % 2],
+      .base_concentration = bases[i / 16 % 2],
+      .steep_slope = scales[i / 32],
+    });
+  }
+}
+
 static const double acetic_pka = 4.76;
 static const titration_Acid acetic = {.concentration = 0.1, .pkas = {&acetic_pka, 1}};
 static const titration_Setup vinegar = {
@@ -189,13 +209,32 @@ static void test_a_refusal_names_the_acid(void) {
   titration_drop_Text(&message);
 }
 
+static void test_a_refused_fill_leaves_every_byte(void) {
+  titration_Experiment experiment = prepare(&vinegar);
+  struct { double ph[2], shares[4]; bool is_steep[2]; } arrays, before;
+  memset(&arrays, 0xab, sizeof arrays);
+  memcpy(&before, &arrays, sizeof arrays);
+
+  double volumes_ml[] = {1, NAN};
+  titration_NothingOrProblem filled = titration_Experiment_fill(
+    &experiment, (titration_F64Slice){volumes_ml, 2}, (titration_MutableF64Slice){arrays.ph, 2},
+    (titration_MutableF64Slice){arrays.shares, 4},
+    (titration_MutableBoolSlice){arrays.is_steep, 2});
+  EXPECT(filled.kind == titration_NothingOrProblem_failed);
+  EXPECT(filled.failed.kind == titration_Problem_bad_volume && filled.failed.bad_volume == 1);
+  EXPECT(memcmp(&before, &arrays, sizeof arrays) == 0);
+  titration_drop_Experiment(&experiment);
+}
+
 int main(void) {
   EXPECT(titration_tolerance == promised);
   srand48(1);
   test_random_mixtures(0.1);
   test_random_mixtures(8);
   test_random_mixtures(100);
+  test_the_limits();
   test_a_million_volumes_on_threads();
   test_empty_arrays_may_be_null();
   test_a_refusal_names_the_acid();
+  test_a_refused_fill_leaves_every_byte();
 }
