@@ -49,6 +49,24 @@ test "an acid that's split into thousands has the same pH at its endpoint" {
   expect passes_through(Flask { acids, base: 50.0 }, (25.0, 7.0000005))
 }
 
+test "the slope of hydrochloric and phosphoric acids is right to ten digits" {
+  curve = curve_of(Flask { acids: [(0.05, [-7.0]), (0.1, [2.15, 7.2, 12.35])] })
+  (ph, slope) = each(
+    (2, 0.0458532215827),
+    (5, 2.20201983545),
+    (7, 0.0732292723658),
+    (10, 1.82418850973),
+    (12, 0.0245580114166),
+  )
+  expect (curve.slope_at(ph * ticks.per_ph) / slope).is_near(1.0, 1e-10)
+}
+
+test "no volume reaches a pH above the base's own, and the curve is flat there" {
+  curve = curve_of(Flask { acids: [(0.1, [4.76])] })
+  beyond = 13 * ticks.per_ph + 1
+  expect curve.volume_at(beyond) == F64.infinity() and curve.slope_at(beyond) == 0.0
+}
+
 test "the net charge changes sign within the tolerance of the pH" (recipe: Recipe, drops: u16) {
   flask = recipe.flask()
   volume_ml = F64(drops) / 20.0

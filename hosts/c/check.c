@@ -78,16 +78,30 @@ static bool balances(const titration_Setup *setup, double volume_ml, double ph) 
          net_charge(setup, volume_ml, ph + promised) < 0;
 }
 
+static void check_shares(titration_Acid acid, long double ph, const double *shares) {
+  long double terms[MAX_PKAS + 1] = {1}, total = 1;
+  for (size_t k = 0; k < acid.pkas.size; k++) {
+    terms[k + 1] = terms[k] * powl(10, ph - acid.pkas.data[k]);
+    total += terms[k + 1];
+  }
+
+  double sum = 0;
+  for (size_t form = 0; form <= acid.pkas.size; form++) {
+    EXPECT(fabsl(shares[form] - terms[form] / total) <= promised);
+    sum += shares[form];
+  }
+  EXPECT(fabs(sum - 1) <= promised);
+}
+
 static void check_point(const titration_Setup *setup, const titration_Experiment *experiment,
                         double volume_ml) {
   Results results = fill(experiment, &volume_ml, 1);
   EXPECT(balances(setup, volume_ml, results.ph[0]));
 
-  const double *share = results.shares;
+  const double *shares = results.shares;
   for (size_t i = 0; i < setup->acids.size; i++) {
-    double sum = 0;
-    for (size_t form = 0; form <= setup->acids.data[i].pkas.size; form++) sum += *share++;
-    EXPECT(fabs(sum - 1) <= promised);
+    check_shares(setup->acids.data[i], results.ph[0], shares);
+    shares += setup->acids.data[i].pkas.size + 1;
   }
   free_results(results);
 }
