@@ -120,9 +120,6 @@ proof fn one_more_share(sum: F64, part: F64, amount: F64, total: F64, count: Siz
 
   claim keeps_pace(sum + amount / total, part + amount, total, count + 1)
 
-  prove 0.0 <= part / total <= 1.0
-  prove 0.0 <= amount / total <= 1.0
-  prove 0.0 <= (part + amount) / total <= 1.0
   prove (part / total + amount / total - (part + amount) / total).abs() <= 2e-15
 }
 

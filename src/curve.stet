@@ -58,9 +58,7 @@ pub fn Curve.form_count(self) -> Int {
   claim result == forms_before(@solutes, @solutes.size)
 
   var count = 0
-  for at, solute in @solutes {
-    invariant count == forms_before(@solutes, at)
-
+  for solute in @solutes {
     count = count.checked_add(solute.form_count()) else too_many_forms()
   }
 

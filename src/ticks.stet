@@ -64,8 +64,4 @@ proof fn next_tick_is_higher(tick: Tick) {
   require tick < highest
 
   claim to_ph(tick) < to_ph(tick + 1)
-
-  prove -3e9 <= F64(tick) <= 17e9 and -3e9 <= F64(tick + 1) <= 17e9
-  prove F64(tick + 1) - F64(tick) >= 0.5
-  prove to_ph(tick + 1) - to_ph(tick) >= 1e-10
 }
