@@ -54,19 +54,42 @@ acid has a negative one, such as -7 for HCl. The curve is steep wherever it gain
 Threads may share an experiment. Arrays that overlap, or a lack of memory, abort the program.
 
 ## What's proved
-These hold for every call that returns, with rounding taken into account.
+These hold for every input, with rounding taken into account. None rests on a check at run time.
+
+**Results**
 - More base never gives a lower pH, by any amount.
 - A volume's pH, shares and mark depend on no other volume, so reordering only reorders them.
-- Each acid's shares sum to within 1e-6 of one, if it has fewer than 1,000 protons. This rests on a
-  check, made on every call, that the amounts being divided up are in range.
+- Each share is from 0 to 1. Each acid's shares sum to within 1e-6 of one, if it has fewer than 100
+  million protons.
 - A volume is marked exactly when it lies in a listed stretch.
-- A dye is recommended only if its whole range lies within a listed stretch that's listed as showing
-  an endpoint. It's `not_steep` exactly when no listed stretch holds its range.
-- `fill` refuses just the bad volumes and wrong array sizes, and then writes nothing.
+
+**Stretches.** These speak of the library's own formulas for the slope and the volume, at each
+billionth of a pH unit. That those formulas are right is only tested.
+- The stretches are in order of pH, and no two ranges of pH touch.
+- Both ends of a stretch are steep, and the next point beyond each isn't, unless the curve ends there.
+- Any 0.001 pH that's steep throughout lies within one stretch, and no stretch has 0.001 pH that's
+  nowhere steep. A stretch or a gap that's narrower than that may be missed.
+
+**Endpoints and dyes**
+- There's one endpoint for each different pKa in the flask, from the lowest up.
+- An endpoint's volume lies in the stretch that's said to show it.
+- It's said to be seen exactly when its volume is in a stretch, and its pH is at or above its own pKa
+  and below every higher one in the flask.
+- A dye is recommended exactly when its whole range lies within a stretch that shows an endpoint. It's
+  `not_steep` exactly when no stretch holds its range.
+
+**Refusals and crashes**
+- A setup is refused exactly when a number is bad, or breaks a limit in [NOTES.md](NOTES.md). Adding
+  up the acids' protons for their limit is only tested.
+- `fill` refuses just the bad volumes and wrong array sizes, and then writes nothing. `judge` refuses
+  just a range that's backward or not finite.
+- Every call ends, and none panics, short of a mixture with 2^63 forms, which no memory could hold.
+  That doesn't cover bad pointers, arrays that overlap or a lack of memory.
 
 ## What's only tested
-- That the pH balances the charges to within 1e-6 of a pH unit, and that each share is right. They're
-  compared with a textbook model, and with values that were worked out to 60 digits.
-- Finding the stretches and the endpoints. The curve is scanned in steps of 0.001 pH, so a stretch or
-  a gap that's narrower than that may be missed.
-- That a bad setup is refused, and that no accepted one makes the library abort.
+- That the pH balances the charges to within 1e-6 of a pH unit, and that each share and the slope are
+  right. They're compared with a textbook model, and the pH and the slope also with values that were
+  worked out to 60 digits.
+- That each endpoint's volume and pH are right, and that its pH, like its volume, lies in its stretch.
+- That the stretches are in order and apart in volume, and that the endpoints are in order of volume.
+- The C interface, including threads and arrays that were never cleared, and the words of each refusal.
