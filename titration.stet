@@ -23,6 +23,7 @@ pub type Experiment { curve: Curve, stretches: List<Stretch>, endpoints: List<En
 // Prepares an experiment. It keeps no pointer into `setup`.
 export fn Experiment.new(setup: Setup) -> Experiment fails Problem {
   claim never panics
+  claim terminates
   claim succeeds == setup.is_allowed()
   claim if succeeds { setup.is_described_by(result.curve) }
   claim if succeeds {
@@ -72,6 +73,7 @@ export fn Experiment.fill(
   edit is_steep: [Bool],
 ) fails Problem {
   claim never panics except [curve.too_many_forms]
+  claim terminates
   claim succeeds
     == (volumes_ml.all(volume => volume.is_finite() and volume >= 0.0)
       and ph.size == volumes_ml.size
@@ -120,6 +122,7 @@ spec fn Experiment.is_in_stretch(self, volume_ml: F64) -> Bool {
 // Says whether a dye changes color within a steep stretch, and whether that shows an endpoint.
 export fn Experiment.judge(self, dye: Dye) -> Verdict fails Problem {
   claim never panics
+  claim terminates
   claim succeeds == (-F64.infinity() < dye.low_ph <= dye.high_ph < F64.infinity())
   claim if succeeds { @is_fair(dye, result) }
 

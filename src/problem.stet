@@ -21,6 +21,7 @@ pub Problem is Shown {
 // Says what's wrong, in words to show to the lecturer.
 export fn Problem.message(self) -> Text {
   claim never panics
+  claim terminates
 
   match self {
     :bad_sample_volume => "sample_ml must be from 1e-100 to 1e100"
