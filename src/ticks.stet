@@ -50,12 +50,15 @@ pub proof fn to_ph_keeps_order(low: Tick, high: Tick) {
 pub proof fn to_ph_always_rises() {
   claim every low: Tick {
     every high: Tick {
-      if low < high { to_ph(low) < to_ph(high) }
+      (low < high) == (to_ph(low) < to_ph(high)) and (low <= high) == (to_ph(low) <= to_ph(high))
     }
   } by {
     if low < high {
       next_tick_is_higher(low)
       to_ph_keeps_order(low + 1, high)
+    } else if high < low {
+      next_tick_is_higher(high)
+      to_ph_keeps_order(high + 1, low)
     }
   }
 }
