@@ -120,6 +120,7 @@ proof fn one_more_share(sum: F64, part: F64, amount: F64, total: F64, count: Siz
 
   claim keeps_pace(sum + amount / total, part + amount, total, count + 1)
 
+  // Dividing two amounts one at a time gives all but the same as dividing their sum.
   prove (part / total + amount / total - (part + amount) / total).abs() <= 2e-15
 }
 
