@@ -145,6 +145,13 @@ test "a call that's refused leaves the arrays alone" {
   expect ph == [9.0; 2] and shares == [9.0; 4] and is_steep == [true; 2]
 }
 
+test "too large a count of volumes is refused, and what lies past the real ones isn't blamed" {
+  // The caller has two volumes. The third stands for whatever follows them in its memory.
+  var ph = [9.0; 2], shares = [9.0; 4], is_steep = [true; 2]
+  expect prepared(vinegar)
+    .fill([1.0, 2.0, F64.nan()], edit ph, edit shares, edit is_steep) fails :wrong_ph_size(3)
+}
+
 test "a strong acid is steep within 1 / ln 10 mL of its endpoint" {
   experiment = prepared(Flask { acids: [(0.1, [-7.0])] })
   [jump] = experiment.steep_stretches() else panic("expected one stretch")
