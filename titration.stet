@@ -76,9 +76,15 @@ export fn Experiment.fill(
   claim terminates
   claim succeeds
     == (volumes_ml.all(volume => volume.is_finite() and volume >= 0.0)
-      and ph.size == volumes_ml.size
-      and shares.size == volumes_ml.size * @form_count()
-      and is_steep.size == volumes_ml.size)
+      and @sizes_agree(volumes_ml, ph, shares, is_steep))
+
+  // A caller in C may give a size that's larger than its array. So a volume is only blamed when all
+  // the sizes agree that it's there.
+  claim if fails :bad_volume(at) {
+    @sizes_agree(volumes_ml, ph, shares, is_steep)
+      and at < volumes_ml.size
+      and not 0.0 <= volumes_ml[at] < F64.infinity()
+  }
 
   claim if fails {
     identical(ph, old ph) and identical(shares, old shares) and is_steep == old is_steep
@@ -111,6 +117,18 @@ export fn Experiment.fill(
     shares[at * width..(at + 1) * width].copy_from(@curve.shares_at(ph[at]))
     is_steep[at] = @stretches.any(stretch => stretch.has_volume(volume_ml))
   }
+}
+
+spec fn Experiment.sizes_agree(
+  self,
+  volumes_ml: [F64],
+  ph: [F64],
+  shares: [F64],
+  is_steep: [Bool],
+) -> Bool {
+  ph.size == volumes_ml.size
+    and shares.size == volumes_ml.size * @form_count()
+    and is_steep.size == volumes_ml.size
 }
 
 spec fn row(shares: [F64], at: Int, width: Int) -> [F64] { shares[at * width..(at + 1) * width] }

@@ -4,6 +4,7 @@
 #include <stdio.h>
 #include <stdlib.h>
 #include <string.h>
+#include <sys/mman.h>
 #include "titration.h"
 
 #define EXPECT(condition) expect(condition, #condition, __LINE__)
@@ -240,6 +241,37 @@ static void test_a_refused_fill_leaves_every_byte(void) {
   titration_drop_Experiment(&experiment);
 }
 
+// When sizes disagree, any of them may be larger than its array. So this tries each mix of sizes on
+// memory that can't be read or written, where touching a single item ends the test.
+static void test_sizes_that_disagree_touch_no_array(void) {
+  enum { SIZES = 5, ROOM = 1024 };
+  const size_t sizes[SIZES] = {0, 3, 4, 6, 48};
+  double *memory =
+    mmap(NULL, 4 * ROOM * sizeof(double), PROT_NONE, MAP_PRIVATE | MAP_ANONYMOUS, -1, 0);
+  EXPECT(memory != MAP_FAILED);
+
+  titration_Experiment experiment = prepare(&vinegar);
+  for (int i = 0; i < SIZES * SIZES * SIZES * SIZES; i++) {
+    titration_F64Slice volumes_ml = {memory, sizes[i % SIZES]};
+    titration_MutableF64Slice ph = {memory + ROOM, sizes[i / SIZES % SIZES]};
+    titration_MutableF64Slice shares = {memory + 2 * ROOM, sizes[i / SIZES / SIZES % SIZES]};
+    titration_MutableBoolSlice is_steep = {
+      (bool *)(memory + 3 * ROOM), sizes[i / SIZES / SIZES / SIZES],
+    };
+    size_t count = volumes_ml.size;
+    if (ph.size == count && shares.size == 2 * count && is_steep.size == count) continue;
+
+    titration_NothingOrProblem filled =
+      titration_Experiment_fill(&experiment, volumes_ml, ph, shares, is_steep);
+    EXPECT(filled.kind == titration_NothingOrProblem_failed);
+    EXPECT(filled.failed.kind == (ph.size != count           ? titration_Problem_wrong_ph_size
+                                  : shares.size != 2 * count ? titration_Problem_wrong_shares_size
+                                                             : titration_Problem_wrong_is_steep_size));
+  }
+  titration_drop_Experiment(&experiment);
+  munmap(memory, 4 * ROOM * sizeof(double));
+}
+
 int main(void) {
   EXPECT(titration_tolerance == promised);
   srand48(1);
@@ -251,4 +283,5 @@ int main(void) {
   test_empty_arrays_may_be_null();
   test_a_refusal_names_the_acid();
   test_a_refused_fill_leaves_every_byte();
+  test_sizes_that_disagree_touch_no_array();
 }
