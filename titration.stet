@@ -107,10 +107,12 @@ export fn Experiment.fill(
 
   width = @form_count()
   cells = volumes_ml.size.saturating_mul(width)  // No array is as large as the largest Int.
-  if volumes_ml.find_where(volume => not is_amount(volume)) is some(at) { fail :bad_volume(at) }
   if ph.size != volumes_ml.size { fail :wrong_ph_size(volumes_ml.size) }
   if shares.size != cells { fail :wrong_shares_size(cells) }
   if is_steep.size != volumes_ml.size { fail :wrong_is_steep_size(volumes_ml.size) }
+
+  // This comes after the sizes, since a wrong count would have it read past the caller's array.
+  if volumes_ml.find_where(volume => not is_amount(volume)) is some(at) { fail :bad_volume(at) }
 
   for at, volume_ml in volumes_ml {
     ph[at] = @curve.ph_at(volume_ml)
