@@ -13,6 +13,9 @@ SPEC.md is a brief, so these were decided without the owner.
   nothing. It gets a verdict of its own.
 - **Do stretches stop at the last volume that's passed?** No. They belong to the whole curve, so
   that coarse or few volumes can't hide one or invent one.
+- **Must too large a size always be refused?** It aborts if it reaches into another argument, since
+  the generated header takes that for an overlap. A caller can catch it with `titration_TRY`. Refusing
+  it would take a hand-written C wrapper that compares the sizes first.
 
 ## Rules that must always hold
 1. The pH that I'm given is the one at which the charges balance, within the tolerance.
@@ -20,8 +23,8 @@ SPEC.md is a brief, so these were decided without the owner.
 3. Each acid's shares sum to one, within the tolerance.
 4. A dye is recommended only if its whole range lies within a steep stretch.
 5. Reordering the volumes only reorders the results.
-6. A bad number or a wrong array size never crashes my lecture. It's refused, and my arrays are left
-   as they were.
+6. A bad number, or array sizes that disagree, never crash my lecture. They're refused, and my arrays
+   are left as they were. The exception is a size that reaches into another argument (see above).
 
 ## Other rules that a user would notice
 - The base may be up to 100 mol/L, and so may the acids' protons between them. No real solution is

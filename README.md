@@ -53,6 +53,12 @@ acid has a negative one, such as -7 for HCl. The curve is steep wherever it gain
 
 Threads may share an experiment. Arrays that overlap, or a lack of memory, abort the program.
 
+**A size counts items, not bytes.** `fill` refuses sizes that disagree before it touches any array.
+But a size so large that it reaches into another argument counts as an overlap, and aborts. To carry
+on instead, put the call in `titration_TRY(NULL, filled = …)`, and use `filled` only if that gives
+`titration_RETURNED`. Nothing can catch sizes that agree and are all too large, or too large a count
+of acids or pKas.
+
 ## What's proved
 These hold for every input, with rounding taken into account. None rests on a check at run time.
 
@@ -81,10 +87,12 @@ billionth of a pH unit. That those formulas are right is only tested.
 **Refusals and crashes**
 - A setup is refused exactly when a number is bad, or breaks a limit in [NOTES.md](NOTES.md). Adding
   up the acids' protons for their limit is only tested.
-- `fill` refuses just the bad volumes and wrong array sizes, and then writes nothing. `judge` refuses
-  just a range that's backward or not finite.
+- `fill` refuses just bad volumes and sizes that disagree, and then writes nothing. It only blames a
+  volume if that one is bad and the sizes agree. That it reads no volume otherwise is only tested.
+- `judge` refuses just a range that's backward or not finite.
 - Every call ends, and none panics, short of a mixture with 2^63 forms, which no memory could hold.
-  That doesn't cover bad pointers, arrays that overlap or a lack of memory.
+  That doesn't cover bad pointers, a size that's larger than its array, arrays that overlap or a lack
+  of memory.
 
 ## What's only tested
 - That the pH balances the charges to within 1e-6 of a pH unit, and that each share and the slope are
@@ -93,3 +101,4 @@ billionth of a pH unit. That those formulas are right is only tested.
 - That each endpoint's volume and pH are right, and that its pH, like its volume, lies in its stretch.
 - That the stretches are in order and apart in volume, and that the endpoints are in order of volume.
 - The C interface, including threads and arrays that were never cleared, and the words of each refusal.
+- Which reason is given for refusing a setup, and which array is named for a wrong size.

@@ -272,6 +272,25 @@ static void test_sizes_that_disagree_touch_no_array(void) {
   munmap(memory, 4 * ROOM * sizeof(double));
 }
 
+// The header stops this call before the library sees it. README.md says how to carry on.
+static void test_a_size_that_reaches_the_next_array_can_be_survived(void) {
+  titration_Experiment experiment = prepare(&vinegar);
+  struct { double ph[2], shares[4]; bool is_steep[2]; } arrays, before;
+  memset(&arrays, 0xab, sizeof arrays);
+  memcpy(&before, &arrays, sizeof arrays);
+
+  double volumes_ml[] = {1, 2};
+  titration_TryStatus status = titration_TRY(NULL, titration_Experiment_fill(
+    &experiment, (titration_F64Slice){volumes_ml, 2}, (titration_MutableF64Slice){arrays.ph, 3},
+    (titration_MutableF64Slice){arrays.shares, 4},
+    (titration_MutableBoolSlice){arrays.is_steep, 2}));
+  EXPECT(status != titration_RETURNED && strstr(titration_stopped(), "overlaps") != NULL);
+  EXPECT(memcmp(&before, &arrays, sizeof arrays) == 0);
+
+  check_point(&vinegar, &experiment, 25);
+  titration_drop_Experiment(&experiment);
+}
+
 int main(void) {
   EXPECT(titration_tolerance == promised);
   srand48(1);
@@ -284,4 +303,5 @@ int main(void) {
   test_a_refusal_names_the_acid();
   test_a_refused_fill_leaves_every_byte();
   test_sizes_that_disagree_touch_no_array();
+  test_a_size_that_reaches_the_next_array_can_be_survived();
 }
