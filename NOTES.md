@@ -5,12 +5,23 @@ SPEC.md is a brief, so these were decided without the owner.
 - **Can the base be weak?** It's taken to be strong, with one hydroxide for each unit, like NaOH.
 - **Can the flask begin with a salt of a weak acid, as in a buffer?** No. Each acid begins with all
   of its protons. A dilute base can truly lower the pH of an alkaline salt, which would break rule 2.
-- **Are the strength constants Ka or pKa?** They're pKa values, as tables list them.
+- **Are the strength constants Ka or pKa?** They're pKa values, as tables list them. A lone Ka can't
+  be told from a pKa, so acetic acid given as 1.8e-5 is drawn as a strong acid, with no refusal.
 - **What's the "stated tolerance"?** None is stated, so the library states 1e-6, for pH and shares.
 - **How steep is steep?** The caller says, in pH per mL, since it depends on the size of the flask.
 - **Is every dye that changes within a steep stretch recommended?** Only if that stretch has an
   endpoint. A very weak acid's pH leaps on the first drop, and a dye that changes there measures
   nothing. It gets a verdict of its own.
+- **Must a recommended dye change near the endpoint?** No, anywhere in its stretch will do. At a slope
+  of 0.5, 25 mL of 0.01 M acetic acid is steep from the first drop of 0.1 M base. So bromocresol green
+  is recommended, though it changes from 0.2 to 2.0 mL and the endpoint is at 2.5. The alternative is
+  for the caller to say how far off a dye may be.
+- **Does an endpoint within the first drop count?** Yes. 0.1 M boric acid shows none, but with 1e-9 M
+  of HCl it shows one at 2.5e-7 mL, and bromothymol blue is recommended for the first drops' leap. The
+  alternative is for the caller to give a drop's size, and for no endpoint before that to be seen.
+- **Is it enough to look for stretches every 0.001 pH?** It's taken to be. For acetic acid, a gap that
+  hides between two steps is flatter than the limit by about a millionth. But 10,000 protons with one
+  pKa, at a slope of 5e-5, can hide their whole buffer region, and get a dye recommended across it.
 - **Do stretches stop at the last volume that's passed?** No. They belong to the whole curve, so
   that coarse or few volumes can't hide one or invent one.
 - **Must too large a size always be refused?** It aborts if it reaches into another argument, since
@@ -34,5 +45,6 @@ SPEC.md is a brief, so these were decided without the owner.
 - An acid's pKas may tie, but are refused if they fall, since they're then most likely Kas.
 - Protons with the same pKa share one endpoint, and an acid at a concentration of 0 has none.
 - An endpoint can be seen if it lies in a steep stretch, and its pH is at or above its own pKa and
-  below the mixture's next one. Two endpoints that are a few drops apart may share a stretch.
+  below the mixture's next one. Endpoints share a stretch if the curve stays steep between them, which
+  at a slope of 0.5 it can for 3 mL.
 - A stretch includes both of its ends, and a dye's range may be a single pH.

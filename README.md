@@ -38,11 +38,13 @@ int main(void) {
 ```
 Concentrations are in mol/L. **Strengths are pKa values, not Ka,** from the lowest up, and a strong
 acid has a negative one, such as -7 for HCl. The curve is steep wherever it gains at least
-`steep_slope` pH for each mL. dist/titration.h describes every field.
+`steep_slope` pH for each mL. **Scale that to the titration:** try 0.5 for one that takes 25 mL, and 5
+for one that takes 2.5. If it's too low, buffer regions count as steep, and dyes that change in them
+are recommended. dist/titration.h describes every field.
 
 | `titration_…` | What it does |
 |-|-|
-| `Experiment_new` | Checks the setup, and finds its stretches and endpoints. It takes about 2 ms for each acid |
+| `Experiment_new` | Checks the setup, and finds its stretches and endpoints. It takes about 2 ms for each acid, and more past a few hundred |
 | `Experiment_fill` | Writes a pH, a row of shares and a steep mark for each volume, in about 4 µs for one acid |
 | `Experiment_form_count` | Gives the length of a row of shares |
 | `Experiment_steep_stretches` | Lists the stretches, each with its range of volume and of pH |
@@ -74,7 +76,8 @@ billionth of a pH unit. That those formulas are right is only tested.
 - The stretches are in order of pH, and no two ranges of pH touch.
 - Both ends of a stretch are steep, and the next point beyond each isn't, unless the curve ends there.
 - Any 0.001 pH that's steep throughout lies within one stretch, and no stretch has 0.001 pH that's
-  nowhere steep. A stretch or a gap that's narrower than that may be missed.
+  nowhere steep. A stretch or a gap that's narrower than that may be missed, and a dye is judged by
+  the stretches as they're listed.
 
 **Endpoints and dyes**
 - There's one endpoint for each different pKa in the flask, from the lowest up.

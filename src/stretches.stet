@@ -9,8 +9,9 @@ pub data Stretch { start_ml: F64, end_ml: F64, low_ph: F64, high_ph: F64 }
 
 pub fn Stretch.has_volume(self, volume_ml: F64) -> Bool { @start_ml <= volume_ml <= @end_ml }
 
-// A curve bends over tenths of a pH unit. So a stretch or a gap can only hide between two steps if
-// its slope barely differs from the caller's limit.
+// A curve bends over tenths of a pH unit, unless an acid has dozens of protons with one pKa. So a
+// stretch or a gap can only hide between two steps if its slope barely differs from the caller's
+// limit.
 const scan_step = ticks.per_ph / 1000
 
 // The 0.001 pH that README.md promises. The claims use this, so that they can't drift with the
