@@ -274,6 +274,7 @@ test "the endpoints are where the model has them" (recipe: Recipe, power: u8) {
 }
 
 const methyl_orange = Dye { low_ph: 3.1, high_ph: 4.4 }
+const bromocresol_green = Dye { low_ph: 3.8, high_ph: 5.4 }
 const bromothymol_blue = Dye { low_ph: 6.0, high_ph: 7.6 }
 const phenolphthalein = Dye { low_ph: 8.2, high_ph: 10.0 }
 
@@ -308,6 +309,13 @@ test "a dye with an end in each of two stretches isn't recommended" {
 test "a dye that changes at the first drop, far from the endpoint, isn't recommended" {
   boric = prepared(Flask { acids: [(0.1, [9.24])] })
   expect boric.verdicts([Dye { low_ph: 5.2, high_ph: 6.8 }]) == [:no_endpoint(0)]
+}
+
+const weak_vinegar = Flask { acids: [(0.01, [4.76])] }
+
+test "a dye that fades through a steep buffer region isn't recommended" {
+  // It changes from 0.21 to 2.03 mL, and the endpoint is at 2.5.
+  expect prepared(weak_vinegar, 0.5).judge(bromocresol_green) is not :recommended(_)
 }
 
 test "a dye whose range is backward or not finite is refused" {
