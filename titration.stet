@@ -174,3 +174,14 @@ spec fn Experiment.changes_within(self, dye: Dye, at: Int) -> Bool {
 spec fn Experiment.shows_endpoint(self, at: Int) -> Bool {
   any endpoint in @all_endpoints() { endpoint.stretch is some(shown_by) and shown_by == at }
 }
+
+// A class that stops at a recommended dye's change is never more than 5% out, whatever the slope.
+pub proof fn recommended_dye_finds_an_endpoint(experiment: Experiment, dye: Dye) {
+  claim if experiment.judge(dye) returns :recommended(at) {
+    any endpoint in experiment.all_endpoints() {
+      endpoint.stretch == at
+        and experiment.curve.ph_at(0.95 * endpoint.volume_ml) <= dye.low_ph
+        and dye.high_ph <= experiment.curve.ph_at(1.05 * endpoint.volume_ml)
+    }
+  }
+}

@@ -318,6 +318,49 @@ test "a dye that fades through a steep buffer region isn't recommended" {
   expect prepared(weak_vinegar, 0.5).judge(bromocresol_green) is not :recommended(_)
 }
 
+// A volume within 10% of one of a flask's endpoints.
+data Spot { endpoint: u8, percent_past: PercentPast }
+type PercentPast = Int where -10 <= it <= 10
+
+fn Spot.volume_ml(self, flask: Flask) -> F64 {
+  pkas = flask.different_pkas()
+  flask.equivalent_ml(pkas[@endpoint % pkas.size]) * (1.0 + F64(@percent_past) / 100.0)
+}
+
+test "a dye is recommended just when the model has it change steeply, near a seen endpoint" (
+  recipe: Recipe,
+  power: u8,
+  spots: [Spot; 6],
+) {
+  flask = recipe.flask()
+  if flask.acids.is_empty() { return }
+  experiment = prepared(flask, 10.0.powi(Int(power % 9) - 6))
+  levels = spots.map(spot => flask.ph(spot.volume_ml(flask))).sorted_by(ph => ph)
+  for at, low_ph in levels {
+    for high_ph in levels[at..] {
+      dye = Dye { low_ph, high_ph }
+      if experiment.judge(dye) is :recommended(_) {
+        expect experiment.suits(flask, dye, leeway: promised)
+      } else {
+        expect not experiment.suits(flask, dye, leeway: -promised)
+      }
+    }
+  }
+}
+
+// Whether a dye would work, if each end of its change may be `leeway` pH past the 5%.
+fn Experiment.suits(self, flask: Flask, dye: Dye, leeway: F64) -> Bool {
+  at = @stretches.find_where(
+    stretch => stretch.low_ph <= dye.low_ph and dye.high_ph <= stretch.high_ph
+  ) else return false
+  begins_ml = flask.ml_to_reach(dye.low_ph + leeway)
+  ends_ml = flask.ml_to_reach(dye.high_ph - leeway)
+  @endpoints.any(endpoint => {
+    exact_ml = flask.equivalent_ml(endpoint.pka)
+    endpoint.stretch == at and begins_ml / exact_ml >= 0.95 and ends_ml / exact_ml <= 1.05
+  })
+}
+
 test "a dye whose range is backward or not finite is refused" {
   bad = Dye { low_ph: 9.0, high_ph: each(8.0, F64.nan(), F64.infinity()) }
   expect prepared(vinegar).judge(bad) fails :bad_dye

@@ -42,6 +42,11 @@ fn Flask.volume_ml(self, ph: F64) -> F64 {
   far_ml * near / (near - far)
 }
 
+// Returns the mL of base at which the curve reaches this pH. It never reaches the base's own.
+pub fn Flask.ml_to_reach(self, ph: F64) -> F64 {
+  if @net_charge(1e30, ph) > 0.0 { @volume_ml(ph) } else { F64.infinity() }
+}
+
 // Returns each pKa in the flask once, from the lowest up.
 pub fn Flask.different_pkas(self) -> List<F64> {
   var pkas = @acids.flat_map(acid => acid.1).sorted_by(pka => pka)
