@@ -9,16 +9,6 @@ SPEC.md is a brief, so these were decided without the owner.
   be told from a pKa, so acetic acid given as 1.8e-5 is drawn as a strong acid, with no refusal.
 - **What's the "stated tolerance"?** None is stated, so the library states 1e-6, for pH and shares.
 - **How steep is steep?** The caller says, in pH per mL, since it depends on the size of the flask.
-- **Is every dye that changes within a steep stretch recommended?** Only if that stretch has an
-  endpoint. A very weak acid's pH leaps on the first drop, and a dye that changes there measures
-  nothing. It gets a verdict of its own.
-- **Must a recommended dye change near the endpoint?** No, anywhere in its stretch will do. At a slope
-  of 0.5, 25 mL of 0.01 M acetic acid is steep from the first drop of 0.1 M base. So bromocresol green
-  is recommended, though it changes from 0.2 to 2.0 mL and the endpoint is at 2.5. The alternative is
-  for the caller to say how far off a dye may be.
-- **Does an endpoint within the first drop count?** Yes. 0.1 M boric acid shows none, but with 1e-9 M
-  of HCl it shows one at 2.5e-7 mL, and bromothymol blue is recommended for the first drops' leap. The
-  alternative is for the caller to give a drop's size, and for no endpoint before that to be seen.
 - **Is it enough to look for stretches every 0.001 pH?** It's taken to be. For acetic acid, a gap that
   hides between two steps is flatter than the limit by about a millionth. But 10,000 protons with one
   pKa, at a slope of 5e-5, can hide their whole buffer region, and get a dye recommended across it.
@@ -32,7 +22,8 @@ SPEC.md is a brief, so these were decided without the owner.
 1. The pH that I'm given is the one at which the charges balance, within the tolerance.
 2. Adding strong base never lowers the pH.
 3. Each acid's shares sum to one, within the tolerance.
-4. A dye is recommended only if its whole range lies within a steep stretch.
+4. A recommended dye changes wholly within a steep stretch, and within 5% of the volume of an endpoint
+   that I can see there, whatever slope I chose.
 5. Reordering the volumes only reorders the results.
 6. A bad number, or array sizes that disagree, never crash my lecture. They're refused, and my arrays
    are left as they were. The exception is a size that reaches into another argument (see above).
@@ -48,3 +39,8 @@ SPEC.md is a brief, so these were decided without the owner.
   below the mixture's next one. Endpoints share a stretch if the curve stays steep between them, which
   at a slope of 0.5 it can for 3 mL.
 - A stretch includes both of its ends, and a dye's range may be a single pH.
+- A dye's change runs from the volume at which the curve reaches its low pH to the one at which it
+  reaches its high pH. Both 95% and 105% are allowed, but an end that's within the tolerance of the pH
+  there may fall on either side.
+- There's no size of a drop, so an endpoint can be seen at any volume. 0.1 M boric acid shows none, but
+  with 1e-9 M of HCl it shows one at 2.5e-7 mL.

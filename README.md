@@ -39,8 +39,13 @@ int main(void) {
 Concentrations are in mol/L. **Strengths are pKa values, not Ka,** from the lowest up, and a strong
 acid has a negative one, such as -7 for HCl. The curve is steep wherever it gains at least
 `steep_slope` pH for each mL. **Scale that to the titration:** try 0.5 for one that takes 25 mL, and 5
-for one that takes 2.5. If it's too low, buffer regions count as steep, and dyes that change in them
-are recommended. dist/titration.h describes every field.
+for one that takes 2.5. If it's too low, buffer regions count as steep. dist/titration.h describes
+every field.
+
+**A recommended dye changes within 5% of an endpoint.** Its whole range lies within a steep stretch,
+and its whole change lies from 95% to 105% of the volume of one endpoint which that stretch shows. Any
+other dye is `not_steep` if no stretch holds its range, `no_endpoint` if its stretch shows no endpoint,
+and otherwise `off_endpoint`.
 
 | `titration_…` | What it does |
 |-|-|
@@ -49,7 +54,7 @@ are recommended. dist/titration.h describes every field.
 | `Experiment_form_count` | Gives the length of a row of shares |
 | `Experiment_steep_stretches` | Lists the stretches, each with its range of volume and of pH |
 | `Experiment_all_endpoints` | Lists the endpoints, each with the stretch that shows it, if any does |
-| `Experiment_judge` | Gives a dye's verdict: `recommended`, `no_endpoint` or `not_steep` |
+| `Experiment_judge` | Gives a dye's verdict: `recommended`, `off_endpoint`, `no_endpoint` or `not_steep` |
 | `Problem_message` | Says why a call was refused. Free the text with `titration_drop_Text` |
 | `drop_Experiment` | Frees the experiment, along with the two lists |
 
@@ -84,8 +89,11 @@ billionth of a pH unit. That those formulas are right is only tested.
 - An endpoint's volume lies in the stretch that's said to show it.
 - It's said to be seen exactly when its volume is in a stretch, and its pH is at or above its own pKa
   and below every higher one in the flask.
-- A dye is recommended exactly when its whole range lies within a stretch that shows an endpoint. It's
-  `not_steep` exactly when no stretch holds its range.
+- A dye is recommended exactly when its whole range lies within a stretch, and between the pHs that
+  `fill` gives at 95% and 105% of one endpoint which that stretch shows. Each other verdict is given
+  just as described above.
+- Wherever `fill` gives a pH that's strictly between a recommended dye's two ends, the volume is within
+  5% of an endpoint which the dye's stretch shows.
 
 **Refusals and crashes**
 - A setup is refused exactly when a number is bad, or breaks a limit in [NOTES.md](NOTES.md). Adding
@@ -102,6 +110,7 @@ billionth of a pH unit. That those formulas are right is only tested.
   right. They're compared with a textbook model, and the pH and the slope also with values that were
   worked out to 60 digits.
 - That each endpoint's volume and pH are right, and that its pH, like its volume, lies in its stretch.
+- That a recommended dye is also within 5% on the textbook model's curve.
 - That the stretches are in order and apart in volume, and that the endpoints are in order of volume.
 - The C interface, including threads and arrays that were never cleared, and the words of each refusal.
 - Which reason is given for refusing a setup, and which array is named for a wrong size.

@@ -5,7 +5,7 @@ must only panic explicitly
 must terminate
 
 import ./src/curve { Curve }
-import ./src/dyes { Dye, Verdict }
+import ./src/dyes { Dye, Verdict, Window }
 import ./src/endpoints { Endpoint }
 import ./src/problem { Problem }
 import ./src/setup { Setup, is_amount }
@@ -16,9 +16,15 @@ import ./src/stretches { Stretch }
 export const tolerance = 1e-6
 
 // A flask and a burette whose numbers have been checked. It never changes once it's made.
-pub type Experiment { curve: Curve, stretches: List<Stretch>, endpoints: List<Endpoint> }
+pub type Experiment {
+  curve: Curve,
+  stretches: List<Stretch>,
+  endpoints: List<Endpoint>,
+  windows: List<Window>,
+}
   claim stretches.are_in_order(@stretches)
   claim every endpoint in @endpoints { endpoint.is_in_its_stretch(@stretches) }
+  claim dyes.are_windows_of(@windows, @endpoints, @curve)
 
 // Prepares an experiment. It keeps no pointer into `setup`.
 export fn Experiment.new(setup: Setup) -> Experiment fails Problem {
@@ -46,10 +52,12 @@ export fn Experiment.new(setup: Setup) -> Experiment fails Problem {
 
   whole = setup.curve()
   steep = stretches.find(whole, setup.steep_slope)
+  found = endpoints.find(setup.acids, whole, steep)
   Experiment {
     curve: whole,
     stretches: steep,
-    endpoints: endpoints.find(setup.acids, whole, steep),
+    endpoints: found,
+    windows: dyes.find_windows(found, whole),
   }
 }
 
@@ -139,7 +147,7 @@ spec fn Experiment.is_in_stretch(self, volume_ml: F64) -> Bool {
   any stretch in @steep_stretches() { stretch.start_ml <= volume_ml <= stretch.end_ml }
 }
 
-// Says whether a dye changes color within a steep stretch, and whether that shows an endpoint.
+// Says whether a dye changes color within a steep stretch, and within 5% of an endpoint there.
 export fn Experiment.judge(self, dye: Dye) -> Verdict fails Problem {
   claim never panics
   claim terminates
@@ -148,19 +156,22 @@ export fn Experiment.judge(self, dye: Dye) -> Verdict fails Problem {
 
   // Stretches don't overlap, so no other one could have made a dye useful.
   claim if succeeds {
-    (result is :recommended(_))
-      == any at in 0..@steep_stretches().size { @changes_within(dye, at) and @shows_endpoint(at) }
+    (result is :recommended(_)) == any at in 0..@steep_stretches().size {
+      @changes_within(dye, at) and @marks_endpoint(dye, at)
+    }
   }
 
   if not dye.is_valid() { fail :bad_dye }
-  dye.verdict(@stretches, @endpoints)
+  dye.verdict(@stretches, @windows)
 }
 
 // A lecturer is never sent a dye that fades slowly or marks nothing, nor denied one that would
 // work.
 spec fn Experiment.is_fair(self, dye: Dye, verdict: Verdict) -> Bool {
   match verdict {
-    :recommended(at) => @changes_within(dye, at) and @shows_endpoint(at)
+    :recommended(at) => @changes_within(dye, at) and @marks_endpoint(dye, at)
+    :off_endpoint(at) =>
+      @changes_within(dye, at) and @shows_endpoint(at) and not @marks_endpoint(dye, at)
     :no_endpoint(at) => @changes_within(dye, at) and not @shows_endpoint(at)
     :not_steep => every at in 0..@steep_stretches().size { not @changes_within(dye, at) }
   }
@@ -175,13 +186,47 @@ spec fn Experiment.shows_endpoint(self, at: Int) -> Bool {
   any endpoint in @all_endpoints() { endpoint.stretch is some(shown_by) and shown_by == at }
 }
 
-// A class that stops at a recommended dye's change is never more than 5% out, whatever the slope.
-pub proof fn recommended_dye_finds_an_endpoint(experiment: Experiment, dye: Dye) {
-  claim if experiment.judge(dye) returns :recommended(at) {
+// Whether a dye's whole change is from 95% to 105% of one endpoint that this stretch shows.
+spec fn Experiment.marks_endpoint(self, dye: Dye, at: Int) -> Bool {
+  any endpoint in @all_endpoints() {
+    endpoint.stretch is some(shown_by)
+      and shown_by == at
+      and @curve.ph_at(0.95 * endpoint.volume_ml) returns _
+      and @curve.ph_at(1.05 * endpoint.volume_ml) returns _
+      and @curve.ph_at(0.95 * endpoint.volume_ml) <= dye.low_ph
+      and dye.high_ph <= @curve.ph_at(1.05 * endpoint.volume_ml)
+  }
+}
+
+// A class that stops anywhere in a recommended dye's change is never more than 5% out.
+pub proof fn recommended_dye_finds_an_endpoint(experiment: Experiment, dye: Dye, stop_ml: F64) {
+  claim if experiment.judge(dye) returns :recommended(at)
+      and experiment.curve.ph_at(stop_ml) returns ph
+      and dye.low_ph < ph < dye.high_ph {
     any endpoint in experiment.all_endpoints() {
       endpoint.stretch == at
-        and experiment.curve.ph_at(0.95 * endpoint.volume_ml) <= dye.low_ph
-        and dye.high_ph <= experiment.curve.ph_at(1.05 * endpoint.volume_ml)
+        and not stop_ml <= 0.95 * endpoint.volume_ml
+        and not 1.05 * endpoint.volume_ml <= stop_ml
     }
+  }
+
+  prove every endpoint in experiment.all_endpoints() {
+    if stop_ml <= 0.95 * endpoint.volume_ml
+        and experiment.curve.ph_at(stop_ml) returns ph
+        and experiment.curve.ph_at(0.95 * endpoint.volume_ml) returns limit {
+      ph <= limit
+    }
+  } by {
+    curve.ph_never_falls(experiment.curve, stop_ml, 0.95 * endpoint.volume_ml)
+  }
+
+  prove every endpoint in experiment.all_endpoints() {
+    if 1.05 * endpoint.volume_ml <= stop_ml
+        and experiment.curve.ph_at(stop_ml) returns ph
+        and experiment.curve.ph_at(1.05 * endpoint.volume_ml) returns limit {
+      limit <= ph
+    }
+  } by {
+    curve.ph_never_falls(experiment.curve, 1.05 * endpoint.volume_ml, stop_ml)
   }
 }

@@ -277,6 +277,7 @@ const methyl_orange = Dye { low_ph: 3.1, high_ph: 4.4 }
 const bromocresol_green = Dye { low_ph: 3.8, high_ph: 5.4 }
 const bromothymol_blue = Dye { low_ph: 6.0, high_ph: 7.6 }
 const phenolphthalein = Dye { low_ph: 8.2, high_ph: 10.0 }
+const thymolphthalein = Dye { low_ph: 9.3, high_ph: 10.5 }
 
 fn Experiment.verdicts(self, dyes: [Dye]) -> List<Verdict> { dyes.map(dye => @judge(dye)) }
 
@@ -314,8 +315,52 @@ test "a dye that changes at the first drop, far from the endpoint, isn't recomme
 const weak_vinegar = Flask { acids: [(0.01, [4.76])] }
 
 test "a dye that fades through a steep buffer region isn't recommended" {
-  // It changes from 0.21 to 2.03 mL, and the endpoint is at 2.5.
-  expect prepared(weak_vinegar, 0.5).judge(bromocresol_green) is not :recommended(_)
+  // The endpoint allows 2.375 to 2.625 mL. The first two begin at 0.21 and 2.364 mL.
+  shelf = [bromocresol_green, bromothymol_blue, phenolphthalein, thymolphthalein]
+  expect prepared(weak_vinegar, 0.5).verdicts(shelf)
+    == [:off_endpoint(0), :off_endpoint(0), :recommended(0), :recommended(0)]
+}
+
+test "a dye may change from 95% to 105% of the endpoint, but no further" {
+  experiment = prepared(weak_vinegar, 0.5)
+  expect experiment.judge(Dye { low_ph: 6.04, high_ph: 10.65 }) == :recommended(0)
+  expect experiment.judge(Dye { low_ph: 6.03, high_ph: 10.65 }) == :off_endpoint(0)
+  expect experiment.judge(Dye { low_ph: 6.04, high_ph: 10.66 }) == :off_endpoint(0)
+  expect experiment.judge(Dye { low_ph: 10.1, high_ph: 12.0 }) == :not_steep
+
+  limits = experiment.points([2.375, 2.625])
+  expect experiment.judge(Dye { low_ph: limits[0].ph, high_ph: limits[1].ph }) == :recommended(0)
+}
+
+test "any endpoint of a stretch will do, but both ends of the change must be near the same one" {
+  experiment = prepared(Flask { acids: [(0.1, [2.15, 7.2, 12.35])], base: 1.0 }, 0.5)
+  expect experiment.all_endpoints().map(endpoint => endpoint.stretch) == [0, 0, none]
+
+  shelf = [bromocresol_green, phenolphthalein, bromothymol_blue, Dye { low_ph: 4.4, high_ph: 10.0 }]
+  expect experiment.verdicts(shelf)
+    == [:recommended(0), :recommended(0), :off_endpoint(0), :off_endpoint(0)]
+}
+
+test "an endpoint that can't be seen doesn't count, though it's in the dye's stretch" {
+  // These acids are so alike that they react together.
+  experiment = prepared(Flask { acids: [(0.005, [4.7]), (0.005, [4.71]), (0.002, [4.72])] }, 0.1)
+  [hidden, _, seen] = experiment.all_endpoints() else panic("expected three endpoints")
+  expect hidden.stretch is none and seen.stretch == 0
+  expect experiment.judge(Dye { low_ph: hidden.ph, high_ph: hidden.ph }) == :off_endpoint(0)
+}
+
+test "an endpoint within the first drop doesn't get a dye recommended for the leap that follows" {
+  boric = Flask { acids: [(0.1, [9.24])] }
+  expect prepared(boric, 0.5).judge(bromothymol_blue) == :no_endpoint(0)
+
+  tainted = Flask { acids: [(0.1, [9.24]), (1e-9, [-7.0])] }
+  expect prepared(tainted, 0.5).judge(bromothymol_blue) == :off_endpoint(0)
+}
+
+test "a dye that changes within 5% of the endpoint must still lie within the stretch" {
+  strong = prepared(Flask { acids: [(0.1, [-7.0])] }, 0.5)
+  shelf = [Dye { low_ph: 2.65, high_ph: 7.0 }, methyl_orange]
+  expect strong.verdicts(shelf) == [:not_steep, :recommended(0)]
 }
 
 // A volume within 10% of one of a flask's endpoints.

@@ -1,5 +1,6 @@
 // Decides whether an indicator dye suits a titration.
 
+import ./curve { Curve }
 import ./endpoints { Endpoint }
 import ./stretches { Stretch }
 
@@ -8,26 +9,68 @@ pub data Dye { low_ph: F64, high_ph: F64 }
 
 // What a dye is good for. A number is the index of a steep stretch.
 pub type Verdict =
-  // Its whole range lies within this stretch, which shows an endpoint.
+  // Its whole range lies within this stretch, and its whole change lies within 5% of the volume of
+  // one endpoint that the stretch shows.
   | recommended(Size)
   // Its whole range lies within this stretch, but that shows no endpoint.
   | no_endpoint(Size)
   // No stretch holds its whole range.
   | not_steep
+  // Its whole range lies within this stretch, which shows an endpoint, but it changes too far away.
+  | off_endpoint(Size)
+
+// The pH at 95% and at 105% of an endpoint's volume, and the index of the stretch that shows it.
+pub data Window { low_ph: F64, high_ph: F64, stretch: Size }
+
+// Returns a window for each endpoint that can be seen. A dye must change within one to mark it.
+pub fn find_windows(endpoints: [Endpoint], curve: Curve) -> List<Window> {
+  claim are_windows_of(result, endpoints, curve)
+
+  var windows = List<Window>()
+  for endpoint in endpoints {
+    stretch = endpoint.stretch else continue
+    windows.push(Window {
+      low_ph: curve.ph_at(0.95 * endpoint.volume_ml),
+      high_ph: curve.ph_at(1.05 * endpoint.volume_ml),
+      stretch,
+    })
+  }
+
+  windows
+}
+
+pub spec fn are_windows_of(windows: [Window], endpoints: [Endpoint], curve: Curve) -> Bool {
+  (every window in windows {
+    any endpoint in endpoints { window.is_around(endpoint, curve) }
+  })
+    and every endpoint in endpoints {
+      endpoint.stretch is none or any window in windows { window.is_around(endpoint, curve) }
+    }
+}
+
+spec fn Window.is_around(self, endpoint: Endpoint, curve: Curve) -> Bool {
+  endpoint.stretch == @stretch
+    and curve.ph_at(0.95 * endpoint.volume_ml) returns _
+    and curve.ph_at(1.05 * endpoint.volume_ml) returns _
+    and identical(@low_ph, curve.ph_at(0.95 * endpoint.volume_ml))
+    and identical(@high_ph, curve.ph_at(1.05 * endpoint.volume_ml))
+}
 
 pub fn Dye.is_valid(self) -> Bool {
   @low_ph.is_finite() and @high_ph.is_finite() and @low_ph <= @high_ph
 }
 
-pub fn Dye.verdict(self, stretches: [Stretch], endpoints: [Endpoint]) -> Verdict {
-  at = stretches.find_where(stretch => @is_within(stretch)) else return :not_steep
-  if endpoints.any(endpoint => endpoint.stretch == at) {
+pub fn Dye.verdict(self, stretches: [Stretch], windows: [Window]) -> Verdict {
+  at = stretches.find_where(steep => @is_within(steep.low_ph, steep.high_ph)) else return :not_steep
+  if windows.any(window => window.stretch == at and @is_within(window.low_ph, window.high_ph)) {
     :recommended(at)
+  } else if windows.any(window => window.stretch == at) {
+    :off_endpoint(at)
   } else {
     :no_endpoint(at)
   }
 }
 
-fn Dye.is_within(self, stretch: Stretch) -> Bool {
-  stretch.low_ph <= @low_ph and @high_ph <= stretch.high_ph
+fn Dye.is_within(self, low_ph: F64, high_ph: F64) -> Bool {
+  low_ph <= @low_ph and @high_ph <= high_ph
 }

@@ -14,6 +14,11 @@ enum { MAX_ACIDS = 6, MAX_PKAS = 8, THREADS = 4 };
 // The tolerance that README.md states. It's written out, so that it can't drift with the library's.
 static const double promised = 1e-6;
 
+// A caller may have these numbers in its tables, so a new case goes last.
+_Static_assert(titration_Verdict_recommended == 0 && titration_Verdict_no_endpoint == 1 &&
+                 titration_Verdict_not_steep == 2 && titration_Verdict_off_endpoint == 3,
+               "a verdict's number has changed");
+
 static void expect(bool is_true, const char *condition, int line) {
   if (is_true) return;
   fprintf(stderr, "check.c:%d: failed: %s\n", line, condition);

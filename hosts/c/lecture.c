@@ -84,6 +84,8 @@ static void print_dyes(const titration_Experiment *experiment) {
     if (judged.ok.kind == titration_Verdict_recommended) {
       printf("recommended, within ");
       print_stretch(experiment, judged.ok.recommended);
+    } else if (judged.ok.kind == titration_Verdict_off_endpoint) {
+      puts("changes in a steep stretch, but not within 5% of an endpoint");
     } else if (judged.ok.kind == titration_Verdict_no_endpoint) {
       puts("changes sharply, but not at an endpoint");
     } else {
