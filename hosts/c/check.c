@@ -181,6 +181,10 @@ static const titration_Setup vinegar = {
   .acids = {&acetic, 1}, .sample_ml = 25, .base_concentration = 0.1, .steep_slope = 0.5,
 };
 
+static const titration_Setup water = {
+  .acids = {NULL, 0}, .sample_ml = 25, .base_concentration = 0.1, .steep_slope = 0.5,
+};
+
 static void *fill_both_ways(void *experiment) {
   size_t half = 125000, count = 2 * half;
   double *volumes_ml = malloc(count * sizeof(double));
@@ -209,11 +213,16 @@ static void test_a_million_volumes_on_threads(void) {
 }
 
 static void test_empty_arrays_may_be_null(void) {
-  titration_Setup water = vinegar;
-  water.acids = (titration_AcidSlice){NULL, 0};
   titration_Experiment experiment = prepare(&water);
   free_results(fill(&experiment, NULL, 0));
   titration_drop_Experiment(&experiment);
+}
+
+static bool says(const titration_Problem *problem, const char *expected) {
+  titration_Text message = titration_Problem_message(problem);
+  bool is_same = message.size == strlen(expected) && memcmp(message.data, expected, message.size) == 0;
+  titration_drop_Text(&message);
+  return is_same;
 }
 
 static void test_a_refusal_names_the_acid(void) {
@@ -222,11 +231,7 @@ static void test_a_refusal_names_the_acid(void) {
   setup.acids = (titration_AcidSlice){acids, 2};
   titration_ExperimentOrProblem made = titration_Experiment_new(&setup);
   EXPECT(made.kind == titration_ExperimentOrProblem_failed);
-
-  const char *expected = "acids[1].concentration must be finite, and 0 or more";
-  titration_Text message = titration_Problem_message(&made.failed);
-  EXPECT(message.size == strlen(expected) && memcmp(message.data, expected, message.size) == 0);
-  titration_drop_Text(&message);
+  EXPECT(says(&made.failed, "acids[1].concentration must be finite, and 0 or more"));
 }
 
 static void test_a_refused_fill_leaves_every_byte(void) {
@@ -277,6 +282,56 @@ static void test_sizes_that_disagree_touch_no_array(void) {
   munmap(memory, 4 * ROOM * sizeof(double));
 }
 
+// Unless these sizes agree, expects the first wrong one to be named, with the size that it needs.
+static void check_sizes(const titration_Experiment *experiment, titration_F64Slice volumes_ml,
+                        titration_MutableF64Slice ph, titration_MutableF64Slice shares,
+                        titration_MutableBoolSlice is_steep) {
+  unsigned __int128 count = volumes_ml.size;
+  const struct { const char *name; int kind; size_t size; unsigned __int128 needed; } arrays[] = {
+    {"ph", titration_Problem_wrong_ph_size, ph.size, count},
+    {"shares", titration_Problem_wrong_shares_size, shares.size,
+     count * titration_Experiment_form_count(experiment)},
+    {"is_steep", titration_Problem_wrong_is_steep_size, is_steep.size, count},
+  };
+  int at = 0;
+  while (at < 3 && arrays[at].size == arrays[at].needed) at++;
+  if (at == 3) return;
+
+  char expected[80];
+  snprintf(expected, sizeof expected, "%s must have a size of %zu", arrays[at].name,
+           arrays[at].needed < SIZE_MAX ? (size_t)arrays[at].needed : SIZE_MAX);
+  titration_NothingOrProblem filled = titration_Experiment_fill(experiment, volumes_ml, ph, shares, is_steep);
+  EXPECT(filled.kind == titration_NothingOrProblem_failed);
+  EXPECT(filled.failed.kind == arrays[at].kind && says(&filled.failed, expected));
+}
+
+// The arrays lie in every order, side by side or on top of each other, in memory that can't be
+// touched. Some of the sizes wrap around when they're multiplied by the forms or by an item's bytes.
+static void test_sizes_that_disagree_are_refused_however_large(const titration_Setup *setup) {
+  enum { SIZES = 12, ROOM = 4 };
+  const size_t sizes[SIZES] = {
+    0, 2, 4, 8, 520, 1ull << 56, (1ull << 56) + 1, 1ull << 62, 1ull << 63, (1ull << 63) + 2,
+    SIZE_MAX - 1, SIZE_MAX,
+  };
+  double *memory =
+    mmap(NULL, 4 * ROOM * sizeof(double), PROT_NONE, MAP_PRIVATE | MAP_ANONYMOUS, -1, 0);
+  EXPECT(memory != MAP_FAILED);
+
+  titration_Experiment experiment = prepare(setup);
+  for (int layout = 0; layout < 4 * 4 * 4 * 4; layout++) {
+    double *at[4];
+    for (int k = 0; k < 4; k++) at[k] = memory + (layout >> 2 * k) % 4 * ROOM;
+    for (int i = 0; i < SIZES * SIZES * SIZES * SIZES; i++) {
+      check_sizes(&experiment, (titration_F64Slice){at[0], sizes[i % SIZES]},
+                  (titration_MutableF64Slice){at[1], sizes[i / SIZES % SIZES]},
+                  (titration_MutableF64Slice){at[2], sizes[i / SIZES / SIZES % SIZES]},
+                  (titration_MutableBoolSlice){(bool *)at[3], sizes[i / SIZES / SIZES / SIZES]});
+    }
+  }
+  titration_drop_Experiment(&experiment);
+  munmap(memory, 4 * ROOM * sizeof(double));
+}
+
 // The header stops this call before the library sees it. README.md says how to carry on.
 static void test_a_size_that_reaches_the_next_array_can_be_survived(void) {
   titration_Experiment experiment = prepare(&vinegar);
@@ -308,5 +363,7 @@ int main(void) {
   test_a_refusal_names_the_acid();
   test_a_refused_fill_leaves_every_byte();
   test_sizes_that_disagree_touch_no_array();
+  test_sizes_that_disagree_are_refused_however_large(&vinegar);
+  test_sizes_that_disagree_are_refused_however_large(&water);
   test_a_size_that_reaches_the_next_array_can_be_survived();
 }
