@@ -14,9 +14,6 @@ SPEC.md is a brief, so these were decided without the owner.
   pKa, at a slope of 5e-5, can hide their whole buffer region, and get a dye recommended across it.
 - **Do stretches stop at the last volume that's passed?** No. They belong to the whole curve, so
   that coarse or few volumes can't hide one or invent one.
-- **Must too large a size always be refused?** It aborts if it reaches into another argument, since
-  the generated header takes that for an overlap. A caller can catch it with `titration_TRY`. Refusing
-  it would take a hand-written C wrapper that compares the sizes first.
 
 ## Rules that must always hold
 1. The pH that I'm given is the one at which the charges balance, within the tolerance.
@@ -26,7 +23,7 @@ SPEC.md is a brief, so these were decided without the owner.
    that I can see there, whatever slope I chose.
 5. Reordering the volumes only reorders the results.
 6. A bad number, or array sizes that disagree, never crash my lecture. They're refused, and my arrays
-   are left as they were. The exception is a size that reaches into another argument (see above).
+   are left as they were.
 
 ## Other rules that a user would notice
 - The base may be up to 100 mol/L, and so may the acids' protons between them. No real solution is
@@ -44,3 +41,5 @@ SPEC.md is a brief, so these were decided without the owner.
   there may fall on either side.
 - There's no size of a drop, so an endpoint can be seen at any volume. 0.1 M boric acid shows none, but
   with 1e-9 M of HCl it shows one at 2.5e-7 mL.
+- Wrong sizes are refused before bad volumes, for `ph`, then `shares`, then `is_steep`. The size that's
+  asked for follows from the count of volumes, and is `SIZE_MAX` if no size is large enough.

@@ -6,7 +6,7 @@ which endpoints can be seen and which indicator dyes show them. Solutions are id
 ## Build it, and run the demo
 ```sh
 stet build --lib c titration.stet -o dist
-cc -O2 -iquote dist hosts/c/lecture.c dist/libtitration.a -pthread -o dist/lecture
+cc -O2 -iquote dist -iquote hosts/c hosts/c/lecture.c dist/libtitration.a -pthread -o dist/lecture
 dist/lecture
 ```
 [lecture.c](hosts/c/lecture.c) titrates phosphoric acid, and prints [this](hosts/c/lecture.txt).
@@ -14,7 +14,7 @@ dist/lecture
 ## Call it
 ```c
 #include <stdio.h>
-#include "titration.h"
+#include "titration_fill.h"
 
 int main(void) {
   double pka = 4.76;
@@ -27,7 +27,7 @@ int main(void) {
 
   double volumes_ml[3] = {0, 12.5, 25}, ph[3], shares[3 * 2];
   bool is_steep[3];
-  titration_NothingOrProblem filled = titration_Experiment_fill(
+  titration_NothingOrProblem filled = titration_fill(
     &made.ok, (titration_F64Slice){volumes_ml, 3}, (titration_MutableF64Slice){ph, 3},
     (titration_MutableF64Slice){shares, 3 * 2}, (titration_MutableBoolSlice){is_steep, 3});
   titration_drop_Experiment(&made.ok);
@@ -50,7 +50,7 @@ and otherwise `off_endpoint`.
 | `titration_…` | What it does |
 |-|-|
 | `Experiment_new` | Checks the setup, and finds its stretches and endpoints. It takes about 2 ms for each acid, and more past a few hundred |
-| `Experiment_fill` | Writes a pH, a row of shares and a steep mark for each volume, in about 4 µs for one acid |
+| `fill` | Writes a pH, a row of shares and a steep mark for each volume, in about 4 µs for one acid |
 | `Experiment_form_count` | Gives the length of a row of shares |
 | `Experiment_steep_stretches` | Lists the stretches, each with its range of volume and of pH |
 | `Experiment_all_endpoints` | Lists the endpoints, each with the stretch that shows it, if any does |
@@ -60,11 +60,14 @@ and otherwise `off_endpoint`.
 
 Threads may share an experiment. Arrays that overlap, or a lack of memory, abort the program.
 
-**A size counts items, not bytes.** `fill` refuses sizes that disagree before it touches any array.
-But a size so large that it reaches into another argument counts as an overlap, and aborts. To carry
-on instead, put the call in `titration_TRY(NULL, filled = …)`, and use `filled` only if that gives
-`titration_RETURNED`. Nothing can catch sizes that agree and are all too large, or too large a count
-of acids or pKas.
+**A size counts items, not bytes.** `titration_fill` refuses sizes that disagree, however large they
+are and wherever the arrays lie, and touches no array. Nothing can catch sizes that agree and are all
+too large, or too large a count of acids or pKas.
+
+`titration_fill` is in the hand-written [titration_fill.h](hosts/c/titration_fill.h), so keep that with
+the headers in dist. It calls `titration_Experiment_check_sizes`, and then `titration_Experiment_fill`.
+A program may call that last one directly, with the same arguments, but a size that's huge or reaches
+into another argument then aborts.
 
 ## What's proved
 These hold for every input, with rounding taken into account. None rests on a check at run time.
@@ -100,6 +103,8 @@ billionth of a pH unit. That those formulas are right is only tested.
   up the acids' protons for their limit is only tested.
 - `fill` refuses just bad volumes and sizes that disagree, and then writes nothing. It only blames a
   volume if that one is bad and the sizes agree. That it reads no volume otherwise is only tested.
+- `check_sizes` refuses just the sizes that disagree, up to `SIZE_MAX`. That `titration_fill` asks it
+  first is only tested.
 - `judge` refuses just a range that's backward or not finite.
 - Every call ends, and none panics, short of a mixture with 2^63 forms, which no memory could hold.
   That doesn't cover bad pointers, a size that's larger than its array, arrays that overlap or a lack

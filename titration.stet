@@ -73,6 +73,9 @@ export fn Experiment.form_count(self) -> Int { @curve.form_count() }
 // Works out the mixture for each volume of base, in any order. `ph` and `is_steep` get one item for
 // each volume, and `shares` gets a row of `form_count` items. A row has each acid's forms in turn,
 // from the one with all its protons to the one with none.
+//
+// From C, call this through `titration_fill`, in titration_fill.h. A direct call aborts if a size
+// is huge, or reaches into another argument.
 export fn Experiment.fill(
   self,
   volumes_ml: [F64],
@@ -113,20 +116,41 @@ export fn Experiment.fill(
     every at, volume in volumes_ml { is_steep[at] == @is_in_stretch(volume) }
   }
 
-  width = @form_count()
-  cells = volumes_ml.size.saturating_mul(width)  // No array is as large as the largest Int.
-  if ph.size != volumes_ml.size { fail :wrong_ph_size(volumes_ml.size) }
-  if shares.size != cells { fail :wrong_shares_size(cells) }
-  if is_steep.size != volumes_ml.size { fail :wrong_is_steep_size(volumes_ml.size) }
+  @check_sizes(u64(volumes_ml.size), u64(ph.size), u64(shares.size), u64(is_steep.size))
 
   // This comes after the sizes, since a wrong count would have it read past the caller's array.
   if volumes_ml.find_where(volume => not is_amount(volume)) is some(at) { fail :bad_volume(at) }
 
+  width = @form_count()
   for at, volume_ml in volumes_ml {
     ph[at] = @curve.ph_at(volume_ml)
     shares[at * width..(at + 1) * width].copy_from(@curve.shares_at(ph[at]))
     is_steep[at] = @stretches.any(stretch => stretch.has_volume(volume_ml))
   }
+}
+
+// Compares the sizes of `fill`'s four arrays. It doesn't take the arrays, so any size is safe.
+export fn Experiment.check_sizes(
+  self,
+  volume_count: u64,
+  ph_size: u64,
+  shares_size: u64,
+  is_steep_size: u64,
+) fails Problem {
+  claim never panics except [curve.too_many_forms]
+  claim terminates
+  claim succeeds
+    == (ph_size == volume_count
+      and shares_size == volume_count * @form_count()
+      and is_steep_size == volume_count)
+
+  cells = volume_count.checked_mul(u64(@form_count()))
+  if ph_size != volume_count { fail :wrong_ph_size(problem.from_size_t(volume_count)) }
+  if cells != shares_size {
+    fail :wrong_shares_size(problem.from_size_t(cells else u64.max_value()))
+  }
+
+  if is_steep_size != volume_count { fail :wrong_is_steep_size(problem.from_size_t(volume_count)) }
 }
 
 spec fn Experiment.sizes_agree(

@@ -1,6 +1,7 @@
 // Why a call was refused.
 
 // A case about an item holds its index, and one about an array's size holds the size that's needed.
+// Cast that to size_t. It's SIZE_MAX if no size is large enough.
 pub type Problem =
   | bad_sample_volume
   | bad_base_concentration
@@ -9,9 +10,9 @@ pub type Problem =
   | bad_pkas(Size)
   | too_much_acid
   | bad_volume(Size)
-  | wrong_ph_size(Size)
+  | wrong_ph_size(Int)
   | wrong_shares_size(Int)
-  | wrong_is_steep_size(Size)
+  | wrong_is_steep_size(Int)
   | bad_dye
 
 pub Problem is Shown {
@@ -31,9 +32,15 @@ export fn Problem.message(self) -> Text {
     :bad_pkas(at) => "acids[{at}].pkas must be one or more finite numbers, from the lowest up"
     :too_much_acid => "the acids must have at most 100 mol/L of protons between them"
     :bad_volume(at) => "volumes_ml[{at}] must be finite, and 0 or more"
-    :wrong_ph_size(needed) => "ph must have a size of {needed}"
-    :wrong_shares_size(needed) => "shares must have a size of {needed}"
-    :wrong_is_steep_size(needed) => "is_steep must have a size of {needed}"
+    :wrong_ph_size(needed) => "ph must have a size of {to_size_t(needed)}"
+    :wrong_shares_size(needed) => "shares must have a size of {to_size_t(needed)}"
+    :wrong_is_steep_size(needed) => "is_steep must have a size of {to_size_t(needed)}"
     :bad_dye => "a dye must have a finite range, with low_ph at most high_ph"
   }
 }
+
+// A wrong count can be any size_t, but callers know a Problem's fields as int64_t. So a field holds
+// the size's 64 bits, and none is lost.
+pub fn from_size_t(size: u64) -> Int { Int.wrap(size) }
+
+fn to_size_t(field: Int) -> u64 { u64.wrap(field) }

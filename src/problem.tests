@@ -13,3 +13,7 @@ test shown {
   :wrong_is_steep_size(3)    => "is_steep must have a size of 3"
   :bad_dye                   => "a dye must have a finite range, with low_ph at most high_ph"
 }
+
+test "a size that's needed is shown in full, however large" (size: u64) {
+  expect shown(:wrong_ph_size(from_size_t(size))) == "ph must have a size of {size}"
+}

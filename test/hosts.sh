@@ -5,7 +5,7 @@ set -eu
 stet build --lib c titration.stet -o dist
 
 compile() {
-  cc -O2 -Wall -Wextra -iquote dist "$1" dist/libtitration.a -pthread -lm \
+  cc -O2 -Wall -Wextra -iquote dist -iquote hosts/c "$1" dist/libtitration.a -pthread -lm \
     -o "dist/$(basename "$1" .c)"
 }
 

@@ -5,7 +5,7 @@
 #include <stdlib.h>
 #include <string.h>
 #include <sys/mman.h>
-#include "titration.h"
+#include "titration_fill.h"
 
 #define EXPECT(condition) expect(condition, #condition, __LINE__)
 
@@ -300,7 +300,7 @@ static void check_sizes(const titration_Experiment *experiment, titration_F64Sli
   char expected[80];
   snprintf(expected, sizeof expected, "%s must have a size of %zu", arrays[at].name,
            arrays[at].needed < SIZE_MAX ? (size_t)arrays[at].needed : SIZE_MAX);
-  titration_NothingOrProblem filled = titration_Experiment_fill(experiment, volumes_ml, ph, shares, is_steep);
+  titration_NothingOrProblem filled = titration_fill(experiment, volumes_ml, ph, shares, is_steep);
   EXPECT(filled.kind == titration_NothingOrProblem_failed);
   EXPECT(filled.failed.kind == arrays[at].kind && says(&filled.failed, expected));
 }
@@ -332,7 +332,41 @@ static void test_sizes_that_disagree_are_refused_however_large(const titration_S
   munmap(memory, 4 * ROOM * sizeof(double));
 }
 
-// The header stops this call before the library sees it. README.md says how to carry on.
+static void test_a_lecture_goes_on_after_a_wrong_size(void) {
+  enum { POINTS = 65, CELLS = 4 * POINTS };
+  const double pkas[] = {2.15, 7.20, 12.35};
+  titration_Setup setup = vinegar;
+  setup.acids = (titration_AcidSlice){&(titration_Acid){.concentration = 0.1, .pkas = {pkas, 3}}, 1};
+  titration_Experiment experiment = prepare(&setup);
+
+  struct { double volumes_ml[POINTS], ph[POINTS], shares[CELLS]; bool is_steep[POINTS]; } arrays, before;
+  memset(&arrays, 0xab, sizeof arrays);
+  for (int i = 0; i < POINTS; i++) arrays.volumes_ml[i] = i * 1.25;
+  memcpy(&before, &arrays, sizeof arrays);
+
+  const struct { size_t volumes, ph, shares; const char *refusal; } calls[] = {
+    {POINTS, 67, CELLS, "ph must have a size of 65"},
+    {POINTS, 520, CELLS, "ph must have a size of 65"},
+    {POINTS, SIZE_MAX, CELLS, "ph must have a size of 65"},
+    {POINTS, POINTS, 2080, "shares must have a size of 260"},
+    {520, POINTS, CELLS, "ph must have a size of 520"},
+    {POINTS, POINTS, CELLS, NULL},
+  };
+  for (size_t i = 0; i < sizeof calls / sizeof *calls; i++) {
+    EXPECT(memcmp(&before, &arrays, sizeof arrays) == 0);
+    titration_NothingOrProblem filled = titration_fill(
+      &experiment, (titration_F64Slice){arrays.volumes_ml, calls[i].volumes},
+      (titration_MutableF64Slice){arrays.ph, calls[i].ph},
+      (titration_MutableF64Slice){arrays.shares, calls[i].shares},
+      (titration_MutableBoolSlice){arrays.is_steep, POINTS});
+    EXPECT((filled.kind == titration_NothingOrProblem_ok) == (calls[i].refusal == NULL));
+    if (calls[i].refusal) EXPECT(says(&filled.failed, calls[i].refusal));
+  }
+  for (int i = 0; i < POINTS; i++) EXPECT(balances(&setup, arrays.volumes_ml[i], arrays.ph[i]));
+  titration_drop_Experiment(&experiment);
+}
+
+// A caller that doesn't use titration_fill has this call stopped by the generated header.
 static void test_a_size_that_reaches_the_next_array_can_be_survived(void) {
   titration_Experiment experiment = prepare(&vinegar);
   struct { double ph[2], shares[4]; bool is_steep[2]; } arrays, before;

@@ -1,7 +1,7 @@
 // A small caller: titrates phosphoric acid with sodium hydroxide, and draws the result as text.
 #include <stdio.h>
 #include <stdlib.h>
-#include "titration.h"
+#include "titration_fill.h"
 
 enum { POINTS = 65, FORMS = 4, DYES = 5, POINTS_PER_LABEL = 8 };
 
@@ -107,7 +107,7 @@ int main(void) {
   bool is_steep[POINTS];
   for (int i = 0; i < POINTS; i++) volumes_ml[i] = i * ml_per_point;
 
-  titration_NothingOrProblem filled = titration_Experiment_fill(
+  titration_NothingOrProblem filled = titration_fill(
     &made.ok, (titration_F64Slice){volumes_ml, POINTS}, (titration_MutableF64Slice){ph, POINTS},
     (titration_MutableF64Slice){shares, POINTS * FORMS},
     (titration_MutableBoolSlice){is_steep, POINTS});
