@@ -125,6 +125,10 @@ test "constants that are missing, not finite or falling are refused" {
   expect prepared(Flask { acids: [(0.1, [4.0, 4.0]), (0.0, [5.0, 4.0])] }) fails :bad_pkas(1)
 }
 
+test "acetic acid's Ka isn't taken for a pKa" {
+  expect prepared(Flask { acids: [(0.1, [1.8e-5])] }) fails
+}
+
 test "a call that's refused leaves the arrays alone" {
   experiment = prepared(vinegar)
   var ph = [9.0; 2], shares = [9.0; 4], is_steep = [true; 2]
