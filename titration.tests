@@ -129,6 +129,18 @@ test "acetic acid's Ka isn't taken for a pKa" {
   expect prepared(Flask { acids: [(0.1, [1.8e-5])] }) fails
 }
 
+test "a flask is refused if any one pKa above 2 is given as its Ka" (recipe: Recipe) {
+  flask = recipe.flask()
+  for at, acid in flask.acids {
+    for k, pka in acid.1 {
+      if pka <= 2.0 { continue }
+      var mistaken = copy flask
+      mistaken.acids[at].1[k] = 10.0.pow(-pka)
+      expect prepared(mistaken) fails
+    }
+  }
+}
+
 test "a call that's refused leaves the arrays alone" {
   experiment = prepared(vinegar)
   var ph = [9.0; 2], shares = [9.0; 4], is_steep = [true; 2]

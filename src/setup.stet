@@ -61,6 +61,7 @@ spec fn is_acid(acid: Acid) -> Bool {
   0.0 <= acid.concentration < F64.infinity()
     and acid.pkas.size >= 1
     and (every pka in acid.pkas { -F64.infinity() < pka < F64.infinity() })
+    and (every pka in acid.pkas { pka <= 0.0 or pka >= 0.01 })
     and every k in 1..acid.pkas.size { acid.pkas[k - 1] <= acid.pkas[k] }
 }
 
