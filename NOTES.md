@@ -1,19 +1,7 @@
 # Notes
 
 ## Open questions
-SPEC.md is a brief, so these were decided without the owner.
-- **Can the base be weak?** It's taken to be strong, with one hydroxide for each unit, like NaOH.
-- **Can the flask begin with a salt of a weak acid, as in a buffer?** No. Each acid begins with all
-  of its protons. A dilute base can truly lower the pH of an alkaline salt, which would break rule 2.
-- **Are the strength constants Ka or pKa?** They're pKa values, as tables list them. A lone Ka can't
-  be told from a pKa, so acetic acid given as 1.8e-5 is drawn as a strong acid, with no refusal.
-- **What's the "stated tolerance"?** None is stated, so the library states 1e-6, for pH and shares.
-- **How steep is steep?** The caller says, in pH per mL, since it depends on the size of the flask.
-- **Is it enough to look for stretches every 0.001 pH?** It's taken to be. For acetic acid, a gap that
-  hides between two steps is flatter than the limit by about a millionth. But 10,000 protons with one
-  pKa, at a slope of 5e-5, can hide their whole buffer region, and get a dye recommended across it.
-- **Do stretches stop at the last volume that's passed?** No. They belong to the whole curve, so
-  that coarse or few volumes can't hide one or invent one.
+None.
 
 ## Rules that must always hold
 1. The pH that I'm given is the one at which the charges balance, within the tolerance.
@@ -26,15 +14,27 @@ SPEC.md is a brief, so these were decided without the owner.
    are left as they were.
 
 ## Other rules that a user would notice
+- The base is strong, with one hydroxide for each unit, like NaOH.
+- Each acid begins with all of its protons, so the flask can't begin with a salt of a weak acid. A
+  dilute base can truly lower the pH of an alkaline salt, which would break rule 2.
+- The tolerance is 1e-6, for pH and for shares.
 - The base may be up to 100 mol/L, and so may the acids' protons between them. No real solution is
   stronger, and far beyond that the tolerance couldn't be kept.
 - The sample's volume, the base's concentration and the steep slope must be at least 1e-100, and
   none may pass 1e100, so that no result overflows.
 - An acid's pKas may tie, but are refused if they fall, since they're then most likely Kas.
+- A constant above 0 and below 0.01 is refused as a Ka, even in an acid at a concentration of 0.
+- The first acid with a fault is the one that's named. Its concentration is checked first, then that
+  its constants are there and finite, then that none looks like a Ka, and then that they don't fall.
 - Protons with the same pKa share one endpoint, and an acid at a concentration of 0 has none.
 - An endpoint can be seen if it lies in a steep stretch, and its pH is at or above its own pKa and
   below the mixture's next one. Endpoints share a stretch if the curve stays steep between them, which
   at a slope of 0.5 it can for 3 mL.
+- Stretches belong to the whole curve, and don't stop at the last volume that's passed, so that coarse
+  or few volumes can't hide one or invent one.
+- Stretches are sought every 0.001 pH. For acetic acid, a gap that hides between two steps is flatter
+  than the limit by about a millionth. But 10,000 protons with one pKa, at a slope of 5e-5, can hide
+  their whole buffer region.
 - A stretch includes both of its ends, and a dye's range may be a single pH.
 - A dye's change runs from the volume at which the curve reaches its low pH to the one at which it
   reaches its high pH. Both 95% and 105% are allowed, but an end that's within the tolerance of the pH

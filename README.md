@@ -37,10 +37,12 @@ int main(void) {
 }
 ```
 Concentrations are in mol/L. **Strengths are pKa values, not Ka,** from the lowest up, and a strong
-acid has a negative one, such as -7 for HCl. The curve is steep wherever it gains at least
-`steep_slope` pH for each mL. **Scale that to the titration:** try 0.5 for one that takes 25 mL, and 5
-for one that takes 2.5. If it's too low, buffer regions count as steep. dist/titration.h describes
-every field.
+acid has a negative one, such as -7 for HCl. A constant above 0 and below 0.01 is refused as
+`looks_like_ka`. A Ka of 0.01 or more can't be told from a pKa, and is taken for one.
+
+The curve is steep wherever it gains at least `steep_slope` pH for each mL. **Scale that to the
+titration:** try 0.5 for one that takes 25 mL, and 5 for one that takes 2.5. If it's too low, buffer
+regions count as steep. dist/titration.h describes every field.
 
 **A recommended dye changes within 5% of an endpoint.** Its whole range lies within a steep stretch,
 and its whole change lies from 95% to 105% of the volume of one endpoint which that stretch shows. Any
@@ -101,6 +103,7 @@ billionth of a pH unit. That those formulas are right is only tested.
 **Refusals and crashes**
 - A setup is refused exactly when a number is bad, or breaks a limit in [NOTES.md](NOTES.md). Adding
   up the acids' protons for their limit is only tested.
+- An acid that's named as `looks_like_ka` has a constant above 0 and below 0.01.
 - `fill` refuses just bad volumes and sizes that disagree, and then writes nothing. It only blames a
   volume if that one is bad and the sizes agree. That it reads no volume otherwise is only tested.
 - `check_sizes` refuses just the sizes that disagree, up to `SIZE_MAX`. That `titration_fill` asks it

@@ -120,13 +120,40 @@ test "a number that's one double past its limit is refused" {
 }
 
 test "constants that are missing, not finite or falling are refused" {
-  cases: List<List<F64>> = [[], [F64.nan()], [2.0, F64.infinity()], [7.1e-3, 6.3e-8]]
+  cases: List<List<F64>> = [[], [F64.nan()], [2.0, F64.infinity()], [7.2, 2.15]]
   expect prepared(Flask { acids: [(0.1, each(cases))] }) fails :bad_pkas(0)
   expect prepared(Flask { acids: [(0.1, [4.0, 4.0]), (0.0, [5.0, 4.0])] }) fails :bad_pkas(1)
 }
 
 test "acetic acid's Ka isn't taken for a pKa" {
-  expect prepared(Flask { acids: [(0.1, [1.8e-5])] }) fails
+  expect prepared(Flask { acids: [(0.1, [1.8e-5])] }) fails :looks_like_ka(0)
+}
+
+fn beside_hcl(constants: [F64], concentration: F64 = 0.1) -> Flask {
+  Flask { acids: [(0.1, [-7.0]), (concentration, constants)] }
+}
+
+test "an acid with any constant that looks like a Ka is named, even if it's absent or they fall" {
+  cases: List<List<F64>> = [
+    [1.8e-5],
+    [0.0099],
+    [-3.0, 0.005],
+    [7.5e-3, 6.2e-8, 4.8e-13],
+    [7.1e-3, 6.3e-8],
+    [5.9e-2, 6.4e-5],
+    [5e-324],
+    [0.01.nextafter(0.0)],
+  ]
+  expect prepared(beside_hcl(each(cases), each(0.0, 0.1, 200.0))) fails :looks_like_ka(1)
+}
+
+test "constants that aren't finite, or that only fall, aren't taken for Kas" {
+  cases: List<List<F64>> = [[1.8e-5, F64.nan()], [-F64.infinity(), 1.8e-5], [7.2, 2.15]]
+  expect prepared(beside_hcl(each(cases))) fails :bad_pkas(1)
+}
+
+test "a pKa of 0 or less, or of 0.01 or more, is accepted" {
+  expect prepared(beside_hcl([each(0.0, -0.0, 0.01, -0.005)])) succeeds
 }
 
 test "a flask is refused if any one pKa above 2 is given as its Ka" (recipe: Recipe) {
@@ -136,7 +163,7 @@ test "a flask is refused if any one pKa above 2 is given as its Ka" (recipe: Rec
       if pka <= 2.0 { continue }
       var mistaken = copy flask
       mistaken.acids[at].1[k] = 10.0.pow(-pka)
-      expect prepared(mistaken) fails
+      expect prepared(mistaken) fails :looks_like_ka(at)
     }
   }
 }

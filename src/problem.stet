@@ -14,6 +14,7 @@ pub type Problem =
   | wrong_shares_size(Int)
   | wrong_is_steep_size(Int)
   | bad_dye
+  | looks_like_ka(Size)
 
 pub Problem is Shown {
   fn text(self) -> Text { @message() }
@@ -36,6 +37,8 @@ export fn Problem.message(self) -> Text {
     :wrong_shares_size(needed) => "shares must have a size of {to_size_t(needed)}"
     :wrong_is_steep_size(needed) => "is_steep must have a size of {to_size_t(needed)}"
     :bad_dye => "a dye must have a finite range, with low_ph at most high_ph"
+    :looks_like_ka(at) =>
+      "acids[{at}].pkas has a number that looks like a Ka, but pKa = -log10(Ka) is wanted"
   }
 }
 

@@ -12,6 +12,7 @@ test shown {
   :wrong_shares_size(6)      => "shares must have a size of 6"
   :wrong_is_steep_size(3)    => "is_steep must have a size of 3"
   :bad_dye                   => "a dye must have a finite range, with low_ph at most high_ph"
+  :looks_like_ka(2)          => "acids[2].pkas has a number that looks like a Ka, but pKa = -log10(Ka) is wanted"
 }
 
 test "a size that's needed is shown in full, however large" (size: u64) {

@@ -25,10 +25,16 @@ const max_concentration = 100.0
 const min_scale = 1e-100
 const max_scale = 1e100
 
+// A weak acid's Ka is positive and below this, and hardly any pKa is.
+const min_positive_pka = 0.01
+
 // Returns the curve that this describes, or fails with the first thing that's wrong with it.
 pub fn Setup.curve(self) -> Curve fails Problem {
   claim succeeds == @is_allowed()
   claim if succeeds { @is_described_by(result) }
+  claim if fails :looks_like_ka(at) {
+    at < @acids.size and any constant in @acids[at].pkas { 0.0 < constant < 0.01 }
+  }
 
   if not min_scale <= @sample_ml <= max_scale { fail :bad_sample_volume }
   if not min_scale <= @base_concentration <= max_concentration { fail :bad_base_concentration }
@@ -36,7 +42,9 @@ pub fn Setup.curve(self) -> Curve fails Problem {
 
   for at, acid in @acids {
     if not is_amount(acid.concentration) { fail :bad_acid_concentration(at) }
-    if not are_pkas(acid.pkas) { fail :bad_pkas(at) }
+    if acid.pkas.is_empty() or not acid.pkas.all(pka => pka.is_finite()) { fail :bad_pkas(at) }
+    if acid.pkas.any(pka => 0.0 < pka < min_positive_pka) { fail :looks_like_ka(at) }
+    if not never_fall(acid.pkas) { fail :bad_pkas(at) }
   }
 
   if @proton_concentration() > max_concentration { fail :too_much_acid }
@@ -84,8 +92,6 @@ fn Setup.proton_concentration(self) -> F64 {
 pub fn is_amount(number: F64) -> Bool { number.is_finite() and number >= 0.0 }
 
 // Constants that fall aren't sorted for the caller, since they're most likely Kas and not pKas.
-fn are_pkas(pkas: [F64]) -> Bool {
-  not pkas.is_empty()
-    and pkas.all(pka => pka.is_finite())
-    and every k in 1..pkas.size { pkas[k - 1] <= pkas[k] }
+fn never_fall(pkas: [F64]) -> Bool {
+  every k in 1..pkas.size { pkas[k - 1] <= pkas[k] }
 }

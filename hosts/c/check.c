@@ -18,6 +18,9 @@ static const double promised = 1e-6;
 _Static_assert(titration_Verdict_recommended == 0 && titration_Verdict_no_endpoint == 1 &&
                  titration_Verdict_not_steep == 2 && titration_Verdict_off_endpoint == 3,
                "a verdict's number has changed");
+_Static_assert(titration_Problem_bad_sample_volume == 0 && titration_Problem_bad_pkas == 4 &&
+                 titration_Problem_bad_dye == 10 && titration_Problem_looks_like_ka == 11,
+               "a reason's number has changed");
 
 static void expect(bool is_true, const char *condition, int line) {
   if (is_true) return;
@@ -136,6 +139,12 @@ static void check_curve(const titration_Setup *setup) {
   titration_drop_Experiment(&experiment);
 }
 
+static bool is_refused_as_ka(const titration_Setup *setup, int64_t acid) {
+  titration_ExperimentOrProblem made = titration_Experiment_new(setup);
+  return made.kind == titration_ExperimentOrProblem_failed &&
+         made.failed.kind == titration_Problem_looks_like_ka && made.failed.looks_like_ka == acid;
+}
+
 // Tries mixtures whose numbers span this many powers of ten, down from the strongest allowed.
 static void test_random_mixtures(double decades) {
   for (int round = 0; round < 150; round++) {
@@ -156,6 +165,15 @@ static void test_random_mixtures(double decades) {
     setup.sample_ml = pow(10, between(-decades, decades));
     setup.base_concentration = 100 * pow(10, -between(0, decades));
     setup.steep_slope = pow(10, between(-decades, decades));
+
+    // A pKa that falls where Kas do must be refused. The mixture is then checked with 0 in its place.
+    for (size_t i = 0; i < count; i++) {
+      for (size_t k = 0; k < acids[i].pkas.size; k++) {
+        if (pkas[i][k] <= 0 || pkas[i][k] >= 0.01) continue;
+        EXPECT(is_refused_as_ka(&setup, i));
+        pkas[i][k] = 0;
+      }
+    }
     check_curve(&setup);
   }
 }
@@ -232,6 +250,9 @@ static void test_a_refusal_names_the_acid(void) {
   titration_ExperimentOrProblem made = titration_Experiment_new(&setup);
   EXPECT(made.kind == titration_ExperimentOrProblem_failed);
   EXPECT(says(&made.failed, "acids[1].concentration must be finite, and 0 or more"));
+
+  acids[1] = (titration_Acid){.concentration = 0.1, .pkas = {&(double){1.8e-5}, 1}};
+  EXPECT(is_refused_as_ka(&setup, 1));
 }
 
 static void test_a_refused_fill_leaves_every_byte(void) {
