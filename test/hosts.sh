@@ -5,8 +5,8 @@ set -eu
 stet build --lib c titration.stet -o dist
 
 compile() {
-  cc -O2 -Wall -Wextra -iquote dist -iquote hosts/c "$1" dist/libtitration.a -pthread -lm \
-    -o "dist/$(basename "$1" .c)"
+  cc -O2 -Wall -Wextra -Werror=unused-function -iquote dist -iquote hosts/c "$1" \
+    dist/libtitration.a -pthread -lm -o "dist/$(basename "$1" .c)"
 }
 
 compile hosts/c/lecture.c

@@ -420,5 +420,6 @@ int main(void) {
   test_sizes_that_disagree_touch_no_array();
   test_sizes_that_disagree_are_refused_however_large(&vinegar);
   test_sizes_that_disagree_are_refused_however_large(&water);
+  test_a_lecture_goes_on_after_a_wrong_size();
   test_a_size_that_reaches_the_next_array_can_be_survived();
 }
