@@ -241,6 +241,7 @@ pub proof fn recommended_dye_finds_an_endpoint(experiment: Experiment, dye: Dye,
       ph <= limit
     }
   } by {
+    // Up to 95%, the dye hasn't begun to change.
     curve.ph_never_falls(experiment.curve, stop_ml, 0.95 * endpoint.volume_ml)
   }
 
@@ -251,6 +252,7 @@ pub proof fn recommended_dye_finds_an_endpoint(experiment: Experiment, dye: Dye,
       limit <= ph
     }
   } by {
+    // From 105% on, it has finished.
     curve.ph_never_falls(experiment.curve, 1.05 * endpoint.volume_ml, stop_ml)
   }
 }
