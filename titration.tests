@@ -1,6 +1,6 @@
 import random
 import ./src/acid { Acid }
-import ./src/model { Flask, Recipe }
+import ./src/model { Flask, Recipe, salt }
 
 // The tolerance that README.md states. It's written out, so that it can't drift with the library's.
 const promised = 1e-6
@@ -9,7 +9,11 @@ const vinegar = Flask { acids: [(0.1, [4.76])] }
 
 fn prepared(flask: Flask, steep_slope: F64 = 1.0) -> Experiment {
   var acids = List<Acid>()
-  for acid in flask.acids { acids.push(Acid { concentration: acid.0, pkas: acid.1 }) }
+  for at, acid in flask.acids {
+    protons_removed = if flask.removed.is_empty() { 0.0 } else { flask.removed[at] }
+    acids.push(Acid { concentration: acid.0, pkas: acid.1, protons_removed })
+  }
+
   Experiment(Setup {
     acids,
     sample_ml: flask.sample_ml,
@@ -452,4 +456,70 @@ fn Experiment.suits(self, flask: Flask, dye: Dye, leeway: F64) -> Bool {
 test "a dye whose range is backward or not finite is refused" {
   bad = Dye { low_ph: 9.0, high_ph: each(8.0, F64.nan(), F64.infinity()) }
   expect prepared(vinegar).judge(bad) fails :bad_dye
+}
+
+// These tests give their numbers as a lecturer would read them, at a slope of 0.5.
+fn phs(flask: Flask, volumes_ml: [F64]) -> List<F64> {
+  prepared(flask, 0.5).points(volumes_ml).map(point => point.ph.round_to(4))
+}
+
+// Returns each endpoint's pKa, volume and pH, and the stretch that shows it.
+fn endpoints_of(flask: Flask) -> List<(F64, F64, F64, Size?)> {
+  prepared(flask, 0.5)
+    .all_endpoints()
+    .map(found => (found.pka, found.volume_ml.round_to(6), found.ph.round_to(4), found.stretch))
+}
+
+const glycine = salt(0.1, [2.34, 9.6], 1.0)
+const trisodium_phosphate = salt(0.1, [2.15, 7.2, 12.35], 3.0)
+
+test "a salt only has the endpoints that it hasn't reached" {
+  phthalate = salt(0.1, [2.95, 5.41], 1.0)
+  expect phs(phthalate, [0.0]) == [4.1827]
+  expect endpoints_of(phthalate) == [(5.41, 25.0, 9.0545, 0)]
+  expect prepared(phthalate, 0.5).judge(phenolphthalein) == :recommended(0)
+
+  expect phs(glycine, [0.0]) == [5.9796]
+  expect endpoints_of(glycine) == [(9.6, 25.0, 11.1434, none)]
+}
+
+const acetate_buffers = [
+  salt(0.1, [4.76], 0.5),
+  Flask { acids: [(0.05, [4.76]), (0.05, [4.76])], removed: [0.0, 1.0] },
+]
+
+test "a buffer resists base, however it's described" {
+  buffer = each(acetate_buffers)
+  expect phs(buffer, [0.0, 5.0]) == [4.7603, 5.1282]
+  expect endpoints_of(buffer) == [(4.76, 12.5, 8.792, 0)]
+}
+
+test "an endpoint isn't listed if it's short by at most 1e-12 of what's gone" {
+  concentration = each(1e-30, 0.1, 10.0)
+  expect endpoints_of(salt(concentration, [4.76], 1.0 - 0.99e-12)).is_empty()
+  expect endpoints_of(salt(concentration, [4.76], 1.0 - 1.01e-12)).size == 1
+}
+
+test "a salt that's more alkaline than the base is refused" {
+  expect prepared(Flask { ..trisodium_phosphate, base: 0.01 }) fails :runs_backward
+
+  expect phs(trisodium_phosphate, [0.0]) == [12.5732]
+  expect endpoints_of(trisodium_phosphate).is_empty()
+  expect prepared(trisodium_phosphate, 0.5).steep_stretches().is_empty()
+}
+
+test "removed protons that are out of range are refused, even in an acid that's absent" {
+  bad = each(-0.1, 2.1, F64.nan(), F64.infinity(), -5e-324, 2.0.nextafter(3.0))
+  flask = beside_hcl([6.35, 10.33], each(0.0, 0.05, 200.0))
+  expect prepared(Flask { ..flask, removed: [0.0, bad] }) fails :bad_protons_removed(1)
+}
+
+test "removed protons are an acid's last check, and come before the next acid's first" {
+  expect prepared(salt(-1.0, [4.76], 2.0)) fails :bad_acid_concentration(0)
+  expect prepared(salt(0.1, [1.8e-5], 2.0)) fails :looks_like_ka(0)
+  expect prepared(salt(0.1, [7.2, 2.15], 3.0)) fails :bad_pkas(0)
+  expect prepared(Flask {
+    ..beside_hcl([4.76], -1.0),
+    removed: [2.0, 0.0],
+  }) fails :bad_protons_removed(0)
 }

@@ -1,18 +1,25 @@
 // How one acid divides among its forms at a given acidity.
 
-// One acid in the flask, before any base is added.
+// One acid in the flask, before anything is added.
 pub data Acid {
   // In mol/L.
   concentration: F64,
   // One pKa for each proton, from the lowest up. A strong acid has a negative one, such as -7.
   pkas: [F64],
+  // How many protons it has already lost, from 0 to the number of pKas. That's 2 for sodium
+  // carbonate, and 0.5 for an even acetate buffer. A spectator ion balances the charge.
+  protons_removed: F64 = 0.0,
 }
 
 // An acid as the solver keeps it. Its form k is the one that has lost k protons.
-pub data Solute { concentration: F64, kas: List<F64> }
+pub data Solute { concentration: F64, kas: List<F64>, protons_removed: F64 = 0.0 }
 
 pub fn Solute.new(acid: Acid) -> Solute {
-  Solute { concentration: acid.concentration, kas: acid.pkas.map(pka => from_p_scale(pka)) }
+  Solute {
+    concentration: acid.concentration,
+    kas: acid.pkas.map(pka => from_p_scale(pka)),
+    protons_removed: acid.protons_removed,
+  }
 }
 
 // Turns a pH into a concentration of hydrogen ions, or a pKa into a Ka.
@@ -124,13 +131,14 @@ proof fn one_more_share(sum: F64, part: F64, amount: F64, total: F64, count: Siz
   prove (part / total + amount / total - (part + amount) / total).abs() <= 2e-15
 }
 
-// Returns the moles of protons that a liter of the sample has lost from this acid.
-pub fn Solute.anion_charge(self, hydrogen: F64) -> F64 {
-  @concentration * mean_protons_lost(@shares(hydrogen))
+// Returns the moles of protons that a liter of the sample has lost from this acid, beyond those
+// that were removed. That's negative if it has taken some back.
+pub fn Solute.protons_released(self, hydrogen: F64) -> F64 {
+  @concentration * mean_protons_lost(@shares(hydrogen), beyond: @protons_removed)
 }
 
-// Returns how fast `anion_charge` grows as the natural log of `hydrogen` falls. For each mole of
-// acid, that's the variance of the number of protons lost.
+// Returns how fast `protons_released` grows as the natural log of `hydrogen` falls. For each mole
+// of acid, that's the variance of the number of protons lost.
 pub fn Solute.buffering(self, hydrogen: F64) -> F64 {
   shares = @shares(hydrogen)
   mean = mean_protons_lost(shares)
@@ -139,8 +147,9 @@ pub fn Solute.buffering(self, hydrogen: F64) -> F64 {
   @concentration * variance
 }
 
-fn mean_protons_lost(shares: [F64]) -> F64 {
+fn mean_protons_lost(shares: [F64], beyond: F64 = 0.0) -> F64 {
+  // Subtracting from the mean instead would round away the trace that sets a salt's own pH.
   var mean = 0.0
-  for lost, share in shares { mean += F64(lost) * share }
+  for lost, share in shares { mean += (F64(lost) - beyond) * share }
   mean
 }

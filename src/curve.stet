@@ -12,6 +12,10 @@ const kw = 1e-14
 
 const ln_10 = 10.0.ln()
 
+// Half the tolerance. Rounding can't put a flask this far beyond the burette's pH, and one that's
+// no further is still within the tolerance when it's shown at the burette's.
+const backward_leeway = ticks.per_ph / 2_000_000
+
 pub data Curve { solutes: List<Solute>, sample_ml: F64, base_concentration: F64 }
 
 // Returns the pH at which the charges balance, once `volume_ml` of base has been added.
@@ -29,17 +33,34 @@ pub fn Curve.tick_at(self, volume_ml: F64) -> Tick {
 // Returns the mL of base at which the charges balance at this pH. That's negative below the pH of
 // the sample, and infinite from the pH of the base itself, which no volume can reach.
 pub fn Curve.volume_at(self, tick: Tick) -> F64 {
-  // In moles: base × volume = anions × sample + (hydroxide − hydrogen) × (sample + volume).
+  // In moles: base × volume = released × sample + (hydroxide − hydrogen) × (sample + volume).
   hydrogen = from_p_scale(ticks.to_ph(tick))
-  excess_hydroxide = kw / hydrogen - hydrogen
-  if excess_hydroxide >= @base_concentration { return F64.infinity() }
+  excess = excess_hydroxide(hydrogen)
+  if excess >= @base_concentration { return F64.infinity() }
 
+  @sample_ml * @demand(hydrogen) / (@base_concentration - excess)
+}
+
+// Returns the moles of base that would bring a liter of the sample to this acidity, undiluted.
+fn Curve.demand(self, hydrogen: F64) -> F64 {
   // At an endpoint the pH rests on the last digits of this sum, so it's only rounded once.
   var charge = math.ExactSum.new()
-  charge.add(excess_hydroxide)
-  for solute in @solutes { charge.add(solute.anion_charge(hydrogen)) }
+  charge.add(excess_hydroxide(hydrogen))
+  for solute in @solutes { charge.add(solute.protons_released(hydrogen)) }
+  charge.value()
+}
 
-  @sample_ml * charge.value() / (@base_concentration - excess_hydroxide)
+fn excess_hydroxide(hydrogen: F64) -> F64 { kw / hydrogen - hydrogen }
+
+// Whether the sample begins beyond the burette's own pH, so that each drop would take it back.
+pub fn Curve.runs_backward(self) -> Bool {
+  // `tick_at(0.0)` won't do, since it stops at the burette's pH.
+  sample = ticks.last_where(
+    ticks.lowest,
+    ticks.highest,
+    tick => @demand(from_p_scale(ticks.to_ph(tick))) <= 0.0,
+  )
+  sample - @tick_at(F64.max_value()) > backward_leeway
 }
 
 // Returns the pH gained for each mL of base at this pH, from the derivative of `volume_at`.

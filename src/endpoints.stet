@@ -5,7 +5,8 @@ import ./acid { Acid }
 import ./curve { Curve }
 import ./stretches { Stretch }
 
-// A volume at which the base exactly matches all the protons up to some pKa.
+// A volume at which the base, with what's gone at the start, exactly matches all the protons up to
+// some pKa.
 pub data Endpoint {
   // The highest pKa among those protons.
   pka: F64,
@@ -15,7 +16,10 @@ pub data Endpoint {
   stretch: Size?,
 }
 
-// Returns an endpoint for each different pKa of the acids that are present, from the lowest up.
+// An endpoint that's short by at most this part of what's gone is only rounding.
+const rounding = 1e-12
+
+// Returns an endpoint for each different pKa that's present and still ahead, from the lowest up.
 pub fn find(acids: [Acid], curve: Curve, stretches: [Stretch]) -> List<Endpoint> {
   proved require every acid in acids { acid.pkas.all(pka => pka.is_finite()) }
 
@@ -24,40 +28,46 @@ pub fn find(acids: [Acid], curve: Curve, stretches: [Stretch]) -> List<Endpoint>
   claim every endpoint in result { endpoint.is_in_its_stretch(stretches) }
   claim every endpoint in result { endpoint.is_seen_rightly(acids, stretches) }
 
-  protons = strongest_first(acids)
-  var endpoints = List<Endpoint>(), neutralized = math.ExactSum.new()
-  for at, proton in protons {
-    invariant every endpoint in endpoints { has_pka(acids, endpoint.pka) }
+  pkas = strongest_first(acids)
+  var endpoints = List<Endpoint>()
+  for at, pka in pkas {
+    invariant every endpoint in endpoints {
+      has_pka(acids, endpoint.pka) and is_ahead(acids, endpoint.pka)
+    }
+
     invariant every k in 1..endpoints.size { endpoints[k - 1].pka < endpoints[k].pka }
-    invariant if at < protons.size {
-      every endpoint in endpoints { endpoint.pka < protons[at].pka }
+    invariant if at < pkas.size {
+      every endpoint in endpoints { endpoint.pka < pkas[at] }
     }
 
     invariant every k in 0..at {
-      (at < protons.size and protons[k].pka == protons[at].pka)
-        or has_endpoint(endpoints, protons[k].pka)
+      (at < pkas.size and pkas[k] == pkas[at])
+        or not is_ahead(acids, pkas[k])
+        or has_endpoint(endpoints, pkas[k])
     }
 
     invariant every endpoint in endpoints { endpoint.is_seen_rightly(acids, stretches) }
 
-    neutralized.add(proton.concentration)
-    next_pka = protons.get(at + 1)?.pka else F64.infinity()
-    if next_pka == proton.pka { continue }
+    next_pka = pkas.get(at + 1) else F64.infinity()
+    if next_pka == pka { continue }
 
-    volume_ml = curve.sample_ml * neutralized.value() / curve.base_concentration
+    needed = shortfall(acids, pka)
+    if not needed > rounding * gone(acids).value() { continue }
+
+    volume_ml = curve.sample_ml * needed / curve.base_concentration
     ph = curve.ph_at(volume_ml)
 
     // A trace of acid can have its endpoint inside another acid's jump without reacting there. So
     // most of these protons must be gone, and most of the next must remain. A pH is rounded down,
     // so one that ties with a pKa counts as past it.
-    is_distinct = proton.pka <= ph < next_pka
-    prove has_pka(acids, proton.pka)
-    prove if at + 1 < protons.size { has_pka(acids, next_pka) and proton.pka < next_pka }
-    prove every other in protons { other.pka <= proton.pka or next_pka <= other.pka }
-    prove is_distinct == stands_apart(acids, proton.pka, ph)
+    is_distinct = pka <= ph < next_pka
+    prove has_pka(acids, pka)
+    prove if at + 1 < pkas.size { has_pka(acids, next_pka) and pka < next_pka }
+    prove every other in pkas { other <= pka or next_pka <= other }
+    prove is_distinct == stands_apart(acids, pka, ph)
     stretch = stretches.find_where(steep => steep.has_volume(volume_ml))
     endpoints.push(Endpoint {
-      pka: proton.pka,
+      pka,
       volume_ml,
       ph,
       stretch: if is_distinct { stretch } else { none },
@@ -67,12 +77,39 @@ pub fn find(acids: [Acid], curve: Curve, stretches: [Stretch]) -> List<Endpoint>
   endpoints
 }
 
-// Whether there's one endpoint for each different pKa in the flask, from the lowest up.
+// Returns the moles that a liter of the sample needs from the burette to reach this pKa's endpoint.
+// That's negative if it's already past it.
+fn shortfall(acids: [Acid], pka: F64) -> F64 {
+  var surplus = gone(acids)
+  for acid in acids {
+    for own in acid.pkas {
+      if own <= pka { surplus.add(-acid.concentration) }
+    }
+  }
+
+  -surplus.value()
+}
+
+// Returns the mol/L of protons that are gone at the start.
+fn gone(acids: [Acid]) -> math.ExactSum {
+  var sum = math.ExactSum.new()
+  for acid in acids { sum.add_product(acid.concentration, acid.protons_removed) }
+  sum
+}
+
+spec fn is_ahead(acids: [Acid], pka: F64) -> Bool {
+  shortfall(acids, pka) > 1e-12 * gone(acids).value()
+}
+
+// Whether there's one endpoint for each different pKa that's still ahead, from the lowest up.
 pub spec fn are_all_listed(endpoints: [Endpoint], acids: [Acid]) -> Bool {
-  (every endpoint in endpoints { has_pka(acids, endpoint.pka) })
+  (every endpoint in endpoints {
+    has_pka(acids, endpoint.pka) and is_ahead(acids, endpoint.pka)
+  })
     and (every k in 1..endpoints.size { endpoints[k - 1].pka < endpoints[k].pka })
     and every acid in acids {
-      acid.concentration == 0.0 or every pka in acid.pkas { has_endpoint(endpoints, pka) }
+      acid.concentration == 0.0
+        or every pka in acid.pkas { not is_ahead(acids, pka) or has_endpoint(endpoints, pka) }
     }
 }
 
@@ -105,30 +142,26 @@ spec fn stands_apart(acids: [Acid], pka: F64, ph: F64) -> Bool {
   }
 }
 
-data Proton { pka: F64, concentration: F64 }
-
-fn strongest_first(acids: [Acid]) -> List<Proton> {
+// Returns the pKa of each proton that's present.
+fn strongest_first(acids: [Acid]) -> List<F64> {
   proved require every acid in acids { acid.pkas.all(pka => pka.is_finite()) }
 
-  claim every proton in result { proton.pka.is_finite() and has_pka(acids, proton.pka) }
+  claim every pka in result { pka.is_finite() and has_pka(acids, pka) }
   claim every acid in acids {
     acid.concentration == 0.0 or every pka in acid.pkas {
-      any proton in result { proton.pka == pka }
+      any listed in result { listed == pka }
     }
   }
 
   claim every later in 0..result.size {
-    every k in 0..later { result[k].pka <= result[later].pka }
+    every k in 0..later { result[k] <= result[later] }
   }
 
-  var protons = List<Proton>()
+  var pkas = List<F64>()
   for acid in acids {
-    if acid.concentration == 0.0 { continue }
-    for pka in acid.pkas {
-      protons.push(Proton { pka, concentration: acid.concentration })
-    }
+    if acid.concentration != 0.0 { pkas.extend(acid.pkas) }
   }
 
-  protons.sort_by(proton => proton.pka)
-  protons
+  pkas.sort_by(pka => pka)
+  pkas
 }

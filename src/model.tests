@@ -1,6 +1,23 @@
 // Flasks for the tests, and a slow textbook model of them that uses none of the library's code.
 
-pub data Flask { acids: List<(F64, List<F64>)>, sample_ml: F64 = 25.0, base: F64 = 0.1 }
+pub data Flask {
+  acids: List<(F64, List<F64>)>,
+  // The protons that each acid begins without. It's empty if they're all free acids.
+  removed: List<F64> = [],
+  sample_ml: F64 = 25.0,
+  base: F64 = 0.1,
+}
+
+pub fn salt(concentration: F64, pkas: [F64], removed: F64) -> Flask {
+  Flask { acids: [(concentration, pkas)], removed: [removed] }
+}
+
+// Returns the mol/L of protons that are gone at the start. Each has left a spectator ion behind.
+pub fn Flask.gone(self) -> F64 {
+  var total = 0.0
+  for at, removed in @removed { total += @acids[at].0 * removed }
+  total
+}
 
 // Returns the share of each form, from the products of the constants.
 pub fn shares(pkas: [F64], ph: F64) -> List<F64> {
@@ -12,6 +29,7 @@ pub fn shares(pkas: [F64], ph: F64) -> List<F64> {
 pub fn Flask.net_charge(self, volume_ml: F64, ph: F64) -> F64 {
   total_ml = @sample_ml + volume_ml
   var charge = 10.0.pow(-ph) - 10.0.pow(ph - 14.0) + @base * volume_ml / total_ml
+  charge += @gone() * @sample_ml / total_ml
   for (concentration, pkas) in @acids {
     for lost, share in shares(pkas, ph) {
       charge -= F64(lost) * share * concentration * @sample_ml / total_ml

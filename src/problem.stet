@@ -15,6 +15,8 @@ pub type Problem =
   | wrong_is_steep_size(Int)
   | bad_dye
   | looks_like_ka(Size)
+  | bad_protons_removed(Size)
+  | runs_backward
 
 pub Problem is Shown {
   fn text(self) -> Text { @message() }
@@ -39,6 +41,8 @@ export fn Problem.message(self) -> Text {
     :bad_dye => "a dye must have a finite range, with low_ph at most high_ph"
     :looks_like_ka(at) =>
       "acids[{at}].pkas has a number that looks like a Ka, but pKa = -log10(Ka) is wanted"
+    :bad_protons_removed(at) => "acids[{at}].protons_removed must be from 0 to its number of pKas"
+    :runs_backward => "the flask begins beyond the burette's own pH, so make the burette stronger or the flask weaker"
   }
 }
 

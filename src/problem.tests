@@ -13,6 +13,8 @@ test shown {
   :wrong_is_steep_size(3)    => "is_steep must have a size of 3"
   :bad_dye                   => "a dye must have a finite range, with low_ph at most high_ph"
   :looks_like_ka(2)          => "acids[2].pkas has a number that looks like a Ka, but pKa = -log10(Ka) is wanted"
+  :bad_protons_removed(2)    => "acids[2].protons_removed must be from 0 to its number of pKas"
+  :runs_backward             => "the flask begins beyond the burette's own pH, so make the burette stronger or the flask weaker"
 }
 
 test "a size that's needed is shown in full, however large" (size: u64) {

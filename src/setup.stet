@@ -36,6 +36,10 @@ pub fn Setup.curve(self) -> Curve fails Problem {
     at < @acids.size and any constant in @acids[at].pkas { 0.0 < constant < 0.01 }
   }
 
+  claim if fails :bad_protons_removed(at) {
+    at < @acids.size and not 0.0 <= @acids[at].protons_removed <= F64(@acids[at].pkas.size)
+  }
+
   if not min_scale <= @sample_ml <= max_scale { fail :bad_sample_volume }
   if not min_scale <= @base_concentration <= max_concentration { fail :bad_base_concentration }
   if not min_scale <= @steep_slope <= max_scale { fail :bad_steep_slope }
@@ -45,10 +49,17 @@ pub fn Setup.curve(self) -> Curve fails Problem {
     if acid.pkas.is_empty() or not acid.pkas.all(pka => pka.is_finite()) { fail :bad_pkas(at) }
     if acid.pkas.any(pka => 0.0 < pka < min_positive_pka) { fail :looks_like_ka(at) }
     if not never_fall(acid.pkas) { fail :bad_pkas(at) }
+    if not 0.0 <= acid.protons_removed <= F64(acid.pkas.size) { fail :bad_protons_removed(at) }
   }
 
   if @proton_concentration() > max_concentration { fail :too_much_acid }
 
+  curve = @unchecked_curve()
+  if curve.runs_backward() { fail :runs_backward }
+  curve
+}
+
+fn Setup.unchecked_curve(self) -> Curve {
   Curve {
     solutes: @acids.map(acid => Solute(acid)),
     sample_ml: @sample_ml,
@@ -63,6 +74,7 @@ pub spec fn Setup.is_allowed(self) -> Bool {
     and 1e-100 <= @steep_slope <= 1e100
     and (every acid in @acids { is_acid(acid) })
     and not @proton_concentration() > 100.0
+    and not @unchecked_curve().runs_backward()
 }
 
 spec fn is_acid(acid: Acid) -> Bool {
@@ -70,7 +82,8 @@ spec fn is_acid(acid: Acid) -> Bool {
     and acid.pkas.size >= 1
     and (every pka in acid.pkas { -F64.infinity() < pka < F64.infinity() })
     and (every pka in acid.pkas { pka <= 0.0 or pka >= 0.01 })
-    and every k in 1..acid.pkas.size { acid.pkas[k - 1] <= acid.pkas[k] }
+    and (every k in 1..acid.pkas.size { acid.pkas[k - 1] <= acid.pkas[k] })
+    and 0.0 <= acid.protons_removed <= F64(acid.pkas.size)
 }
 
 // Whether a curve has this flask and burette, with each acid in its place.
@@ -81,6 +94,7 @@ pub spec fn Setup.is_described_by(self, curve: Curve) -> Bool {
     and every at, acid in @acids {
       curve.solutes[at].concentration == acid.concentration
         and curve.solutes[at].kas.size == acid.pkas.size
+        and curve.solutes[at].protons_removed == acid.protons_removed
     }
 }
 
