@@ -40,19 +40,17 @@ export fn Experiment.new(setup: Setup) -> Experiment fails Problem {
     every stretch in result.steep_stretches() { stretch.is_steep(result.curve, setup.steep_slope) }
   }
 
-  claim if succeeds {
-    endpoints.are_all_listed(result.all_endpoints(), setup.acids)
-  }
+  claim if succeeds { endpoints.are_all_listed(result.all_endpoints(), setup) }
 
   claim if succeeds {
     every endpoint in result.all_endpoints() {
-      endpoint.is_seen_rightly(setup.acids, result.steep_stretches())
+      endpoint.is_seen_rightly(setup, result.steep_stretches())
     }
   }
 
   whole = setup.curve()
   steep = stretches.find(whole, setup.steep_slope)
-  found = endpoints.find(setup.acids, whole, steep)
+  found = endpoints.find(setup, whole, steep)
   Experiment {
     curve: whole,
     stretches: steep,

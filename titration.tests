@@ -19,6 +19,7 @@ fn prepared(flask: Flask, steep_slope: F64 = 1.0) -> Experiment {
     sample_ml: flask.sample_ml,
     base_concentration: flask.base,
     steep_slope,
+    flask_base: flask.strong_base,
   })
 }
 
@@ -486,6 +487,7 @@ test "a salt only has the endpoints that it hasn't reached" {
 const acetate_buffers = [
   salt(0.1, [4.76], 0.5),
   Flask { acids: [(0.05, [4.76]), (0.05, [4.76])], removed: [0.0, 1.0] },
+  Flask { ..vinegar, strong_base: 0.05 },
 ]
 
 test "a buffer resists base, however it's described" {
@@ -522,4 +524,39 @@ test "removed protons are an acid's last check, and come before the next acid's 
     ..beside_hcl([4.76], -1.0),
     removed: [2.0, 0.0],
   }) fails :bad_protons_removed(0)
+}
+
+test "strong base that matches every proton leaves no endpoint, though 3 × 0.1 rounds above 0.3" {
+  citric = Flask { acids: [(0.1, [3.13, 4.76, 6.4])], strong_base: 0.3 }
+  expect phs(citric, [0.0]) == [9.6999]
+  expect endpoints_of(citric).is_empty()
+  expect endpoints_of(Flask { ..citric, strong_base: 0.299 }).map(found => (found.0, found.1))
+    == [(6.4, 0.25)]
+}
+
+test "strong base has no shares" {
+  expect prepared(Flask { ..vinegar, strong_base: 0.05 }).form_count() == 2
+  expect prepared(Flask { acids: [], strong_base: 0.05 }).form_count() == 0
+}
+
+test "a flask at the base's own pH is accepted, and stays there" {
+  lye = Flask { acids: [], strong_base: 0.1 }
+  expect phs(lye, [0.0, 25.0, 1e300]) == [13.0; 3]
+  expect endpoints_of(lye).is_empty() and prepared(lye, 1e-100).steep_stretches().is_empty()
+}
+
+test "strong base that's negative, not finite or too much beside the acids is refused" {
+  bad = each(-0.1, -5e-324, F64.nan(), F64.infinity(), 100.0.nextafter(101.0))
+  expect prepared(Flask { acids: [], strong_base: bad }) fails :bad_flask_base
+
+  expect prepared(Flask { acids: [(41.0, [-7.0])], strong_base: 60.0 }) fails :bad_flask_base
+  expect prepared(Flask { ..salt(41.0, [-7.0], 1.0), strong_base: 60.0 }) fails :bad_flask_base
+  expect prepared(Flask { acids: [(40.0, [-7.0])], strong_base: 60.0, base: 100.0 }) succeeds
+}
+
+test "strong base is checked after the acids" {
+  expect prepared(Flask { acids: [(101.0, [-7.0])], strong_base: -1.0 }) fails :too_much_acid
+  expect prepared(Flask { ..salt(0.1, [4.76], 2.0), strong_base: -1.0 }) fails :bad_protons_removed(
+    0
+  )
 }

@@ -16,7 +16,7 @@ const ln_10 = 10.0.ln()
 // no further is still within the tolerance when it's shown at the burette's.
 const backward_leeway = ticks.per_ph / 2_000_000
 
-pub data Curve { solutes: List<Solute>, sample_ml: F64, base_concentration: F64 }
+pub data Curve { solutes: List<Solute>, flask_base: F64, sample_ml: F64, base_concentration: F64 }
 
 // Returns the pH at which the charges balance, once `volume_ml` of base has been added.
 pub fn Curve.ph_at(self, volume_ml: F64) -> F64 { ticks.to_ph(@tick_at(volume_ml)) }
@@ -33,7 +33,7 @@ pub fn Curve.tick_at(self, volume_ml: F64) -> Tick {
 // Returns the mL of base at which the charges balance at this pH. That's negative below the pH of
 // the sample, and infinite from the pH of the base itself, which no volume can reach.
 pub fn Curve.volume_at(self, tick: Tick) -> F64 {
-  // In moles: base × volume = released × sample + (hydroxide − hydrogen) × (sample + volume).
+  // In moles: base × volume = demand × sample + (hydroxide − hydrogen) × volume.
   hydrogen = from_p_scale(ticks.to_ph(tick))
   excess = excess_hydroxide(hydrogen)
   if excess >= @base_concentration { return F64.infinity() }
@@ -46,6 +46,7 @@ fn Curve.demand(self, hydrogen: F64) -> F64 {
   // At an endpoint the pH rests on the last digits of this sum, so it's only rounded once.
   var charge = math.ExactSum.new()
   charge.add(excess_hydroxide(hydrogen))
+  charge.add(-@flask_base)
   for solute in @solutes { charge.add(solute.protons_released(hydrogen)) }
   charge.value()
 }

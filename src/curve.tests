@@ -4,6 +4,7 @@ import ./model { Flask, Recipe }
 fn curve_of(flask: Flask) -> Curve {
   Curve {
     solutes: flask.acids.map(((concentration, pkas)) => Solute(Acid { concentration, pkas })),
+    flask_base: flask.strong_base,
     sample_ml: flask.sample_ml,
     base_concentration: flask.base,
   }

@@ -4,6 +4,7 @@ pub data Flask {
   acids: List<(F64, List<F64>)>,
   // The protons that each acid begins without. It's empty if they're all free acids.
   removed: List<F64> = [],
+  strong_base: F64 = 0.0,
   sample_ml: F64 = 25.0,
   base: F64 = 0.1,
 }
@@ -14,7 +15,7 @@ pub fn salt(concentration: F64, pkas: [F64], removed: F64) -> Flask {
 
 // Returns the mol/L of protons that are gone at the start. Each has left a spectator ion behind.
 pub fn Flask.gone(self) -> F64 {
-  var total = 0.0
+  var total = @strong_base
   for at, removed in @removed { total += @acids[at].0 * removed }
   total
 }

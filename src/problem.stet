@@ -17,6 +17,7 @@ pub type Problem =
   | looks_like_ka(Size)
   | bad_protons_removed(Size)
   | runs_backward
+  | bad_flask_base
 
 pub Problem is Shown {
   fn text(self) -> Text { @message() }
@@ -43,6 +44,8 @@ export fn Problem.message(self) -> Text {
       "acids[{at}].pkas has a number that looks like a Ka, but pKa = -log10(Ka) is wanted"
     :bad_protons_removed(at) => "acids[{at}].protons_removed must be from 0 to its number of pKas"
     :runs_backward => "the flask begins beyond the burette's own pH, so make the burette stronger or the flask weaker"
+    :bad_flask_base =>
+      "flask_base must be 0 or more, and at most 100 mol/L together with the acids' protons"
   }
 }
 

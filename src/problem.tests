@@ -15,6 +15,7 @@ test shown {
   :looks_like_ka(2)          => "acids[2].pkas has a number that looks like a Ka, but pKa = -log10(Ka) is wanted"
   :bad_protons_removed(2)    => "acids[2].protons_removed must be from 0 to its number of pKas"
   :runs_backward             => "the flask begins beyond the burette's own pH, so make the burette stronger or the flask weaker"
+  :bad_flask_base            => "flask_base must be 0 or more, and at most 100 mol/L together with the acids' protons"
 }
 
 test "a size that's needed is shown in full, however large" (size: u64) {

@@ -6,7 +6,7 @@ import ./curve { Curve }
 import ./problem { Problem }
 
 pub data Setup {
-  // The acids in the flask. With none, it holds water.
+  // The acids in the flask. There may be none.
   acids: [Acid],
   // How much the flask holds before any base is added.
   sample_ml: F64,
@@ -15,6 +15,8 @@ pub data Setup {
   // The curve is steep where the pH rises by at least this much for each mL. For a titration that
   // takes about 25 mL, try 0.5.
   steep_slope: F64,
+  // Strong base that's in the flask from the start, in mol/L of hydroxide. It has no shares.
+  flask_base: F64 = 0.0,
 }
 
 // No solution is this strong, since water itself is only 55 mol/L. Far beyond it, rounding would
@@ -52,7 +54,11 @@ pub fn Setup.curve(self) -> Curve fails Problem {
     if not 0.0 <= acid.protons_removed <= F64(acid.pkas.size) { fail :bad_protons_removed(at) }
   }
 
-  if @proton_concentration() > max_concentration { fail :too_much_acid }
+  protons = @proton_concentration()
+  if protons > max_concentration { fail :too_much_acid }
+  if not is_amount(@flask_base) or protons + @flask_base > max_concentration {
+    fail :bad_flask_base
+  }
 
   curve = @unchecked_curve()
   if curve.runs_backward() { fail :runs_backward }
@@ -62,6 +68,7 @@ pub fn Setup.curve(self) -> Curve fails Problem {
 fn Setup.unchecked_curve(self) -> Curve {
   Curve {
     solutes: @acids.map(acid => Solute(acid)),
+    flask_base: @flask_base,
     sample_ml: @sample_ml,
     base_concentration: @base_concentration,
   }
@@ -74,6 +81,8 @@ pub spec fn Setup.is_allowed(self) -> Bool {
     and 1e-100 <= @steep_slope <= 1e100
     and (every acid in @acids { is_acid(acid) })
     and not @proton_concentration() > 100.0
+    and 0.0 <= @flask_base < F64.infinity()
+    and not @proton_concentration() + @flask_base > 100.0
     and not @unchecked_curve().runs_backward()
 }
 
@@ -90,6 +99,7 @@ spec fn is_acid(acid: Acid) -> Bool {
 pub spec fn Setup.is_described_by(self, curve: Curve) -> Bool {
   curve.sample_ml == @sample_ml
     and curve.base_concentration == @base_concentration
+    and curve.flask_base == @flask_base
     and curve.solutes.size == @acids.size
     and every at, acid in @acids {
       curve.solutes[at].concentration == acid.concentration
