@@ -1,4 +1,5 @@
-// Titration curves for a mixture of acids and a strong base, for a program in C to display.
+// Titration curves for acids, salts and bases against a strong base or acid, for a C program to
+// display.
 
 // A panic would abort the lecture, and an endless loop would hang it.
 must only panic explicitly
@@ -22,7 +23,7 @@ pub type Experiment {
   endpoints: List<Endpoint>,
   windows: List<Window>,
 }
-  claim stretches.are_in_order(@stretches)
+  claim stretches.are_in_order(@stretches, @curve.titrant)
   claim every endpoint in @endpoints { endpoint.is_in_its_stretch(@stretches) }
   claim dyes.are_windows_of(@windows, @endpoints, @curve)
 
@@ -68,7 +69,7 @@ export fn Experiment.all_endpoints(self) -> [Endpoint] { @endpoints }
 // Returns how many shares there are for each volume. An acid has one more form than it has pKas.
 export fn Experiment.form_count(self) -> Int { @curve.form_count() }
 
-// Works out the mixture for each volume of base, in any order. `ph` and `is_steep` get one item for
+// Works out the mixture for each added volume, in any order. `ph` and `is_steep` get one item for
 // each volume, and `shares` gets a row of `form_count` items. A row has each acid's forms in turn,
 // from the one with all its protons to the one with none.
 //
@@ -215,8 +216,13 @@ spec fn Experiment.marks_endpoint(self, dye: Dye, at: Int) -> Bool {
       and shown_by == at
       and @curve.ph_at(0.95 * endpoint.volume_ml) returns _
       and @curve.ph_at(1.05 * endpoint.volume_ml) returns _
-      and @curve.ph_at(0.95 * endpoint.volume_ml) <= dye.low_ph
-      and dye.high_ph <= @curve.ph_at(1.05 * endpoint.volume_ml)
+      and if @curve.titrant == :base {
+        @curve.ph_at(0.95 * endpoint.volume_ml) <= dye.low_ph
+          and dye.high_ph <= @curve.ph_at(1.05 * endpoint.volume_ml)
+      } else {
+        @curve.ph_at(0.95 * endpoint.volume_ml) >= dye.high_ph
+          and dye.low_ph >= @curve.ph_at(1.05 * endpoint.volume_ml)
+      }
   }
 }
 
@@ -236,21 +242,21 @@ pub proof fn recommended_dye_finds_an_endpoint(experiment: Experiment, dye: Dye,
     if stop_ml <= 0.95 * endpoint.volume_ml
         and experiment.curve.ph_at(stop_ml) returns ph
         and experiment.curve.ph_at(0.95 * endpoint.volume_ml) returns limit {
-      ph <= limit
+      experiment.curve.titrant.is_no_later(ph, limit)
     }
   } by {
     // Up to 95%, the dye hasn't begun to change.
-    curve.ph_never_falls(experiment.curve, stop_ml, 0.95 * endpoint.volume_ml)
+    curve.ph_never_turns_back(experiment.curve, stop_ml, 0.95 * endpoint.volume_ml)
   }
 
   prove every endpoint in experiment.all_endpoints() {
     if 1.05 * endpoint.volume_ml <= stop_ml
         and experiment.curve.ph_at(stop_ml) returns ph
         and experiment.curve.ph_at(1.05 * endpoint.volume_ml) returns limit {
-      limit <= ph
+      experiment.curve.titrant.is_no_later(limit, ph)
     }
   } by {
     // From 105% on, it has finished.
-    curve.ph_never_falls(experiment.curve, 1.05 * endpoint.volume_ml, stop_ml)
+    curve.ph_never_turns_back(experiment.curve, 1.05 * endpoint.volume_ml, stop_ml)
   }
 }

@@ -1,3 +1,4 @@
+import arrays
 import random
 import ./src/acid { Acid }
 import ./src/model { Flask, Recipe, salt }
@@ -20,6 +21,7 @@ fn prepared(flask: Flask, steep_slope: F64 = 1.0) -> Experiment {
     base_concentration: flask.base,
     steep_slope,
     flask_base: flask.strong_base,
+    burette_acid: flask.acid,
   })
 }
 
@@ -559,4 +561,130 @@ test "strong base is checked after the acids" {
   expect prepared(Flask { ..salt(0.1, [4.76], 2.0), strong_base: -1.0 }) fails :bad_protons_removed(
     0
   )
+}
+
+// Returns each stretch's two volumes, and its low and high pH.
+fn stretches_of(flask: Flask) -> List<[F64; 4]> {
+  prepared(flask, 0.5)
+    .steep_stretches()
+    .map(
+      steep => arrays.map(
+        [steep.start_ml, steep.end_ml, steep.low_ph, steep.high_ph],
+        number => number.round_to(3),
+      )
+    )
+}
+
+const soda = salt(0.05, [6.35, 10.33], 2.0)
+
+test "sodium carbonate shows two endpoints with acid" {
+  flask = soda.with_acid()
+  expect phs(flask, [0.0, 5.0, 12.5, 25.0, 30.0]) == [11.5003, 10.4927, 8.3386, 3.9769, 2.0413]
+  expect stretches_of(flask) == [[11.598, 13.403, 7.45, 9.226], [24.067, 25.847, 2.776, 5.258]]
+  expect endpoints_of(flask) == [(10.33, 12.5, 8.3386, 0), (6.35, 25.0, 3.9769, 1)]
+
+  points = prepared(flask, 0.5).points([0.0, 12.5, 20.0, 25.0])
+  expect points[0].shares.map(share => share.round_to(4)) == [0.0, 0.0633, 0.9367]
+  expect points.map(point => point.is_steep) == [false, true, false, true]
+}
+
+test "with acid, a dye may change from 95% at its high pH to 105% at its low one" {
+  experiment = prepared(soda.with_acid(), 0.5)
+  expect experiment.verdicts([methyl_orange, phenolphthalein]) == [:recommended(1), :not_steep]
+
+  expect phs(soda.with_acid(), [11.875, 13.125]) == [9.0654, 7.6116]
+  expect experiment.judge(Dye { low_ph: 7.62, high_ph: 9.06 }) == :recommended(0)
+  expect experiment.judge(Dye { low_ph: 7.61, high_ph: 9.06 }) == :off_endpoint(0)
+  expect experiment.judge(Dye { low_ph: 7.62, high_ph: 9.07 }) == :off_endpoint(0)
+}
+
+test "ammonia is steep at the first drop of acid, and again at its endpoint" {
+  ammonia = salt(0.1, [9.25], 1.0).with_acid()
+  expect phs(ammonia, [0.0]) == [11.1221]
+  expect stretches_of(ammonia)[0] == [0.0, 0.601, 10.761, 11.122]
+  expect endpoints_of(ammonia) == [(9.25, 25.0, 5.2755, 1)]
+
+  shelf = [Dye { low_ph: 4.4, high_ph: 6.2 }, Dye { low_ph: 10.8, high_ph: 11.1 }]
+  expect prepared(ammonia, 0.5).verdicts(shelf) == [:recommended(1), :no_endpoint(0)]
+}
+
+test "glycine has its other endpoint with acid" {
+  expect endpoints_of(glycine.with_acid()) == [(2.34, 25.0, 1.8859, none)]
+}
+
+test "a buffer resists acid, however it's described" {
+  buffer = each(acetate_buffers).with_acid()
+  expect phs(buffer, [0.0, 5.0]) == [4.7603, 4.393]
+  expect endpoints_of(buffer) == [(4.76, 12.5, 2.9716, 0)]
+}
+
+test "with acid, the flask's strong base has an endpoint at pKa 14" {
+  lye = Flask { acids: [], strong_base: 0.1 }.with_acid()
+  expect phs(lye, [0.0, 25.0]) == [13.0, 7.0]
+  expect endpoints_of(lye) == [(14.0, 25.0, 7.0, 0)]
+
+  mixed = Flask { ..salt(0.03, [6.35, 10.33], 2.0), strong_base: 0.04 }.with_acid()
+  expect endpoints_of(mixed)
+    == [(14.0, 10.0, 11.3088, none), (10.33, 17.5, 8.3373, 0), (6.35, 25.0, 4.0881, 1)]
+}
+
+test "strong base takes its place among the pKas with acid, and has none with base" {
+  tied = Flask { ..salt(0.02, [14.0], 1.0), strong_base: 0.04 }
+  expect sightings(tied.with_acid()) == [(15.0, 0)]
+
+  alkoxide = Flask { ..salt(0.02, [16.0], 1.0), strong_base: 0.04 }
+  expect sightings(alkoxide.with_acid()) == [(5.0, none), (15.0, 0)]
+
+  alcohol = Flask { acids: [(0.06, [16.0])], strong_base: 0.04 }
+  expect sightings(alcohol) == [(5.0, none)]
+  expect sightings(alcohol.with_acid()) == [(10.0, 0)]
+}
+
+test "with acid, an endpoint isn't seen if the next base has already reacted there" {
+  // Both lie in the one jump, but at the first the pH is about 9.7, which is past the trace's pKa.
+  flask = Flask { ..salt(1e-4, [12.0], 1.0), strong_base: 0.1 }.with_acid()
+  expect prepared(flask).points([25.0])[0].is_steep
+  expect sightings(flask) == [(25.0, none), (25.025, 0)]
+}
+
+test "with acid, a pH that ties with a pKa is above it" {
+  flask = Flask { ..salt(1e-20, [7.0], 1.0), strong_base: 0.05 }.with_acid()
+  expect prepared(flask).all_endpoints().map(endpoint => endpoint.ph) == [7.0, 7.0]
+  expect sightings(flask) == [(12.5, 0), (12.5, none)]
+}
+
+test "with acid too, an endpoint isn't listed if it's short by at most 1e-12 of what's gone" {
+  expect endpoints_of(salt(0.1, [2.34, 9.6], 1.0 + 0.99e-12).with_acid()).size == 1
+  expect endpoints_of(salt(0.1, [2.34, 9.6], 1.0 + 1.01e-12).with_acid()).size == 2
+}
+
+test "a flask that's more acidic than the acid is refused" {
+  expect prepared(vinegar.with_acid(0.001)) fails :runs_backward
+
+  expect phs(vinegar.with_acid(), [0.0, 5.0]) == [2.8829, 1.7759]
+  expect endpoints_of(vinegar.with_acid()).is_empty()
+}
+
+test "a burette's acid is refused beside a base, or outside the base's limits" {
+  expect prepared(Flask {
+    ..vinegar,
+    acid: 0.1,
+    base: each(0.1, -0.1, 5e-324, F64.nan()),
+  }) fails :bad_burette_acid
+
+  bad = each(-0.1, 101.0, F64.nan(), F64.infinity(), 1e-100.nextafter(0.0), 100.0.nextafter(101.0))
+  expect prepared(vinegar.with_acid(bad)) fails :bad_burette_acid
+  expect prepared(vinegar.with_acid(each(0.0, -0.0))) fails :bad_base_concentration
+  expect prepared(soda.with_acid(each(1e-100, 100.0))) succeeds
+}
+
+test "the burette's acid is checked where its base is, and running backward is checked last" {
+  expect prepared(Flask { ..vinegar, acid: 0.1, sample_ml: 0.0 }) fails :bad_sample_volume
+  expect prepared(Flask { ..vinegar, acid: 0.1 }, 0.0) fails :bad_burette_acid
+  expect prepared(Flask { ..vinegar.with_acid(0.001), strong_base: -1e-9 }) fails :bad_flask_base
+}
+
+test "the strongest base can meet the strongest acid" {
+  flask = Flask { acids: [], strong_base: 100.0 }.with_acid(100.0)
+  expect phs(flask, [0.0, 25.0, 50.0]) == [16.0, 7.0, -1.5229]
 }

@@ -1,4 +1,4 @@
-// The titration curve: which pH goes with which volume of base.
+// The titration curve: which pH goes with which volume from the burette.
 //
 // Charge balance is hard to solve for the pH, but it's linear in the volume. So `volume_at` is a
 // formula, and `ph_at` inverts it by bisection, which needs no first guess and can't diverge.
@@ -6,6 +6,7 @@
 import math
 import ./acid { Solute, from_p_scale }
 import ./ticks { Tick }
+import ./titrant { Titrant }
 
 // The ion product of water at 25 °C.
 const kw = 1e-14
@@ -16,12 +17,18 @@ const ln_10 = 10.0.ln()
 // no further is still within the tolerance when it's shown at the burette's.
 const backward_leeway = ticks.per_ph / 2_000_000
 
-pub data Curve { solutes: List<Solute>, flask_base: F64, sample_ml: F64, base_concentration: F64 }
+pub data Curve {
+  solutes: List<Solute>,
+  flask_base: F64,
+  sample_ml: F64,
+  titrant: Titrant,
+  titrant_concentration: F64,
+}
 
-// Returns the pH at which the charges balance, once `volume_ml` of base has been added.
-pub fn Curve.ph_at(self, volume_ml: F64) -> F64 { ticks.to_ph(@tick_at(volume_ml)) }
+// Returns the pH at which the charges balance, once `volume_ml` has been added.
+pub fn Curve.ph_at(self, volume_ml: F64) -> F64 { @titrant.ph_of(@tick_at(volume_ml)) }
 
-// Returns the last tick that `volume_ml` of base is enough to reach.
+// Returns the last tick that `volume_ml` is enough to reach.
 pub fn Curve.tick_at(self, volume_ml: F64) -> Tick {
   claim result == searched(self, ticks.lowest, ticks.highest, volume_ml)
 
@@ -30,25 +37,27 @@ pub fn Curve.tick_at(self, volume_ml: F64) -> Tick {
   ticks.last_where(ticks.lowest, ticks.highest, tick => @volume_at(tick) <= volume_ml)
 }
 
-// Returns the mL of base at which the charges balance at this pH. That's negative below the pH of
-// the sample, and infinite from the pH of the base itself, which no volume can reach.
+// Returns the mL at which the charges balance at this pH. That's negative before the pH of the
+// sample, and infinite from the pH of the titrant itself, which no volume can reach.
 pub fn Curve.volume_at(self, tick: Tick) -> F64 {
-  // In moles: base × volume = demand × sample + (hydroxide − hydrogen) × volume.
-  hydrogen = from_p_scale(ticks.to_ph(tick))
-  excess = excess_hydroxide(hydrogen)
-  if excess >= @base_concentration { return F64.infinity() }
+  // In moles: titrant × volume = demand × sample + excess × volume.
+  hydrogen = @hydrogen_at(tick)
+  excess = @titrant.forward(excess_hydroxide(hydrogen))
+  if excess >= @titrant_concentration { return F64.infinity() }
 
-  @sample_ml * @demand(hydrogen) / (@base_concentration - excess)
+  @sample_ml * @demand(hydrogen) / (@titrant_concentration - excess)
 }
 
-// Returns the moles of base that would bring a liter of the sample to this acidity, undiluted.
+fn Curve.hydrogen_at(self, tick: Tick) -> F64 { from_p_scale(@titrant.ph_of(tick)) }
+
+// Returns the moles of titrant that would bring a liter of the sample to this acidity, undiluted.
 fn Curve.demand(self, hydrogen: F64) -> F64 {
   // At an endpoint the pH rests on the last digits of this sum, so it's only rounded once.
   var charge = math.ExactSum.new()
   charge.add(excess_hydroxide(hydrogen))
   charge.add(-@flask_base)
   for solute in @solutes { charge.add(solute.protons_released(hydrogen)) }
-  charge.value()
+  @titrant.forward(charge.value())
 }
 
 fn excess_hydroxide(hydrogen: F64) -> F64 { kw / hydrogen - hydrogen }
@@ -56,24 +65,21 @@ fn excess_hydroxide(hydrogen: F64) -> F64 { kw / hydrogen - hydrogen }
 // Whether the sample begins beyond the burette's own pH, so that each drop would take it back.
 pub fn Curve.runs_backward(self) -> Bool {
   // `tick_at(0.0)` won't do, since it stops at the burette's pH.
-  sample = ticks.last_where(
-    ticks.lowest,
-    ticks.highest,
-    tick => @demand(from_p_scale(ticks.to_ph(tick))) <= 0.0,
-  )
+  sample = ticks.last_where(ticks.lowest, ticks.highest, tick => @demand(@hydrogen_at(tick)) <= 0.0)
   sample - @tick_at(F64.max_value()) > backward_leeway
 }
 
-// Returns the pH gained for each mL of base at this pH, from the derivative of `volume_at`.
+// Returns how far each mL moves the pH at this tick, from the derivative of `volume_at`.
 pub fn Curve.slope_at(self, tick: Tick) -> F64 {
   volume_ml = @volume_at(tick)
   if not volume_ml.is_finite() { return 0.0 }
 
-  hydrogen = from_p_scale(ticks.to_ph(tick))
+  hydrogen = @hydrogen_at(tick)
   hydroxide = kw / hydrogen
   by_acids = @sample_ml * @solutes.sum(solute => solute.buffering(hydrogen))
   by_water = (@sample_ml + volume_ml) * (hydrogen + hydroxide)
-  (@base_concentration - (hydroxide - hydrogen)) / (ln_10 * (by_acids + by_water))
+  (@titrant_concentration - @titrant.forward(hydroxide - hydrogen))
+    / (ln_10 * (by_acids + by_water))
 }
 
 pub fn Curve.form_count(self) -> Int {
@@ -117,22 +123,20 @@ spec fn forms_before(solutes: [Solute], at: Int) -> Int {
   solutes[..at].sum(solute => solute.kas.size + 1)
 }
 
-pub proof fn ph_never_falls(curve: Curve, less_ml: F64, more_ml: F64) {
+// More base never lowers the pH, and more acid never raises it.
+pub proof fn ph_never_turns_back(curve: Curve, less_ml: F64, more_ml: F64) {
   require less_ml <= more_ml
 
   claim if curve.ph_at(less_ml) returns earlier and curve.ph_at(more_ml) returns later {
-    earlier <= later
+    if curve.titrant == :base { earlier <= later } else { earlier >= later }
   }
 
   searches_keep_order(curve, ticks.lowest, ticks.highest, less_ml, more_ml)
-  ticks.to_ph_keeps_order(
-    searched(curve, ticks.lowest, ticks.highest, less_ml),
-    searched(curve, ticks.lowest, ticks.highest, more_ml),
-  )
+  titrant.ph_follows_ticks(curve.titrant)
 }
 
-// Two searches take the same steps until the one with more base goes up and the other goes down. So
-// this holds however `volume_at` rounds.
+// Two searches take the same steps until the one with more liquid goes up and the other goes down.
+// So this holds however `volume_at` rounds.
 proof fn searches_keep_order(curve: Curve, low: Tick, high: Tick, less_ml: F64, more_ml: F64) {
   require low < high, less_ml <= more_ml
   decreases high - low

@@ -6,7 +6,8 @@ fn curve_of(flask: Flask) -> Curve {
     solutes: flask.acids.map(((concentration, pkas)) => Solute(Acid { concentration, pkas })),
     flask_base: flask.strong_base,
     sample_ml: flask.sample_ml,
-    base_concentration: flask.base,
+    titrant: if flask.acid == 0.0 { :base } else { :acid },
+    titrant_concentration: flask.base + flask.acid,
   }
 }
 

@@ -19,7 +19,7 @@ pub type Verdict =
   // Its whole range lies within this stretch, which shows an endpoint, but it changes too far away.
   | off_endpoint(Size)
 
-// The pH at 95% and at 105% of an endpoint's volume, and the index of the stretch that shows it.
+// The pHs from 95% to 105% of an endpoint's volume, and the index of the stretch that shows it.
 pub data Window { low_ph: F64, high_ph: F64, stretch: Size }
 
 // Returns a window for each endpoint that can be seen. A dye must change within one to mark it.
@@ -29,11 +29,11 @@ pub fn find_windows(endpoints: [Endpoint], curve: Curve) -> List<Window> {
   var windows = List<Window>()
   for endpoint in endpoints {
     stretch = endpoint.stretch else continue
-    windows.push(Window {
-      low_ph: curve.ph_at(0.95 * endpoint.volume_ml),
-      high_ph: curve.ph_at(1.05 * endpoint.volume_ml),
-      stretch,
-    })
+    (low_ph, high_ph) = curve.titrant.low_and_high(
+      curve.ph_at(0.95 * endpoint.volume_ml),
+      curve.ph_at(1.05 * endpoint.volume_ml),
+    )
+    windows.push(Window { low_ph, high_ph, stretch })
   }
 
   windows
@@ -49,11 +49,17 @@ pub spec fn are_windows_of(windows: [Window], endpoints: [Endpoint], curve: Curv
 }
 
 spec fn Window.is_around(self, endpoint: Endpoint, curve: Curve) -> Bool {
+  (begins_ph, ends_ph) = if curve.titrant == :base {
+    (@low_ph, @high_ph)
+  } else {
+    (@high_ph, @low_ph)
+  }
+
   endpoint.stretch == @stretch
     and curve.ph_at(0.95 * endpoint.volume_ml) returns _
     and curve.ph_at(1.05 * endpoint.volume_ml) returns _
-    and identical(@low_ph, curve.ph_at(0.95 * endpoint.volume_ml))
-    and identical(@high_ph, curve.ph_at(1.05 * endpoint.volume_ml))
+    and identical(begins_ph, curve.ph_at(0.95 * endpoint.volume_ml))
+    and identical(ends_ph, curve.ph_at(1.05 * endpoint.volume_ml))
 }
 
 pub fn Dye.is_valid(self) -> Bool {

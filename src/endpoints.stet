@@ -5,10 +5,10 @@ import ./curve { Curve }
 import ./setup { Setup }
 import ./stretches { Stretch }
 
-// A volume at which the base, with what's gone at the start, exactly matches all the protons up to
-// some pKa.
+// A volume at which base has just removed all the protons up to some pKa, or at which acid has just
+// put back all those from some pKa up.
 pub data Endpoint {
-  // The highest pKa among those protons.
+  // The highest pKa among those protons, or with acid the lowest. The flask's strong base has 14.
   pka: F64,
   volume_ml: F64,
   ph: F64,
@@ -19,7 +19,10 @@ pub data Endpoint {
 // An endpoint that's short by at most this part of what's gone is only rounding.
 const rounding = 1e-12
 
-// Returns an endpoint for each different pKa that's present and still ahead, from the lowest up.
+// Acid turns the flask's strong base into water, so that counts as protons with water's pKa.
+const water_pka = 14.0
+
+// Returns an endpoint for each different pKa that's present and still ahead, in order of volume.
 pub fn find(setup: Setup, curve: Curve, stretches: [Stretch]) -> List<Endpoint> {
   proved require every acid in setup.acids { acid.pkas.all(pka => pka.is_finite()) }
 
@@ -28,16 +31,20 @@ pub fn find(setup: Setup, curve: Curve, stretches: [Stretch]) -> List<Endpoint> 
   claim every endpoint in result { endpoint.is_in_its_stretch(stretches) }
   claim every endpoint in result { endpoint.is_seen_rightly(setup, stretches) }
 
-  pkas = strongest_first(setup)
+  titrant = setup.titrant()
+  pkas = in_reacting_order(setup)
   var endpoints = List<Endpoint>()
   for at, pka in pkas {
     invariant every endpoint in endpoints {
       has_pka(setup, endpoint.pka) and is_ahead(setup, endpoint.pka)
     }
 
-    invariant every k in 1..endpoints.size { endpoints[k - 1].pka < endpoints[k].pka }
+    invariant every k in 1..endpoints.size {
+      titrant.is_before(endpoints[k - 1].pka, endpoints[k].pka)
+    }
+
     invariant if at < pkas.size {
-      every endpoint in endpoints { endpoint.pka < pkas[at] }
+      every endpoint in endpoints { titrant.is_before(endpoint.pka, pkas[at]) }
     }
 
     invariant every k in 0..at {
@@ -48,22 +55,28 @@ pub fn find(setup: Setup, curve: Curve, stretches: [Stretch]) -> List<Endpoint> 
 
     invariant every endpoint in endpoints { endpoint.is_seen_rightly(setup, stretches) }
 
-    next_pka = pkas.get(at + 1) else F64.infinity()
+    next_pka = pkas.get(at + 1) else titrant.forward(F64.infinity())
     if next_pka == pka { continue }
 
     needed = shortfall(setup, pka)
     if not needed > rounding * gone(setup).value() { continue }
 
-    volume_ml = curve.sample_ml * needed / curve.base_concentration
+    volume_ml = curve.sample_ml * needed / curve.titrant_concentration
     ph = curve.ph_at(volume_ml)
 
     // A trace of acid can have its endpoint inside another acid's jump without reacting there. So
-    // most of these protons must be gone, and most of the next must remain. A pH is rounded down,
-    // so one that ties with a pKa counts as past it.
-    is_distinct = pka <= ph < next_pka
+    // most of these protons must have reacted, and most of the next must not. A pH that ties with a
+    // pKa counts as above it.
+    is_distinct = if titrant == :base { pka <= ph < next_pka } else { next_pka <= ph < pka }
     prove has_pka(setup, pka)
-    prove if at + 1 < pkas.size { has_pka(setup, next_pka) and pka < next_pka }
-    prove every other in pkas { other <= pka or next_pka <= other }
+    prove if at + 1 < pkas.size {
+      has_pka(setup, next_pka) and titrant.is_before(pka, next_pka)
+    }
+
+    prove every other in pkas {
+      titrant.is_no_later(other, pka) or titrant.is_no_later(next_pka, other)
+    }
+
     prove is_distinct == stands_apart(setup, pka, ph)
     stretch = stretches.find_where(steep => steep.has_volume(volume_ml))
     endpoints.push(Endpoint {
@@ -80,14 +93,16 @@ pub fn find(setup: Setup, curve: Curve, stretches: [Stretch]) -> List<Endpoint> 
 // Returns the moles that a liter of the sample needs from the burette to reach this pKa's endpoint.
 // That's negative if it's already past it.
 fn shortfall(setup: Setup, pka: F64) -> F64 {
+  titrant = setup.titrant()
   var surplus = gone(setup)
   for acid in setup.acids {
     for own in acid.pkas {
-      if own <= pka { surplus.add(-acid.concentration) }
+      if own < pka or (own == pka and titrant == :base) { surplus.add(-acid.concentration) }
     }
   }
 
-  -surplus.value()
+  if has_water_pka(setup) and water_pka < pka { surplus.add(-setup.flask_base) }
+  titrant.forward(-surplus.value())
 }
 
 // Returns the mol/L of protons that are gone at the start.
@@ -98,24 +113,34 @@ fn gone(setup: Setup) -> math.ExactSum {
   sum
 }
 
+fn has_water_pka(setup: Setup) -> Bool { setup.titrant() == :acid and setup.flask_base != 0.0 }
+
 spec fn is_ahead(setup: Setup, pka: F64) -> Bool {
   shortfall(setup, pka) > 1e-12 * gone(setup).value()
 }
 
-// Whether there's one endpoint for each different pKa that's still ahead, from the lowest up.
+// Whether there's one endpoint for each different pKa that's still ahead, from the lowest up with
+// base, and from the highest down with acid.
 pub spec fn are_all_listed(endpoints: [Endpoint], setup: Setup) -> Bool {
   (every endpoint in endpoints {
     has_pka(setup, endpoint.pka) and is_ahead(setup, endpoint.pka)
   })
-    and (every k in 1..endpoints.size { endpoints[k - 1].pka < endpoints[k].pka })
+    and (every k in 1..endpoints.size {
+      setup.titrant().is_before(endpoints[k - 1].pka, endpoints[k].pka)
+    })
+    and (if counts_strong_base(setup) and is_ahead(setup, 14.0) { has_endpoint(endpoints, 14.0) })
     and every acid in setup.acids {
       acid.concentration == 0.0
         or every pka in acid.pkas { not is_ahead(setup, pka) or has_endpoint(endpoints, pka) }
     }
 }
 
+spec fn counts_strong_base(setup: Setup) -> Bool {
+  setup.burette_acid != 0.0 and setup.flask_base != 0.0
+}
+
 spec fn has_pka(setup: Setup, pka: F64) -> Bool {
-  any acid in setup.acids {
+  (counts_strong_base(setup) and pka == 14.0) or any acid in setup.acids {
     acid.concentration != 0.0 and any own in acid.pkas { own == pka }
   }
 }
@@ -136,15 +161,24 @@ pub spec fn Endpoint.is_seen_rightly(self, setup: Setup, stretches: [Stretch]) -
   (@stretch is not none) == (is_steep and stands_apart(setup, @pka, @ph))
 }
 
-// Whether a pH is at or above this pKa, and below every higher one in the flask.
+// With base, whether a pH is at or above this pKa, and below every higher one in the flask. With
+// acid, whether it's below this pKa, and at or above every lower one.
 spec fn stands_apart(setup: Setup, pka: F64, ph: F64) -> Bool {
-  pka <= ph and every acid in setup.acids {
-    acid.concentration == 0.0 or every other in acid.pkas { other <= pka or ph < other }
+  if setup.burette_acid == 0.0 {
+    pka <= ph and every acid in setup.acids {
+      acid.concentration == 0.0 or every other in acid.pkas { other <= pka or ph < other }
+    }
+  } else {
+    ph < pka
+      and (if counts_strong_base(setup) { pka <= 14.0 or 14.0 <= ph })
+      and every acid in setup.acids {
+        acid.concentration == 0.0 or every other in acid.pkas { pka <= other or other <= ph }
+      }
   }
 }
 
-// Returns the pKa of each proton that's present.
-fn strongest_first(setup: Setup) -> List<F64> {
+// Returns the pKa of each proton that's present, in the order that the titrant meets them.
+fn in_reacting_order(setup: Setup) -> List<F64> {
   proved require every acid in setup.acids { acid.pkas.all(pka => pka.is_finite()) }
 
   claim every pka in result { pka.is_finite() and has_pka(setup, pka) }
@@ -154,8 +188,12 @@ fn strongest_first(setup: Setup) -> List<F64> {
     }
   }
 
+  claim if counts_strong_base(setup) {
+    any listed in result { listed == 14.0 }
+  }
+
   claim every later in 0..result.size {
-    every k in 0..later { result[k] <= result[later] }
+    every k in 0..later { setup.titrant().is_no_later(result[k], result[later]) }
   }
 
   var pkas = List<F64>()
@@ -163,6 +201,8 @@ fn strongest_first(setup: Setup) -> List<F64> {
     if acid.concentration != 0.0 { pkas.extend(acid.pkas) }
   }
 
+  if has_water_pka(setup) { pkas.push(water_pka) }
   pkas.sort_by(pka => pka)
+  if setup.titrant() == :acid { pkas.reverse() }
   pkas
 }

@@ -6,8 +6,12 @@ pub data Flask {
   removed: List<F64> = [],
   strong_base: F64 = 0.0,
   sample_ml: F64 = 25.0,
+  // These two are the burette's.
   base: F64 = 0.1,
+  acid: F64 = 0.0,
 }
+
+pub fn Flask.with_acid(self, acid: F64 = 0.1) -> Flask { Flask { ..self, base: 0.0, acid } }
 
 pub fn salt(concentration: F64, pkas: [F64], removed: F64) -> Flask {
   Flask { acids: [(concentration, pkas)], removed: [removed] }
@@ -29,7 +33,7 @@ pub fn shares(pkas: [F64], ph: F64) -> List<F64> {
 // Returns the positive charge less the negative, in mol/L.
 pub fn Flask.net_charge(self, volume_ml: F64, ph: F64) -> F64 {
   total_ml = @sample_ml + volume_ml
-  var charge = 10.0.pow(-ph) - 10.0.pow(ph - 14.0) + @base * volume_ml / total_ml
+  var charge = 10.0.pow(-ph) - 10.0.pow(ph - 14.0) + (@base - @acid) * volume_ml / total_ml
   charge += @gone() * @sample_ml / total_ml
   for (concentration, pkas) in @acids {
     for lost, share in shares(pkas, ph) {

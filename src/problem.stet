@@ -18,6 +18,7 @@ pub type Problem =
   | bad_protons_removed(Size)
   | runs_backward
   | bad_flask_base
+  | bad_burette_acid
 
 pub Problem is Shown {
   fn text(self) -> Text { @message() }
@@ -43,9 +44,12 @@ export fn Problem.message(self) -> Text {
     :looks_like_ka(at) =>
       "acids[{at}].pkas has a number that looks like a Ka, but pKa = -log10(Ka) is wanted"
     :bad_protons_removed(at) => "acids[{at}].protons_removed must be from 0 to its number of pKas"
-    :runs_backward => "the flask begins beyond the burette's own pH, so make the burette stronger or the flask weaker"
+    :runs_backward =>
+      "the pH would run backward, so use a stronger burette, a weaker flask or the other liquid"
     :bad_flask_base =>
       "flask_base must be 0 or more, and at most 100 mol/L together with the acids' protons"
+    :bad_burette_acid =>
+      "burette_acid must be 0, or else from 1e-100 to 100 mol/L with a base_concentration of 0"
   }
 }
 

@@ -4,19 +4,26 @@ import math
 import ./acid { Acid, Solute }
 import ./curve { Curve }
 import ./problem { Problem }
+import ./titrant { Titrant }
 
 pub data Setup {
   // The acids in the flask. There may be none.
   acids: [Acid],
-  // How much the flask holds before any base is added.
+  // How much the flask holds before anything is added.
   sample_ml: F64,
-  // The strong base's hydroxide, in mol/L.
+  // The burette's strong base, in mol/L of hydroxide. It's 0 if the burette holds acid.
   base_concentration: F64,
-  // The curve is steep where the pH rises by at least this much for each mL. For a titration that
-  // takes about 25 mL, try 0.5.
+  // The curve is steep where the pH rises, or with acid falls, by at least this much for each mL.
+  // For a titration that takes about 25 mL, try 0.5.
   steep_slope: F64,
   // Strong base that's in the flask from the start, in mol/L of hydroxide. It has no shares.
   flask_base: F64 = 0.0,
+  // The burette's strong acid, in mol/L of protons. It's 0 if the burette holds base.
+  burette_acid: F64 = 0.0,
+}
+
+pub fn Setup.titrant(self) -> Titrant {
+  if @burette_acid == 0.0 { :base } else { :acid }
 }
 
 // No solution is this strong, since water itself is only 55 mol/L. Far beyond it, rounding would
@@ -43,7 +50,12 @@ pub fn Setup.curve(self) -> Curve fails Problem {
   }
 
   if not min_scale <= @sample_ml <= max_scale { fail :bad_sample_volume }
-  if not min_scale <= @base_concentration <= max_concentration { fail :bad_base_concentration }
+  if @titrant() == :base {
+    if not min_scale <= @base_concentration <= max_concentration { fail :bad_base_concentration }
+  } else if not min_scale <= @burette_acid <= max_concentration or @base_concentration != 0.0 {
+    fail :bad_burette_acid
+  }
+
   if not min_scale <= @steep_slope <= max_scale { fail :bad_steep_slope }
 
   for at, acid in @acids {
@@ -70,14 +82,16 @@ fn Setup.unchecked_curve(self) -> Curve {
     solutes: @acids.map(acid => Solute(acid)),
     flask_base: @flask_base,
     sample_ml: @sample_ml,
-    base_concentration: @base_concentration,
+    titrant: @titrant(),
+    titrant_concentration: if @titrant() == :base { @base_concentration } else { @burette_acid },
   }
 }
 
 // The limits that NOTES.md gives. They're written out, so that they can't drift with the constants.
 pub spec fn Setup.is_allowed(self) -> Bool {
   1e-100 <= @sample_ml <= 1e100
-    and 1e-100 <= @base_concentration <= 100.0
+    and ((1e-100 <= @base_concentration <= 100.0 and @burette_acid == 0.0)
+      or (1e-100 <= @burette_acid <= 100.0 and @base_concentration == 0.0))
     and 1e-100 <= @steep_slope <= 1e100
     and (every acid in @acids { is_acid(acid) })
     and not @proton_concentration() > 100.0
@@ -98,7 +112,9 @@ spec fn is_acid(acid: Acid) -> Bool {
 // Whether a curve has this flask and burette, with each acid in its place.
 pub spec fn Setup.is_described_by(self, curve: Curve) -> Bool {
   curve.sample_ml == @sample_ml
-    and curve.base_concentration == @base_concentration
+    and (curve.titrant == :base) == (@burette_acid == 0.0)
+    and curve.titrant_concentration
+      == (if @burette_acid == 0.0 { @base_concentration } else { @burette_acid })
     and curve.flask_base == @flask_base
     and curve.solutes.size == @acids.size
     and every at, acid in @acids {

@@ -3,8 +3,10 @@
 
 import ./curve { Curve }
 import ./ticks { Tick }
+import ./titrant { Titrant }
 
-// A part of the curve that's steep throughout, including both of its ends.
+// A part of the curve that's steep throughout, including both of its ends. It starts at its smaller
+// volume, where it has its low pH with base, and its high pH with acid.
 pub data Stretch { start_ml: F64, end_ml: F64, low_ph: F64, high_ph: F64 }
 
 pub fn Stretch.has_volume(self, volume_ml: F64) -> Bool { @start_ml <= volume_ml <= @end_ml }
@@ -18,28 +20,42 @@ const scan_step = ticks.per_ph / 1000
 // step.
 const resolution = 1_000_000
 
-// Returns the stretches where the pH rises by at least `steep_slope` for each mL, in order.
+// Returns the stretches where each mL moves the pH by at least `steep_slope`, in order of volume.
 pub fn find(curve: Curve, steep_slope: F64) -> List<Stretch> {
-  claim are_in_order(result)
+  claim are_in_order(result, curve.titrant)
   claim every stretch in result { stretch.is_steep(curve, steep_slope) }
   claim are_all_listed(result, curve, steep_slope)
 
-  proof ticks.to_ph_always_rises()
+  proof titrant.ph_follows_ticks(curve.titrant)
   first = curve.tick_at(0.0)
   last = curve.tick_at(F64.max_value())
-  runs(first, last, tick => curve.slope_at(tick) >= steep_slope).map(((low, high)) => Stretch {
-    // The first tick is a hair below the sample's own pH, so its volume would be negative.
-    start_ml: if low == first { 0.0 } else { curve.volume_at(low) },
-    end_ml: curve.volume_at(high),
-    low_ph: ticks.to_ph(low),
-    high_ph: ticks.to_ph(high),
+  runs(first, last, tick => curve.slope_at(tick) >= steep_slope).map(((start, end)) => {
+    (low_ph, high_ph) =
+      curve.titrant.low_and_high(curve.titrant.ph_of(start), curve.titrant.ph_of(end))
+    Stretch {
+      // The first tick is a hair before the sample's own pH, so its volume would be negative.
+      start_ml: if start == first { 0.0 } else { curve.volume_at(start) },
+      end_ml: curve.volume_at(end),
+      low_ph,
+      high_ph,
+    }
   })
 }
 
-// Whether each stretch rises, and ends at a lower pH than any later one starts.
-pub spec fn are_in_order(stretches: [Stretch]) -> Bool {
+spec fn Stretch.start_ph(self, liquid: Titrant) -> F64 {
+  if liquid == :base { @low_ph } else { @high_ph }
+}
+
+spec fn Stretch.end_ph(self, liquid: Titrant) -> F64 {
+  if liquid == :base { @high_ph } else { @low_ph }
+}
+
+// Whether each stretch spans some pH, and ends at a pH that comes before any later one starts.
+pub spec fn are_in_order(stretches: [Stretch], liquid: Titrant) -> Bool {
   every at, stretch in stretches {
-    stretch.low_ph < stretch.high_ph and every k in 0..at { stretches[k].high_ph < stretch.low_ph }
+    stretch.low_ph < stretch.high_ph and every k in 0..at {
+      liquid.is_before(stretches[k].end_ph(liquid), stretch.start_ph(liquid))
+    }
   }
 }
 
@@ -48,8 +64,8 @@ pub spec fn Stretch.is_steep(self, curve: Curve, steep_slope: F64) -> Bool {
   first = curve.tick_at(0.0)
   last = curve.tick_at(F64.max_value())
   any run: (Tick, Tick) {
-    @low_ph == ticks.to_ph(run.0)
-      and @high_ph == ticks.to_ph(run.1)
+    @start_ph(curve.titrant) == curve.titrant.ph_of(run.0)
+      and @end_ph(curve.titrant) == curve.titrant.ph_of(run.1)
       and identical(@start_ml, if run.0 == first { 0.0 } else { curve.volume_at(run.0) })
       and identical(@end_ml, curve.volume_at(run.1))
       and is_run(run, first, last, tick => curve.slope_at(tick) >= steep_slope)
@@ -59,10 +75,12 @@ pub spec fn Stretch.is_steep(self, curve: Curve, steep_slope: F64) -> Bool {
 
 // Whether each 0.001 pH of the curve that's steep throughout lies within one of the stretches.
 pub spec fn are_all_listed(stretches: [Stretch], curve: Curve, steep_slope: F64) -> Bool {
+  liquid = curve.titrant
   every from in curve.tick_at(0.0)..=curve.tick_at(F64.max_value()) - resolution {
     if holds_widely(from, tick => curve.slope_at(tick) >= steep_slope) {
       any stretch in stretches {
-        stretch.low_ph <= ticks.to_ph(from) and ticks.to_ph(from + resolution) <= stretch.high_ph
+        liquid.is_no_later(stretch.start_ph(liquid), liquid.ph_of(from))
+          and liquid.is_no_later(liquid.ph_of(from + resolution), stretch.end_ph(liquid))
       }
     }
   }

@@ -10,6 +10,9 @@ pub type Tick = Int where lowest <= it <= highest
 
 pub fn to_ph(tick: Tick) -> F64 { F64(tick) / F64(per_ph) }
 
+// Returns the tick that's as far from the other end of the scale.
+pub fn mirrored(tick: Tick) -> Tick { lowest + highest - tick }
+
 // Given that `holds` is true at `from` and false at `to`, returns a tick between them where it's
 // true, and is false at the next.
 pub fn last_where(from: Tick, to: Tick, holds: pure fn(Tick) -> Bool) -> Tick {
