@@ -57,9 +57,58 @@ test "the pH and the shares match the textbook model" (recipe: Recipe, drops: [u
   }
 }
 
-test "adding base never lowers the pH" (recipe: Recipe, drops: [u16; 6]) {
-  points = prepared(recipe.flask()).points(in_ml(drops.sorted()))
-  for at in 1..points.size { expect points[at - 1].ph <= points[at].ph }
+test "adding base never lowers the pH, and adding acid never raises it" (
+  recipe: Recipe,
+  drops: [u16; 6],
+) {
+  flask = recipe.flask()
+  points = prepared(flask).points(in_ml(drops.sorted()))
+  for at in 1..points.size {
+    expect flask.direction() * (points[at].ph - points[at - 1].ph) >= 0.0
+  }
+}
+
+test "removed protons and strong base give the same pHs" (recipe: Recipe, drops: [u16; 3]) {
+  flask = recipe.flask()
+  plain = flask.from_free_acids()
+
+  // Strong base counts toward the limit of 100 mol/L, so the very strongest salts have no twin.
+  if plain.strong_base + plain.acids.sum(acid => acid.0 * F64(acid.1.size)) > 100.0 { return }
+
+  volumes_ml = in_ml(drops) + [0.0] + flask.endpoint_pkas().map(pka => flask.equivalent_ml(pka))
+  points = prepared(flask).points(volumes_ml)
+  for at, point in prepared(plain).points(volumes_ml) {
+    expect point.ph.is_near(points[at].ph, promised)
+  }
+}
+
+test "a flask is refused just when the model has it beyond the burette's pH" (recipe: Recipe) {
+  flask = recipe.any_flask()
+
+  // The model has rounding of its own, which is far less than 1e-7.
+  if flask.ph_beyond_burette() > promised {
+    expect prepared(flask) fails :runs_backward
+  } else if flask.ph_beyond_burette() < 1e-7 {
+    expect prepared(flask) succeeds
+  }
+}
+
+test "a flask is accepted at the burette's own pH, and refused just past the tolerance" {
+  strength = each(1e-4, 0.1, 99.0)
+  flask = each(
+    Flask { acids: [], strong_base: strength, base: strength },
+    Flask { acids: [(strength, [-30.0])] }.with_acid(strength),
+  )
+  expect prepared(flask)
+    .points([0.0, 25.0])
+    .all(point => point.ph.is_near(flask.ph(1e30), promised))
+
+  dilution = 10.0.pow(-1.01 * promised)
+  expect prepared(Flask {
+    ..flask,
+    base: flask.base * dilution,
+    acid: flask.acid * dilution,
+  }) fails :runs_backward
 }
 
 test "reordering the volumes only reorders the results" (
@@ -85,6 +134,21 @@ test "the most extreme numbers that are accepted still give a pH and shares" {
     base: each(1e-100, 100.0),
   }
 
+  for point in prepared(flask).points([0.0, 5e-324, flask.sample_ml, F64.max_value()]) {
+    expect -2.0 - promised <= point.ph <= 16.0 + promised
+    expect point.shares.sum().is_near(1.0, promised)
+  }
+}
+
+test "the most extreme salts still give a pH and shares, with either liquid" {
+  with_base = Flask {
+    ..salt(each(5e-324, 25.0), [each(-1e308, 1e308), 1e308], each(5e-324, 0.5, 2.0)),
+    strong_base: each(5e-324, 50.0),
+    sample_ml: each(1e-100, 1e100),
+    base: 100.0,
+  }
+
+  flask = each(with_base, with_base.with_acid(100.0))
   for point in prepared(flask).points([0.0, 5e-324, flask.sample_ml, F64.max_value()]) {
     expect -2.0 - promised <= point.ph <= 16.0 + promised
     expect point.shares.sum().is_near(1.0, promised)
@@ -219,20 +283,32 @@ test "a very weak acid is steep only at the first drop" {
   expect experiment.points([0.0, 25.0]).map(point => point.is_steep) == [true, false]
 }
 
+// Returns a low and a high pH in the order that the curve passes them.
+fn Flask.in_turn(self, low_ph: F64, high_ph: F64) -> (F64, F64) {
+  if @acid == 0.0 { (low_ph, high_ph) } else { (high_ph, low_ph) }
+}
+
 test "the stretches are where the model's curve is steep" (recipe: Recipe, power: u8) {
   flask = recipe.flask()
   limit = 10.0.powi(Int(power % 5) - 2)
   experiment = prepared(flask, limit)
   for stretch in experiment.steep_stretches() {
-    expect flask.ph(stretch.start_ml).is_near(stretch.low_ph, promised)
-    expect flask.ph(stretch.end_ml).is_near(stretch.high_ph, promised)
+    (start_ph, end_ph) = flask.in_turn(stretch.low_ph, stretch.high_ph)
+    expect flask.ph(stretch.start_ml).is_near(start_ph, promised)
+    expect flask.ph(stretch.end_ml).is_near(end_ph, promised)
   }
 
-  // The model's slope is a difference of two close volumes, so it's only good to a few digits.
-  low = flask.ph(0.0)
-  high = flask.ph(1e30)
+  // A flask at the burette's own pH stays there, so the model can't find a volume from a pH.
+  first = flask.ph(0.0)
+  last = flask.ph(1e30)
+  if first.is_near(last, promised) {
+    expect experiment.steep_stretches().is_empty()
+    return
+  }
+
+  // The model's slope is a difference of two close charges, so it's only good to a few digits.
   for step in 1..100 {
-    ph = low + (high - low) * F64(step) / 100.0
+    ph = first + (last - first) * F64(step) / 100.0
     if experiment.steep_stretches().any(stretch => stretch.low_ph <= ph <= stretch.high_ph) {
       expect flask.slope(ph) > 0.999 * limit
     } else {
@@ -251,8 +327,10 @@ test "the stretches are apart in volume, and end where the model's slope meets t
   for at, stretch in found {
     expect 0.0 <= stretch.start_ml < stretch.end_ml
     expect at == 0 or found[at - 1].end_ml < stretch.start_ml
-    expect stretch.start_ml == 0.0 or (flask.slope(stretch.low_ph) / limit).is_near(1.0, 0.001)
-    expect (flask.slope(stretch.high_ph) / limit).is_near(1.0, 0.001)
+
+    (start_ph, end_ph) = flask.in_turn(stretch.low_ph, stretch.high_ph)
+    expect stretch.start_ml == 0.0 or (flask.slope(start_ph) / limit).is_near(1.0, 0.001)
+    expect (flask.slope(end_ph) / limit).is_near(1.0, 0.001)
   }
 }
 
@@ -310,12 +388,18 @@ test "the endpoints are where the model has them" (recipe: Recipe, power: u8) {
   flask = recipe.flask()
   experiment = prepared(flask, 10.0.powi(Int(power % 5) - 2))
   found = experiment.all_endpoints()
-  expect found.map(endpoint => endpoint.pka) == flask.different_pkas()
+  expect found.map(endpoint => endpoint.pka) == flask.endpoint_pkas()
 
   for at, endpoint in found {
-    expect (endpoint.volume_ml / flask.equivalent_ml(endpoint.pka)).is_near(1.0, 1e-12)
+    // The model rounds what's gone before it subtracts that.
+    exact_ml = flask.equivalent_ml(endpoint.pka)
+    expect endpoint.volume_ml.is_near(exact_ml, 1e-12 * exact_ml + 1e-14 * flask.gone_ml())
     expect endpoint.ph.is_near(flask.ph(endpoint.volume_ml), promised)
     expect at == 0 or found[at - 1].volume_ml <= endpoint.volume_ml
+
+    is_steep = experiment.points([endpoint.volume_ml])[0].is_steep
+    expect (endpoint.stretch is not none)
+      == (is_steep and flask.stands_apart(endpoint.pka, endpoint.ph))
     if endpoint.stretch is some(shown_by) {
       stretch = experiment.steep_stretches()[shown_by]
       expect stretch.low_ph - promised <= endpoint.ph <= stretch.high_ph + promised
@@ -418,7 +502,7 @@ data Spot { endpoint: u8, percent_past: PercentPast }
 type PercentPast = Int where -10 <= it <= 10
 
 fn Spot.volume_ml(self, flask: Flask) -> F64 {
-  pkas = flask.different_pkas()
+  pkas = flask.endpoint_pkas()
   flask.equivalent_ml(pkas[@endpoint % pkas.size]) * (1.0 + F64(@percent_past) / 100.0)
 }
 
@@ -428,7 +512,7 @@ test "a dye is recommended just when the model has it change steeply, near a see
   spots: [Spot; 6],
 ) {
   flask = recipe.flask()
-  if flask.acids.is_empty() { return }
+  if flask.endpoint_pkas().is_empty() { return }
   experiment = prepared(flask, 10.0.powi(Int(power % 9) - 6))
   levels = spots.map(spot => flask.ph(spot.volume_ml(flask))).sorted_by(ph => ph)
   for at, low_ph in levels {
@@ -448,8 +532,9 @@ fn Experiment.suits(self, flask: Flask, dye: Dye, leeway: F64) -> Bool {
   at = @stretches.find_where(
     stretch => stretch.low_ph <= dye.low_ph and dye.high_ph <= stretch.high_ph
   ) else return false
-  begins_ml = flask.ml_to_reach(dye.low_ph + leeway)
-  ends_ml = flask.ml_to_reach(dye.high_ph - leeway)
+  (begins_ph, ends_ph) = flask.in_turn(dye.low_ph + leeway, dye.high_ph - leeway)
+  begins_ml = flask.ml_to_reach(begins_ph)
+  ends_ml = flask.ml_to_reach(ends_ph)
   @endpoints.any(endpoint => {
     exact_ml = flask.equivalent_ml(endpoint.pka)
     endpoint.stretch == at and begins_ml / exact_ml >= 0.95 and ends_ml / exact_ml <= 1.05

@@ -2,8 +2,10 @@ import ./acid { Acid }
 import ./model { Flask, Recipe }
 
 fn curve_of(flask: Flask) -> Curve {
+  var solutes = flask.acids.map(((concentration, pkas)) => Solute(Acid { concentration, pkas }))
+  for at, removed in flask.removed { solutes[at].protons_removed = removed }
   Curve {
-    solutes: flask.acids.map(((concentration, pkas)) => Solute(Acid { concentration, pkas })),
+    solutes,
     flask_base: flask.strong_base,
     sample_ml: flask.sample_ml,
     titrant: if flask.acid == 0.0 { :base } else { :acid },

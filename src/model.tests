@@ -54,8 +54,21 @@ pub fn Flask.ph(self, volume_ml: F64) -> F64 {
   low
 }
 
-// Returns the pH gained for each mL, from two points that are close to `ph`.
-pub fn Flask.slope(self, ph: F64) -> F64 { 2e-5 / (@volume_ml(ph + 1e-5) - @volume_ml(ph - 1e-5)) }
+// Returns 1 if the burette raises the pH, and -1 if it lowers it.
+pub fn Flask.direction(self) -> F64 {
+  if @acid == 0.0 { 1.0 } else { -1.0 }
+}
+
+// Returns how far the flask begins beyond the pH of the burette's liquid alone.
+pub fn Flask.ph_beyond_burette(self) -> F64 { @direction() * (@ph(0.0) - @ph(1e30)) }
+
+// Returns the pH gained for each mL, or with acid lost. That's the charge that a mL brings, over
+// the charge that a unit of pH takes up.
+pub fn Flask.slope(self, ph: F64) -> F64 {
+  volume_ml = @volume_ml(ph)
+  per_ph = (@net_charge(volume_ml, ph - 1e-5) - @net_charge(volume_ml, ph + 1e-5)) / 2e-5
+  @direction() * @net_charge(1e30, ph) / (per_ph * (@sample_ml + volume_ml))
+}
 
 // The flask's total charge is linear in the volume, so two volumes show where it's zero.
 fn Flask.volume_ml(self, ph: F64) -> F64 {
@@ -65,37 +78,89 @@ fn Flask.volume_ml(self, ph: F64) -> F64 {
   far_ml * near / (near - far)
 }
 
-// Returns the mL of base at which the curve reaches this pH. It never reaches the base's own.
+// Returns the mL at which the curve reaches this pH. It never reaches the burette's own.
 pub fn Flask.ml_to_reach(self, ph: F64) -> F64 {
-  if @net_charge(1e30, ph) > 0.0 { @volume_ml(ph) } else { F64.infinity() }
+  if @direction() * @net_charge(1e30, ph) > 0.0 { @volume_ml(ph) } else { F64.infinity() }
 }
 
-// Returns each pKa in the flask once, from the lowest up.
-pub fn Flask.different_pkas(self) -> List<F64> {
-  var pkas = @acids.flat_map(acid => acid.1).sorted_by(pka => pka)
+// Returns the concentration and the pKa of each proton that counts toward an endpoint.
+fn Flask.protons(self) -> List<(F64, F64)> {
+  var protons = @acids.flat_map(acid => acid.1.map(pka => (acid.0, pka)))
+  if @acid > 0.0 and @strong_base > 0.0 { protons.push((@strong_base, 14.0)) }
+  protons
+}
+
+// Returns each pKa that has an endpoint once, in order of volume.
+pub fn Flask.endpoint_pkas(self) -> List<F64> {
+  var pkas = @protons().map(proton => proton.1).sorted_by(pka => @direction() * pka)
   pkas.dedup()
-  pkas
+  pkas.filter(pka => @equivalent_ml(pka) > 1e-12 * @gone_ml())
 }
 
-// Returns the mL of base that match every proton whose pKa is at most this one.
-pub fn Flask.equivalent_ml(self, highest_pka: F64) -> F64 {
-  @acids.sum(acid => acid.0 * F64(acid.1.count(pka => pka <= highest_pka))) * @sample_ml / @base
+// Returns the mL from the burette that are as many moles as the protons that are gone.
+pub fn Flask.gone_ml(self) -> F64 { @gone() * @sample_ml / (@base + @acid) }
+
+// Returns the mL of base that, with what's gone, match every proton up to and including this pKa,
+// or the mL of acid that leave what's gone matching every proton below it.
+pub fn Flask.equivalent_ml(self, pka: F64) -> F64 {
+  if @acid == 0.0 {
+    (@protons().filter(proton => proton.1 <= pka).sum(proton => proton.0) - @gone()) * @sample_ml
+      / @base
+  } else {
+    (@gone() - @protons().filter(proton => proton.1 < pka).sum(proton => proton.0)) * @sample_ml
+      / @acid
+  }
 }
+
+// Whether the pH at this pKa's endpoint lies between it and the next pKa that the burette meets.
+pub fn Flask.stands_apart(self, pka: F64, ph: F64) -> Bool {
+  pkas = @protons().map(proton => proton.1)
+  if @acid == 0.0 {
+    pka <= ph < (pkas.filter(other => other > pka).min_by(other => other) else F64.infinity())
+  } else {
+    (pkas.filter(other => other < pka).max_by(other => other) else -F64.infinity()) <= ph < pka
+  }
+}
+
+// Returns the same flask, made from free acids and strong base.
+pub fn Flask.from_free_acids(self) -> Flask { Flask { ..self, removed: [], strong_base: @gone() } }
 
 // A flask in whole numbers, for a test to generate. Most generated floats would be refused.
-pub data Recipe { acids: List<Ingredient>, sample: Level, base: Level } where acids.size <= 4
+// With no extras, it's free acids against a base.
+pub data Recipe { acids: List<Ingredient>, sample: Level, burette: Level, extras: Extras? }
+  where acids.size <= 4
+
+pub data Extras { quarters_removed: [u8; 4], strong_base: Level?, has_acid: Bool }
 pub data Ingredient { level: Level, pka_tenths: List<PkaTenths> } where 1 <= pka_tenths.size <= 6
 pub type PkaTenths = Int where -100 <= it <= 200
 pub type Level = Int where -5 <= it <= 60
 
 fn amount(level: Level) -> F64 { 10.0.pow(F64(-level) / 10.0) }
 
+// Returns a flask that can be titrated. If one liquid would take it backward, it gets the other.
 pub fn Recipe.flask(self) -> Flask {
-  Flask {
+  flask = @any_flask()
+  if flask.ph_beyond_burette() <= 0.0 {
+    flask
+  } else {
+    Flask { ..flask, base: flask.acid, acid: flask.base }
+  }
+}
+
+pub fn Recipe.any_flask(self) -> Flask {
+  var flask = Flask {
     acids: @acids.map(
       acid => (amount(acid.level), acid.pka_tenths.sorted().map(n => F64(n) / 10.0))
     ),
     sample_ml: 100.0 * amount(@sample).sqrt(),
-    base: amount(@base),
+    base: amount(@burette),
   }
+
+  extras = @extras else return flask
+  for at, acid in @acids {
+    flask.removed.push(F64(extras.quarters_removed[at] % (4 * acid.pka_tenths.size + 1)) / 4.0)
+  }
+
+  if extras.strong_base is some(level) { flask.strong_base = amount(level) }
+  if extras.has_acid { flask.with_acid(flask.base) } else { flask }
 }
