@@ -19,7 +19,8 @@ _Static_assert(titration_Verdict_recommended == 0 && titration_Verdict_no_endpoi
                  titration_Verdict_not_steep == 2 && titration_Verdict_off_endpoint == 3,
                "a verdict's number has changed");
 _Static_assert(titration_Problem_bad_sample_volume == 0 && titration_Problem_bad_pkas == 4 &&
-                 titration_Problem_bad_dye == 10 && titration_Problem_looks_like_ka == 11,
+                 titration_Problem_bad_dye == 10 && titration_Problem_looks_like_ka == 11 &&
+                 titration_Problem_bad_protons_removed == 12 && titration_Problem_bad_burette_acid == 15,
                "a reason's number has changed");
 
 static void expect(bool is_true, const char *condition, int line) {
@@ -66,7 +67,7 @@ static void free_results(Results results) {
 
 // The positive charge less the negative, by the textbook formula.
 static long double net_charge(const titration_Setup *setup, long double volume_ml, long double ph) {
-  long double anions = 0;
+  long double anions = 0, spectators = setup->flask_base;
   for (size_t i = 0; i < setup->acids.size; i++) {
     titration_Acid acid = setup->acids.data[i];
     long double term = 1, total = 1, lost = 0;
@@ -76,9 +77,11 @@ static long double net_charge(const titration_Setup *setup, long double volume_m
       lost += (k + 1) * term;
     }
     anions += acid.concentration * lost / total;
+    spectators += (long double)acid.concentration * acid.protons_removed;
   }
 
-  long double moles = setup->base_concentration * volume_ml - anions * setup->sample_ml;
+  long double moles = (setup->base_concentration - setup->burette_acid) * volume_ml +
+                      (spectators - anions) * setup->sample_ml;
   return powl(10, -ph) - powl(10, ph - 14) + moles / (setup->sample_ml + volume_ml);
 }
 
@@ -123,6 +126,7 @@ static void check_curve(const titration_Setup *setup) {
 
   titration_EndpointSlice endpoints = titration_Experiment_all_endpoints(&experiment);
   for (size_t i = 0; i < endpoints.size; i++) {
+    EXPECT(endpoints.data[i].volume_ml >= (i == 0 ? 0 : endpoints.data[i - 1].volume_ml));
     check_point(setup, &experiment, endpoints.data[i].volume_ml);
     check_point(setup, &experiment, endpoints.data[i].volume_ml * between(0, 2));
   }
@@ -131,12 +135,38 @@ static void check_curve(const titration_Setup *setup) {
   for (size_t i = 0; i < stretches.size; i++) {
     titration_Stretch stretch = stretches.data[i];
     EXPECT(0 <= stretch.start_ml && stretch.start_ml <= stretch.end_ml && isfinite(stretch.end_ml));
-    EXPECT(i == 0 || stretches.data[i - 1].high_ph < stretch.low_ph);
+    bool falls = setup->burette_acid != 0;
+    EXPECT(i == 0 || (falls ? stretches.data[i - 1].low_ph > stretch.high_ph
+                            : stretches.data[i - 1].high_ph < stretch.low_ph));
     EXPECT(i == 0 || stretches.data[i - 1].end_ml < stretch.start_ml);
-    EXPECT(balances(setup, stretch.start_ml, stretch.low_ph));
-    EXPECT(balances(setup, stretch.end_ml, stretch.high_ph));
+    EXPECT(balances(setup, stretch.start_ml, falls ? stretch.high_ph : stretch.low_ph));
+    EXPECT(balances(setup, stretch.end_ml, falls ? stretch.low_ph : stretch.high_ph));
   }
   titration_drop_Experiment(&experiment);
+}
+
+// Whether the flask begins more than `leeway` beyond the pH of the burette's liquid alone.
+static bool is_beyond_burette(const titration_Setup *setup, long double leeway) {
+  long double strength = setup->base_concentration + setup->burette_acid;
+  long double from_neutral = log10l(strength / 2 + sqrtl(strength * strength / 4 + 1e-14L)) + 7;
+  int direction = setup->burette_acid == 0 ? 1 : -1;
+  return direction * net_charge(setup, 0, 7 + direction * (from_neutral + leeway)) > 0;
+}
+
+// Tries a flask against each liquid. It may only be refused if its pH would run backward.
+static void check_both_liquids(titration_Setup setup, double strength) {
+  for (int has_acid = 0; has_acid < 2; has_acid++) {
+    setup.base_concentration = has_acid ? 0 : strength;
+    setup.burette_acid = has_acid ? strength : 0;
+    titration_ExperimentOrProblem made = titration_Experiment_new(&setup);
+    if (made.kind == titration_ExperimentOrProblem_failed) {
+      EXPECT(made.failed.kind == titration_Problem_runs_backward && is_beyond_burette(&setup, 0));
+    } else {
+      titration_drop_Experiment(&made.ok);
+      EXPECT(!is_beyond_burette(&setup, promised));
+      check_curve(&setup);
+    }
+  }
 }
 
 static bool is_refused_as_ka(const titration_Setup *setup, int64_t acid) {
@@ -178,6 +208,38 @@ static void test_random_mixtures(double decades) {
   }
 }
 
+// Tries salts, and then the same flasks as free acids and strong base. Both must balance the charges
+// within the tolerance. Most have whole protons removed, since rounding matters most with no buffer.
+static void test_random_salts(double decades) {
+  for (int round = 0; round < 50; round++) {
+    double pkas[MAX_ACIDS][MAX_PKAS], gone = 0;
+    titration_Acid acids[MAX_ACIDS];
+    size_t count = 1 + lrand48() % MAX_ACIDS;
+    for (size_t i = 0; i < count; i++) {
+      size_t protons = 1 + lrand48() % MAX_PKAS;
+      double pka = between(-15, 10), spread = between(0, 24);
+      for (size_t k = 0; k < protons; k++) pkas[i][k] = floor(10 * (pka += between(0, spread))) / 10;
+      acids[i] = (titration_Acid){
+        .concentration = 49 * pow(10, -between(0, decades)) / (count * protons),
+        .pkas = {pkas[i], protons},
+        .protons_removed = lrand48() % 4 ? lrand48() % (protons + 1) : between(0, protons),
+      };
+      gone += acids[i].concentration * acids[i].protons_removed;
+    }
+
+    titration_Setup setup = {.acids = {acids, count}};
+    setup.sample_ml = pow(10, between(-decades, decades));
+    setup.steep_slope = pow(10, between(-decades, decades));
+    setup.flask_base = round % 2 ? 0 : pow(10, -between(0, decades));
+    double strength = 100 * pow(10, -between(0, decades));
+    check_both_liquids(setup, strength);
+
+    for (size_t i = 0; i < count; i++) acids[i].protons_removed = 0;
+    setup.flask_base += gone;
+    check_both_liquids(setup, strength);
+  }
+}
+
 // Random mixtures never land on a limit itself, so this tries each combination of them.
 static void test_the_limits(void) {
   const double scales[] = {1e-100, 1e100}, bases[] = {1e-100, 100};
@@ -190,6 +252,25 @@ static void test_the_limits(void) {
       .base_concentration = bases[i / 16 % 2],
       .steep_slope = scales[i / 32],
     });
+  }
+}
+
+static void test_the_limits_of_salts(void) {
+  const double scales[] = {1e-100, 1e100}, strengths[] = {1e-100, 100};
+  const double concentrations[] = {5e-324, 50}, pkas[] = {-300, -7, 7, 300};
+  for (int i = 0; i < 128; i++) {
+    double concentration = concentrations[i % 2];
+    bool is_by_base = i / 64;
+    titration_Acid acid = {
+      .concentration = concentration, .pkas = {&pkas[i / 2 % 4], 1}, .protons_removed = !is_by_base,
+    };
+    titration_Setup setup = {
+      .acids = {&acid, 1},
+      .sample_ml = scales[i / 8 % 2],
+      .steep_slope = scales[i / 16 % 2],
+      .flask_base = is_by_base ? concentration : 0,
+    };
+    check_both_liquids(setup, strengths[i / 32 % 2]);
   }
 }
 
@@ -253,6 +334,11 @@ static void test_a_refusal_names_the_acid(void) {
 
   acids[1] = (titration_Acid){.concentration = 0.1, .pkas = {&(double){1.8e-5}, 1}};
   EXPECT(is_refused_as_ka(&setup, 1));
+
+  acids[1] = (titration_Acid){.concentration = 0.1, .pkas = acetic.pkas, .protons_removed = 1.1};
+  made = titration_Experiment_new(&setup);
+  EXPECT(made.kind == titration_ExperimentOrProblem_failed && made.failed.bad_protons_removed == 1);
+  EXPECT(says(&made.failed, "acids[1].protons_removed must be from 0 to its number of pKas"));
 }
 
 static void test_a_refused_fill_leaves_every_byte(void) {
@@ -412,7 +498,11 @@ int main(void) {
   test_random_mixtures(0.1);
   test_random_mixtures(8);
   test_random_mixtures(100);
+  test_random_salts(0.1);
+  test_random_salts(8);
+  test_random_salts(100);
   test_the_limits();
+  test_the_limits_of_salts();
   test_a_million_volumes_on_threads();
   test_empty_arrays_may_be_null();
   test_a_refusal_names_the_acid();
