@@ -773,3 +773,13 @@ test "the strongest base can meet the strongest acid" {
   flask = Flask { acids: [], strong_base: 100.0 }.with_acid(100.0)
   expect phs(flask, [0.0, 25.0, 50.0]) == [16.0, 7.0, -1.5229]
 }
+
+test "a strong salt that's all but neutral has no stretch whose volumes are only rounding" {
+  // Each curve spans a few billionths of a pH, which is less than rounding 25 mol/L can move it.
+  with_base = each(
+    Flask { acids: [(25.0, [-0.999999989, 15.0])], strong_base: 25.0, base: 1e-16 },
+    Flask { acids: [(24.0, [-0.500000004, 14.5])], strong_base: 24.0, base: 1e-16 },
+  )
+  flask = each(with_base, with_base.with_acid(1e-16))
+  expect prepared(flask, 1e-12).steep_stretches().all(steep => 0.0 <= steep.start_ml < steep.end_ml)
+}

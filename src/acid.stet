@@ -1,5 +1,7 @@
 // How one acid divides among its forms at a given acidity.
 
+import math
+
 // One acid in the flask, before anything is added.
 pub data Acid {
   // In mol/L.
@@ -35,7 +37,7 @@ pub fn Solute.shares(self, hydrogen: F64) -> List<F64> {
 
   // The textbook formula multiplies all the constants, and can overflow. This works outward from
   // the commonest form instead, so that each amount is at most the one before it.
-  commonest = @kas.count(ka => ka > hydrogen)
+  commonest = @commonest_form(hydrogen)
   var amounts = List.filled(@form_count(), 1.0)
   for k in commonest..@kas.size {
     invariant are_fractions(amounts) and amounts[commonest] == 1.0
@@ -51,6 +53,8 @@ pub fn Solute.shares(self, hydrogen: F64) -> List<F64> {
 
   normalized(amounts)
 }
+
+fn Solute.commonest_form(self, hydrogen: F64) -> Int { @kas.count(ka => ka > hydrogen) }
 
 // Returns how common a form is beside its neighbor on the way to the commonest. Rounding can swap
 // two Kas that are all but equal, so numbers that are out of order count as a tie.
@@ -131,13 +135,21 @@ proof fn one_more_share(sum: F64, part: F64, amount: F64, total: F64, count: Siz
   prove (part / total + amount / total - (part + amount) / total).abs() <= 2e-15
 }
 
-// Returns the moles of protons that a liter of the sample has lost from this acid, beyond those
-// that were removed. That's negative if it has taken some back.
-pub fn Solute.protons_released(self, hydrogen: F64) -> F64 {
-  @concentration * mean_protons_lost(@shares(hydrogen), beyond: @protons_removed)
+// Returns the moles of protons that a liter of the sample has lost from this acid.
+pub fn Solute.anion_charge(self, hydrogen: F64) -> F64 {
+  @concentration * mean_protons_lost(@shares(hydrogen))
 }
 
-// Returns how fast `protons_released` grows as the natural log of `hydrogen` falls. For each mole
+// Adds `anion_charge` to a sum, less the protons that were removed. Whole protons are added
+// exactly, since they may cancel, and leave only a trace to set the pH.
+pub fn Solute.add_net_charge(self, hydrogen: F64, edit charge: math.ExactSum) {
+  whole = F64(@commonest_form(hydrogen))
+  charge.add_product(@concentration, whole)
+  charge.add_product(@concentration, -@protons_removed)
+  charge.add(@concentration * mean_protons_lost(@shares(hydrogen), beyond: whole))
+}
+
+// Returns how fast `anion_charge` grows as the natural log of `hydrogen` falls. For each mole
 // of acid, that's the variance of the number of protons lost.
 pub fn Solute.buffering(self, hydrogen: F64) -> F64 {
   shares = @shares(hydrogen)
@@ -148,7 +160,6 @@ pub fn Solute.buffering(self, hydrogen: F64) -> F64 {
 }
 
 fn mean_protons_lost(shares: [F64], beyond: F64 = 0.0) -> F64 {
-  // Subtracting from the mean instead would round away the trace that sets a salt's own pH.
   var mean = 0.0
   for lost, share in shares { mean += (F64(lost) - beyond) * share }
   mean

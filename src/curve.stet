@@ -55,8 +55,14 @@ fn Curve.demand(self, hydrogen: F64) -> F64 {
   // At an endpoint the pH rests on the last digits of this sum, so it's only rounded once.
   var charge = math.ExactSum.new()
   charge.add(excess_hydroxide(hydrogen))
-  charge.add(-@flask_base)
-  for solute in @solutes { charge.add(solute.protons_released(hydrogen)) }
+  if @flask_base == 0.0 and @solutes.all(solute => solute.protons_removed == 0.0) {
+    // Free acids have no spectator ions to cancel against, so the quicker sum is good enough.
+    for solute in @solutes { charge.add(solute.anion_charge(hydrogen)) }
+  } else {
+    charge.add(-@flask_base)
+    for solute in @solutes { solute.add_net_charge(hydrogen, edit charge) }
+  }
+
   @titrant.forward(charge.value())
 }
 
