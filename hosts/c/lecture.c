@@ -1,12 +1,18 @@
-// A small caller: titrates phosphoric acid with sodium hydroxide, and draws the result as text.
+// A small caller: titrates phosphoric acid with sodium hydroxide, and then sodium carbonate with
+// hydrochloric acid, and draws the results as text.
 #include <stdio.h>
 #include <stdlib.h>
 #include "titration_fill.h"
 
-enum { POINTS = 65, FORMS = 4, DYES = 5, POINTS_PER_LABEL = 8 };
+enum { POINTS = 65, MAX_FORMS = 4, DYES = 5, POINTS_PER_LABEL = 8 };
 
-static const double ml_per_point = 1.25;
-static const char *const form_names[FORMS] = {"H3PO4", "H2PO4-", "HPO4 2-", "PO4 3-"};
+typedef struct {
+  const char *title;
+  titration_Setup setup;
+  double ml_per_point;
+  const char *form_names[MAX_FORMS];
+} Demonstration;
+
 static const char *const dye_names[DYES] = {
   "methyl orange", "bromocresol green", "bromothymol blue", "phenolphthalein", "thymolphthalein",
 };
@@ -41,14 +47,15 @@ static void draw_curve(const double *volumes_ml, const double *ph, const bool *i
   putchar('\n');
 }
 
-static void print_makeup(const double *volumes_ml, const double *ph, const double *shares) {
+static void print_makeup(const char *const *form_names, int forms, const double *volumes_ml,
+                         const double *ph, const double *shares) {
   printf("\n  mL     pH");
-  for (int form = 0; form < FORMS; form++) printf("%9s", form_names[form]);
+  for (int form = 0; form < forms; form++) printf("%9s", form_names[form]);
   putchar('\n');
 
   for (int i = 0; i < POINTS; i += POINTS_PER_LABEL) {
     printf("%4g %6.2f", volumes_ml[i], ph[i]);
-    for (int form = 0; form < FORMS; form++) printf("%8.1f%%", 100 * shares[i * FORMS + form]);
+    for (int form = 0; form < forms; form++) printf("%8.1f%%", 100 * shares[i * forms + form]);
     putchar('\n');
   }
 }
@@ -94,29 +101,46 @@ static void print_dyes(const titration_Experiment *experiment) {
   }
 }
 
-int main(void) {
-  double pkas[] = {2.15, 7.20, 12.35};
-  titration_Acid phosphoric = {.concentration = 0.1, .pkas = {pkas, 3}};
-  titration_Setup setup = {
-    .acids = {&phosphoric, 1}, .sample_ml = 25, .base_concentration = 0.1, .steep_slope = 0.5,
-  };
-  titration_ExperimentOrProblem made = titration_Experiment_new(&setup);
+static void show(const Demonstration *demonstration) {
+  titration_ExperimentOrProblem made = titration_Experiment_new(&demonstration->setup);
   if (made.kind == titration_ExperimentOrProblem_failed) quit(&made.failed);
 
-  double volumes_ml[POINTS], ph[POINTS], shares[POINTS * FORMS];
+  int forms = titration_Experiment_form_count(&made.ok);
+  double volumes_ml[POINTS], ph[POINTS], shares[POINTS * MAX_FORMS];
   bool is_steep[POINTS];
-  for (int i = 0; i < POINTS; i++) volumes_ml[i] = i * ml_per_point;
+  for (int i = 0; i < POINTS; i++) volumes_ml[i] = i * demonstration->ml_per_point;
 
   titration_NothingOrProblem filled = titration_fill(
     &made.ok, (titration_F64Slice){volumes_ml, POINTS}, (titration_MutableF64Slice){ph, POINTS},
-    (titration_MutableF64Slice){shares, POINTS * FORMS},
+    (titration_MutableF64Slice){shares, POINTS * forms},
     (titration_MutableBoolSlice){is_steep, POINTS});
   if (filled.kind == titration_NothingOrProblem_failed) quit(&filled.failed);
 
-  puts("25 mL of 0.1 M phosphoric acid, titrated with 0.1 M sodium hydroxide\n");
+  printf("%s\n\n", demonstration->title);
   draw_curve(volumes_ml, ph, is_steep);
-  print_makeup(volumes_ml, ph, shares);
+  print_makeup(demonstration->form_names, forms, volumes_ml, ph, shares);
   print_endpoints(&made.ok);
   print_dyes(&made.ok);
   titration_drop_Experiment(&made.ok);
+}
+
+int main(void) {
+  double phosphoric_pkas[] = {2.15, 7.20, 12.35};
+  titration_Acid phosphoric = {.concentration = 0.1, .pkas = {phosphoric_pkas, 3}};
+  show(&(Demonstration){
+    .title = "25 mL of 0.1 M phosphoric acid, titrated with 0.1 M sodium hydroxide",
+    .setup = {.acids = {&phosphoric, 1}, .sample_ml = 25, .base_concentration = 0.1, .steep_slope = 0.5},
+    .ml_per_point = 1.25,
+    .form_names = {"H3PO4", "H2PO4-", "HPO4 2-", "PO4 3-"},
+  });
+  putchar('\n');
+
+  double carbonic_pkas[] = {6.35, 10.33};
+  titration_Acid soda = {.concentration = 0.05, .pkas = {carbonic_pkas, 2}, .protons_removed = 2};
+  show(&(Demonstration){
+    .title = "25 mL of 0.05 M sodium carbonate, titrated with 0.1 M hydrochloric acid",
+    .setup = {.acids = {&soda, 1}, .sample_ml = 25, .burette_acid = 0.1, .steep_slope = 0.5},
+    .ml_per_point = 0.625,
+    .form_names = {"H2CO3", "HCO3-", "CO3 2-"},
+  });
 }

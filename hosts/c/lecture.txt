@@ -37,3 +37,42 @@ Dyes
   bromothymol blue   doesn't change sharply
   phenolphthalein    doesn't change sharply
   thymolphthalein    recommended, within 49.12 to 50.86 mL, pH 8.63 to 10.67
+
+25 mL of 0.05 M sodium carbonate, titrated with 0.1 M hydrochloric acid
+
+pH   (# is steep)
+12 |.                                                                
+11 | .......                                                         
+10 |        ..........                                               
+ 9 |                  .#                                             
+ 8 |                    ##                                           
+ 7 |                      .......                                    
+ 6 |                             .........                           
+ 5 |                                      .#                         
+ 4 |                                        #                        
+ 3 |                                         #.                      
+ 2 |                                           ......................
+ 1 |                                                                 
+mL  0       5       10      15      20      25      30      35      40      
+
+  mL     pH    H2CO3    HCO3-   CO3 2-
+   0  11.50     0.0%     6.3%    93.7%
+   5  10.49     0.0%    40.7%    59.3%
+  10   9.72     0.0%    80.1%    19.9%
+  15   6.95    20.0%    79.9%     0.0%
+  20   6.17    60.0%    40.0%     0.0%
+  25   3.98    99.6%     0.4%     0.0%
+  30   2.04   100.0%     0.0%     0.0%
+  35   1.78   100.0%     0.0%     0.0%
+  40   1.64   100.0%     0.0%     0.0%
+
+Endpoints
+  12.5 mL, pH  8.34: steep from 11.60 to 13.40 mL, pH 7.45 to 9.23
+  25 mL, pH  3.98: steep from 24.07 to 25.85 mL, pH 2.78 to 5.26
+
+Dyes
+  methyl orange      recommended, within 24.07 to 25.85 mL, pH 2.78 to 5.26
+  bromocresol green  doesn't change sharply
+  bromothymol blue   doesn't change sharply
+  phenolphthalein    doesn't change sharply
+  thymolphthalein    doesn't change sharply
