@@ -49,7 +49,7 @@ pub fn find(setup: Setup, curve: Curve, stretches: [Stretch]) -> List<Endpoint> 
 
     invariant every k in 0..at {
       (at < pkas.size and pkas[k] == pkas[at])
-        or not is_ahead(setup, pkas[k])
+        or is_reached(setup, pkas[k])
         or has_endpoint(endpoints, pkas[k])
     }
 
@@ -68,6 +68,7 @@ pub fn find(setup: Setup, curve: Curve, stretches: [Stretch]) -> List<Endpoint> 
     // most of these protons must have reacted, and most of the next must not. A pH that ties with a
     // pKa counts as above it.
     is_distinct = if titrant == :base { pka <= ph < next_pka } else { next_pka <= ph < pka }
+    prove ph.is_finite()
     prove has_pka(setup, pka)
     prove if at + 1 < pkas.size {
       has_pka(setup, next_pka) and titrant.is_before(pka, next_pka)
@@ -119,6 +120,12 @@ spec fn is_ahead(setup: Setup, pka: F64) -> Bool {
   shortfall(setup, pka) > 1e-12 * gone(setup).value()
 }
 
+// The opposite of `is_ahead`, for a pKa of 0 with either sign, since 0.0 and -0.0 share an
+// endpoint.
+spec fn is_reached(setup: Setup, pka: F64) -> Bool {
+  any same: F64 { same == pka and not is_ahead(setup, same) }
+}
+
 // Whether there's one endpoint for each different pKa that's still ahead, from the lowest up with
 // base, and from the highest down with acid.
 pub spec fn are_all_listed(endpoints: [Endpoint], setup: Setup) -> Bool {
@@ -128,10 +135,10 @@ pub spec fn are_all_listed(endpoints: [Endpoint], setup: Setup) -> Bool {
     and (every k in 1..endpoints.size {
       setup.titrant().is_before(endpoints[k - 1].pka, endpoints[k].pka)
     })
-    and (if counts_strong_base(setup) and is_ahead(setup, 14.0) { has_endpoint(endpoints, 14.0) })
+    and (if counts_strong_base(setup) { is_reached(setup, 14.0) or has_endpoint(endpoints, 14.0) })
     and every acid in setup.acids {
       acid.concentration == 0.0
-        or every pka in acid.pkas { not is_ahead(setup, pka) or has_endpoint(endpoints, pka) }
+        or every pka in acid.pkas { is_reached(setup, pka) or has_endpoint(endpoints, pka) }
     }
 }
 

@@ -29,7 +29,8 @@ pub fn find(curve: Curve, steep_slope: F64) -> List<Stretch> {
   proof titrant.ph_follows_ticks(curve.titrant)
   first = curve.tick_at(0.0)
   last = curve.tick_at(F64.max_value())
-  runs(first, last, tick => curve.slope_at(tick) >= steep_slope).map(((start, end)) => {
+  found = runs(first, last, tick => curve.slope_at(tick) >= steep_slope)
+  stretches = found.map(((start, end)) => {
     (low_ph, high_ph) =
       curve.titrant.low_and_high(curve.titrant.ph_of(start), curve.titrant.ph_of(end))
     Stretch {
@@ -40,6 +41,13 @@ pub fn find(curve: Curve, steep_slope: F64) -> List<Stretch> {
       high_ph,
     }
   })
+
+  prove every at, run in found {
+    identical(stretches[at].start_ph(curve.titrant), curve.titrant.ph_of(run.0))
+      and identical(stretches[at].end_ph(curve.titrant), curve.titrant.ph_of(run.1))
+  }
+
+  stretches
 }
 
 spec fn Stretch.start_ph(self, liquid: Titrant) -> F64 {

@@ -9,6 +9,8 @@ pub type Titrant = base | acid
 
 // Returns the pH that a curve has at this tick.
 pub fn Titrant.ph_of(self, tick: Tick) -> F64 {
+  claim result.is_finite()
+
   ticks.to_ph(if self == :base { tick } else { ticks.mirrored(tick) })
 }
 
