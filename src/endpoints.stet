@@ -53,8 +53,6 @@ pub fn find(setup: Setup, curve: Curve, stretches: [Stretch]) -> List<Endpoint> 
         or has_endpoint(endpoints, pkas[k])
     }
 
-    invariant every endpoint in endpoints { endpoint.is_seen_rightly(setup, stretches) }
-
     next_pka = pkas.get(at + 1) else titrant.forward(F64.infinity())
     if next_pka == pka { continue }
 

@@ -112,6 +112,8 @@ fn runs(first: Tick, last: Tick, holds: pure fn(Tick) -> Bool) -> List<(Tick, Ti
       prove first <= scanned < last
       prove holds(scanned) and holds(scanned + 1)
       prove is_covered(result, scanned)
+
+      // The run that covers the scanned tick only ends where `holds` does, so it reaches both ends.
       if result.first_where(run => run.0 <= scanned <= run.1) is some(run) {
         prove is_run(run, first, last, holds)
         prove run.0 <= tick
