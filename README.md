@@ -1,7 +1,8 @@
 # Titration curves for lectures
-A library for a C program that shows a strong base being dripped into a mixture of acids. It fills
-your arrays with the pH and the share of each chemical form, marks the steep stretches, and says
-which endpoints can be seen and which indicator dyes show them. Solutions are ideal, at 25 °C.
+A library for a C program that shows a strong base or a strong acid being dripped into a mixture of
+acids, salts and bases. It fills your arrays with the pH and the share of each chemical form, marks
+the steep stretches, and says which endpoints can be seen and which indicator dyes show them.
+Solutions are ideal, at 25 °C.
 
 ## Build it, and run the demo
 ```sh
@@ -9,7 +10,8 @@ stet build --lib c titration.stet -o dist
 cc -O2 -iquote dist -iquote hosts/c hosts/c/lecture.c dist/libtitration.a -pthread -o dist/lecture
 dist/lecture
 ```
-[lecture.c](hosts/c/lecture.c) titrates phosphoric acid, and prints [this](hosts/c/lecture.txt).
+[lecture.c](hosts/c/lecture.c) titrates phosphoric acid with base, and then sodium carbonate with acid.
+It prints [this](hosts/c/lecture.txt).
 
 ## Call it
 ```c
@@ -40,9 +42,9 @@ Concentrations are in mol/L. **Strengths are pKa values, not Ka,** from the lowe
 acid has a negative one, such as -7 for HCl. A constant above 0 and below 0.01 is refused as
 `looks_like_ka`. A Ka of 0.01 or more can't be told from a pKa, and is taken for one.
 
-The curve is steep wherever it gains at least `steep_slope` pH for each mL. **Scale that to the
-titration:** try 0.5 for one that takes 25 mL, and 5 for one that takes 2.5. If it's too low, buffer
-regions count as steep. dist/titration.h describes every field.
+The curve is steep wherever it gains, or with acid loses, at least `steep_slope` pH for each mL.
+**Scale that to the titration:** try 0.5 for one that takes 25 mL, and 5 for one that takes 2.5. If
+it's too low, buffer regions count as steep. dist/titration.h describes every field.
 
 **A recommended dye changes within 5% of an endpoint.** Its whole range lies within a steep stretch,
 and its whole change lies from 95% to 105% of the volume of one endpoint which that stretch shows. Any
@@ -71,11 +73,42 @@ the headers in dist. It calls `titration_Experiment_check_sizes`, and then `titr
 A program may call that last one directly, with the same arguments, but a size that's huge or reaches
 into another argument then aborts.
 
+## Salts, buffers and bases
+Give each as the acid that it comes from, and say how many of its protons are already removed. A
+spectator ion, such as sodium, balances the charge. The shares still begin with the form that has all
+its protons.
+```c
+double carbonic[] = {6.35, 10.33}, acetic[] = {4.76}, ammonium[] = {9.25}, glycinium[] = {2.34, 9.60};
+
+// A salt, sodium carbonate, begins at pH 11.50.
+titration_Acid soda = {.concentration = 0.05, .pkas = {carbonic, 2}, .protons_removed = 2};
+// A buffer that's half acetic acid and half sodium acetate begins at pH 4.76.
+titration_Acid buffer = {.concentration = 0.1, .pkas = {acetic, 1}, .protons_removed = 0.5};
+// Ammonia takes ammonium's pKa, and not its own pKb. It begins at pH 11.12.
+titration_Acid ammonia = {.concentration = 0.1, .pkas = {ammonium, 1}, .protons_removed = 1};
+// Glycine is its cation less one proton, and begins at pH 5.98.
+titration_Acid glycine = {.concentration = 0.1, .pkas = {glycinium, 2}, .protons_removed = 1};
+
+// Washing soda with 0.04 M NaOH in it, against 0.1 M HCl.
+titration_Setup setup = {
+  .acids = {&soda, 1}, .flask_base = 0.04, .sample_ml = 25, .burette_acid = 0.1, .steep_slope = 0.5,
+};
+```
+`protons_removed`, `flask_base` and `burette_acid` all mean "none" at 0, so leave out those that you
+don't need. The burette holds `base_concentration` or `burette_acid`, and never both. `flask_base` has
+no shares, and with acid its endpoint has a pKa of 14.
+
+Endpoints that the flask has already reached aren't listed. Stretches and endpoints are in order of
+volume, so with acid a stretch starts at its `high_ph`, and the highest pKa comes first.
+
+A flask that's more alkaline than the burette's base alone, or more acidic than its acid alone, is
+refused as `runs_backward`.
+
 ## What's proved
 These hold for every input, with rounding taken into account. None rests on a check at run time.
 
 **Results**
-- More base never gives a lower pH, by any amount.
+- More base never gives a lower pH, and more acid never a higher one, by any amount.
 - A volume's pH, shares and mark depend on no other volume, so reordering only reorders them.
 - Each share is from 0 to 1. Each acid's shares sum to within 1e-6 of one, if it has fewer than 100
   million protons.
@@ -83,17 +116,21 @@ These hold for every input, with rounding taken into account. None rests on a ch
 
 **Stretches.** These speak of the library's own formulas for the slope and the volume, at each
 billionth of a pH unit. That those formulas are right is only tested.
-- The stretches are in order of pH, and no two ranges of pH touch.
+- The stretches are in order of pH, rising with base and falling with acid, and no two ranges of pH
+  touch.
 - Both ends of a stretch are steep, and the next point beyond each isn't, unless the curve ends there.
 - Any 0.001 pH that's steep throughout lies within one stretch, and no stretch has 0.001 pH that's
   nowhere steep. A stretch or a gap that's narrower than that may be missed, and a dye is judged by
   the stretches as they're listed.
 
 **Endpoints and dyes**
-- There's one endpoint for each different pKa in the flask, from the lowest up.
+- There's one endpoint for each different pKa in the flask that the library finds is still ahead, from
+  the lowest up with base, and from the highest down with acid. With acid, strong base counts as a pKa
+  of 14. The sums that say which are still ahead are only tested.
 - An endpoint's volume lies in the stretch that's said to show it.
 - It's said to be seen exactly when its volume is in a stretch, and its pH is at or above its own pKa
-  and below every higher one in the flask.
+  and below every higher one in the flask. With acid, it must be below its own, and at or above every
+  lower one.
 - A dye is recommended exactly when its whole range lies within a stretch, and between the pHs that
   `fill` gives at 95% and 105% of one endpoint which that stretch shows. Each other verdict is given
   just as described above.
@@ -102,8 +139,10 @@ billionth of a pH unit. That those formulas are right is only tested.
 
 **Refusals and crashes**
 - A setup is refused exactly when a number is bad, or breaks a limit in [NOTES.md](NOTES.md). Adding
-  up the acids' protons for their limit is only tested.
-- An acid that's named as `looks_like_ka` has a constant above 0 and below 0.01.
+  up the acids' protons for their limit is only tested, and so is finding whether the pH would run
+  backward.
+- An acid that's named as `looks_like_ka` has a constant above 0 and below 0.01, and one that's
+  named as `bad_protons_removed` has that out of range.
 - `fill` refuses just bad volumes and sizes that disagree, and then writes nothing. It only blames a
   volume if that one is bad and the sizes agree. That it reads no volume otherwise is only tested.
 - `check_sizes` refuses just the sizes that disagree, up to `SIZE_MAX`. That `titration_fill` asks it
@@ -117,6 +156,7 @@ billionth of a pH unit. That those formulas are right is only tested.
 - That the pH balances the charges to within 1e-6 of a pH unit, and that each share and the slope are
   right. They're compared with a textbook model, and the pH and the slope also with values that were
   worked out to 60 digits.
+- That a flask gives the same pHs by removed protons as by strong base.
 - That each endpoint's volume and pH are right, and that its pH, like its volume, lies in its stretch.
 - That a recommended dye is also within 5% on the textbook model's curve.
 - That the stretches are in order and apart in volume, and that the endpoints are in order of volume.
