@@ -1,4 +1,3 @@
-import arrays
 import random
 import ./src/acid { Acid }
 import ./src/model { Flask, Recipe, salt }
@@ -649,14 +648,11 @@ test "strong base is checked after the acids" {
 }
 
 // Returns each stretch's two volumes, and its low and high pH.
-fn stretches_of(flask: Flask) -> List<[F64; 4]> {
+fn stretches_of(flask: Flask) -> List<List<F64>> {
   prepared(flask, 0.5)
     .steep_stretches()
     .map(
-      steep => arrays.map(
-        [steep.start_ml, steep.end_ml, steep.low_ph, steep.high_ph],
-        number => number.round_to(3),
-      )
+      steep => [steep.start_ml, steep.end_ml, steep.low_ph, steep.high_ph].map(n => n.round_to(3))
     )
 }
 
