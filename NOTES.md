@@ -1,7 +1,11 @@
 # Notes
 
 ## Open questions
-None.
+- **Should `recommend` ever give a dye that doesn't show the endpoint?** Its ticket only passes over a
+  dye if the curve doesn't go through its range. Taken alone, that would recommend methyl orange for
+  acetic acid, though it begins to turn 24.7 mL early, which SPEC.md and rule 4 forbid. So rule 4 is
+  kept, and is read as speaking of the endpoint that was asked for. If the nearest miss is wanted too,
+  it could be a separate answer that isn't called a recommendation.
 
 ## Rules that must always hold
 1. The pH that I'm given is the one at which the charges balance, within the tolerance.
@@ -9,12 +13,15 @@ None.
    flask.
 3. Each acid's shares sum to one, within the tolerance.
 4. A recommended dye changes wholly within a steep stretch, and within 5% of the volume of an endpoint
-   that I can see there, whatever slope I chose, and with either liquid in the burette.
+   that I can see there, whatever slope I chose, and with either liquid in the burette. If I asked
+   for one endpoint's dye, it's that endpoint.
 5. Reordering the volumes only reorders the results.
 6. A bad number, or array sizes that disagree, never crash my lecture. They're refused, and my arrays
    are left as they were.
 7. A flask gives the same pHs, within the tolerance, whether I describe it by removed protons or by
    strong base.
+8. At the two volumes that I'm given with a dye, the curve has the dye's two pHs, within the tolerance.
+9. Reordering my dyes never changes which one I'm given, unless their errors are equal.
 
 ## Other rules that a user would notice
 - The burette holds a strong base with one hydroxide for each unit, like NaOH, or a strong acid with one
@@ -56,6 +63,12 @@ None.
 - A dye's change runs from the volume at which the curve reaches its low pH to the one at which it
   reaches its high pH, or from high to low with acid. Both 95% and 105% are allowed, but an end that's
   within the tolerance of the pH there may fall on either side.
+- Of the dyes that rule 4 allows for an endpoint, the one with the smallest error is given, and the
+  earliest of those that tie. So an endpoint that can't be seen gets none, and a dye that overhangs the
+  stretch loses to one inside it, even if its error is smaller.
+- Errors tie only if they're the same double. A dye's pHs count to a billionth of a unit.
+- An index that names no endpoint is refused before any dye is looked at. Then the first dye whose
+  range is backward or not finite is refused, even if another would serve or the endpoint can't be seen.
 - There's no size of a drop, so an endpoint can be seen at any volume. 0.1 M boric acid shows none, but
   with 1e-9 M of HCl it shows one at 2.5e-7 mL.
 - Wrong sizes are refused before bad volumes, for `ph`, then `shares`, then `is_steep`. The size that's
