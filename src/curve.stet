@@ -48,6 +48,9 @@ pub fn Curve.volume_at(self, tick: Tick) -> F64 {
   @sample_ml * @demand(hydrogen) / (@titrant_concentration - excess)
 }
 
+// Returns `volume_at` for the last tick that isn't past this pH.
+pub fn Curve.volume_at_ph(self, ph: F64) -> F64 { @volume_at(@titrant.tick_of(ph)) }
+
 fn Curve.hydrogen_at(self, tick: Tick) -> F64 { from_p_scale(@titrant.ph_of(tick)) }
 
 // Returns the moles of titrant that would bring a liter of the sample to this acidity, undiluted.

@@ -79,6 +79,16 @@ test "the net charge changes sign within the tolerance of the pH" (recipe: Recip
   expect flask.net_charge(volume_ml, ph + 1e-6) < 0.0
 }
 
+test "the model has a pH at the volume that's found for it" (recipe: Recipe, drops: u16) {
+  flask = recipe.flask()
+
+  // A flask at the burette's own pH stays there, so no one volume goes with that pH.
+  ph = flask.ph(F64(drops) / 20.0)
+  if ph.is_near(flask.ph(1e30), 1e-6) { return }
+
+  expect flask.ph(curve_of(flask).volume_at_ph(ph)).is_near(ph, 1e-6)
+}
+
 test "the pH never falls from one double to the next, even at an endpoint" {
   curve = curve_of(Flask { acids: [(20.0, [-3.0, 1.99]), (10.0, [-7.0])], base: 50.0 })
   var volume_ml = 25.0 - 2e-13

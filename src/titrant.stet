@@ -14,6 +14,12 @@ pub fn Titrant.ph_of(self, tick: Tick) -> F64 {
   ticks.to_ph(if self == :base { tick } else { ticks.mirrored(tick) })
 }
 
+// Returns the last tick that isn't past this pH. It searches, since multiplying could round a
+// tick's own pH to the one before.
+pub fn Titrant.tick_of(self, ph: F64) -> Tick {
+  ticks.last_where(ticks.lowest, ticks.highest, tick => @forward(@ph_of(tick)) <= @forward(ph))
+}
+
 // Turns an amount of hydroxide, or a rise in pH, into one in this liquid's own direction.
 pub fn Titrant.forward(self, amount: F64) -> F64 {
   if self == :base { amount } else { -amount }
