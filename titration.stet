@@ -6,7 +6,7 @@ must only panic explicitly
 must terminate
 
 import ./src/curve { Curve }
-import ./src/dyes { Dye, Verdict, Window }
+import ./src/dyes { Dye, Recommendation, Verdict, Window }
 import ./src/endpoints { Endpoint }
 import ./src/problem { Problem }
 import ./src/setup { Setup, is_amount }
@@ -259,4 +259,13 @@ pub proof fn recommended_dye_finds_an_endpoint(experiment: Experiment, dye: Dye,
     // From 105% on, it has finished.
     curve.ph_never_turns_back(experiment.curve, 1.05 * endpoint.volume_ml, stop_ml)
   }
+}
+
+// Picks the dye on the shelf that marks one endpoint with the smallest error, or the earliest if
+// several tie. `endpoint` is an index into `all_endpoints`. Only a dye that changes within that
+// endpoint's steep stretch, and within 5% of its volume, can be picked, so there may be none.
+export fn Experiment.recommend(self, endpoint: Int, shelf: [Dye]) -> Recommendation? fails Problem {
+  target = @endpoints.get(endpoint) else fail :bad_endpoint(@endpoints.size)
+  if shelf.find_where(dye => not dye.is_valid()) is some(at) { fail :bad_shelf_dye(at) }
+  dyes.best_for(target, shelf, @curve, @stretches)
 }

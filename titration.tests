@@ -779,3 +779,128 @@ test "a strong salt that's all but neutral has no stretch whose volumes are only
   flask = each(with_base, with_base.with_acid(1e-16))
   expect prepared(flask, 1e-12).steep_stretches().all(steep => 0.0 <= steep.start_ml < steep.end_ml)
 }
+
+const methyl_red = Dye { low_ph: 4.4, high_ph: 6.2 }
+
+const full_shelf = [
+  methyl_orange,
+  bromocresol_green,
+  methyl_red,
+  bromothymol_blue,
+  phenolphthalein,
+  thymolphthalein,
+]
+
+const hydrochloric = Flask { acids: [(0.1, [-7.0])] }
+const phosphoric = Flask { acids: [(0.1, [2.15, 7.2, 12.35])] }
+
+fn dye_from(low_ph: F64, high_ph: F64) -> Dye { Dye { low_ph, high_ph } }
+
+// Returns the recommended dye's index, its two volumes and its error.
+fn picked(flask: Flask, endpoint: Int, shelf: [Dye], places: Int = 3) -> (Int, F64, F64, F64)? {
+  best = try prepared(flask, 0.5).recommend(endpoint, shelf)
+  (
+    best.dye,
+    best.start_ml.round_to(places),
+    best.end_ml.round_to(places),
+    best.error_ml.round_to(places),
+  )
+}
+
+test "of the dyes that suit a strong acid, the one with the smallest error is picked" {
+  expect picked(hydrochloric, 0, full_shelf, places: 4) == (3, 24.9995, 25.0002, 0.0005)
+  expect picked(hydrochloric, 0, [methyl_orange]) == (0, 24.606, 24.98, 0.394)
+  expect picked(hydrochloric, 0, [methyl_orange, thymolphthalein]) == (1, 25.01, 25.159, 0.159)
+}
+
+test "acetic acid gets phenolphthalein, wherever it is on the shelf" {
+  expect picked(vinegar, 0, full_shelf) == (4, 24.992, 25.05, 0.05)
+  expect picked(vinegar, 0, full_shelf.reversed()) == (1, 24.992, 25.05, 0.05)
+}
+
+test "a dye with a single pH begins and ends at one volume" {
+  expect picked(vinegar, 0, [dye_from(9.0, 9.0)], places: 4) == (0, 25.0036, 25.0036, 0.0036)
+}
+
+test "each of phosphoric acid's jumps gets its own dye" {
+  expect picked(phosphoric, 0, full_shelf) == (1, 24.384, 25.374, 0.616)
+  expect picked(phosphoric, 1, full_shelf) == (5, 49.84, 50.575, 0.575)
+}
+
+test "with acid, the smaller volume is still first" {
+  expect picked(salt(0.1, [9.25], 1.0).with_acid(), 0, full_shelf) == (2, 24.978, 25.02, 0.022)
+  expect picked(soda.with_acid(), 1, full_shelf) == (0, 24.881, 25.393, 0.393)
+}
+
+test "of dyes with equal errors, the earlier is picked" {
+  narrower = dye_from(8.5, 10.0)
+  expect picked(vinegar, 0, [phenolphthalein, narrower]) == (0, 24.992, 25.05, 0.05)
+  expect picked(vinegar, 0, [narrower, phenolphthalein]) == (0, 24.997, 25.05, 0.05)
+}
+
+test "an empty shelf gives none, and so do dyes whose range the curve doesn't go through" {
+  expect picked(vinegar, 0, []) is none
+  expect picked(vinegar, 0, [dye_from(1.2, 2.8), dye_from(12.0, 14.0)]) is none
+  expect picked(vinegar, 0, [dye_from(-F64.max_value(), F64.max_value())]) is none
+}
+
+test "an index that names no endpoint is refused, whatever is on the shelf" {
+  shelves: List<List<Dye>> = [full_shelf, [], [dye_from(10.0, 8.2)]]
+  shelf = each(shelves)
+  expect picked(vinegar, each(1, -1, Int.min_value(), Int.max_value()), shelf) fails :bad_endpoint(
+    1
+  )
+  expect picked(Flask { acids: [] }, 0, shelf) fails :bad_endpoint(0)
+}
+
+test "the first bad dye is named, even if another would serve or the endpoint can't be seen" {
+  shelf = [phenolphthalein, dye_from(10.0, 8.2), dye_from(F64.nan(), 9.0)]
+  expect picked(vinegar, 0, shelf) fails :bad_shelf_dye(1)
+  expect picked(phosphoric, 2, shelf) fails :bad_shelf_dye(1)
+
+  bad = each(shelf[2], dye_from(-F64.infinity(), 9.0), dye_from(9.0, F64.infinity()))
+  expect picked(vinegar, 0, [phenolphthalein, bad]) fails :bad_shelf_dye(1)
+}
+
+test "a dye that doesn't change steeply isn't picked, even if it's the best there is" {
+  expect picked(vinegar, 0, [methyl_orange, methyl_red, bromothymol_blue]) is none
+}
+
+test "a dye that overhangs the stretch loses to one inside it, though its error is smaller" {
+  // The stretch runs from 0.885 mL before the endpoint, at pH 8.6316, to 0.858 after, at 10.6700.
+  overhanging = dye_from(9.6, 10.671)
+  inside = dye_from(8.632, 9.6)
+  expect phosphoric.ml_to_reach(overhanging.high_ph) - 50.0
+    < 50.0 - phosphoric.ml_to_reach(inside.low_ph)
+  expect picked(phosphoric, 1, [overhanging, inside])?.0 == 1
+}
+
+test "a dye that changes steeply isn't picked if it's more than 5% out" {
+  expect picked(weak_vinegar, 0, [bromocresol_green, bromothymol_blue]) is none
+  expect picked(weak_vinegar, 0, [dye_from(6.03, 9.0), dye_from(9.0, 10.66)]) is none
+}
+
+test "a dye isn't picked for one endpoint because it marks another" {
+  expect picked(phosphoric, 0, [thymolphthalein]) is none
+  expect picked(phosphoric, 2, full_shelf) is none
+
+  // These two endpoints share a stretch.
+  expect picked(Flask { ..phosphoric, base: 1.0 }, 0, [phenolphthalein]) is none
+  expect picked(Flask { ..phosphoric, base: 1.0 }, 1, [phenolphthalein]) is not none
+}
+
+test "an endpoint that can't be seen gets no dye, though it's in the jump of one that can" {
+  flask = Flask { acids: [(0.1, [-7.0]), (1e-4, [2.0])] }
+  expect picked(flask, 0, [bromothymol_blue]) is none
+  expect picked(flask, 1, [bromothymol_blue]) is not none
+}
+
+test "a dye at the edges of the 5% gets volumes within them, even for the merest trace of acid" {
+  // The trace's endpoint comes before the pH has moved by a tick.
+  experiment = prepared(each(weak_vinegar, Flask { acids: [(1e-20, [-7.0]), (0.1, [9.24])] }), 0.5)
+  volume_ml = experiment.all_endpoints()[0].volume_ml
+  edges = experiment.points([0.95 * volume_ml, 1.05 * volume_ml])
+  best = experiment.recommend(0, [dye_from(edges[0].ph, edges[1].ph)]) else panic("expected a dye")
+  expect 0.95 * volume_ml <= best.start_ml <= best.end_ml <= 1.05 * volume_ml
+  expect experiment.points([best.start_ml, best.end_ml]) == edges
+}

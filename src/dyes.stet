@@ -28,15 +28,22 @@ pub fn find_windows(endpoints: [Endpoint], curve: Curve) -> List<Window> {
 
   var windows = List<Window>()
   for endpoint in endpoints {
-    stretch = endpoint.stretch else continue
-    (low_ph, high_ph) = curve.titrant.low_and_high(
-      curve.ph_at(0.95 * endpoint.volume_ml),
-      curve.ph_at(1.05 * endpoint.volume_ml),
-    )
-    windows.push(Window { low_ph, high_ph, stretch })
+    if window_around(endpoint, curve) is some(window) { windows.push(window) }
   }
 
   windows
+}
+
+// Returns none if the endpoint can't be seen.
+fn window_around(endpoint: Endpoint, curve: Curve) -> Window? {
+  stretch = try endpoint.stretch
+  (from_ml, to_ml) = volumes_around(endpoint)
+  (low_ph, high_ph) = curve.titrant.low_and_high(curve.ph_at(from_ml), curve.ph_at(to_ml))
+  Window { low_ph, high_ph, stretch }
+}
+
+fn volumes_around(endpoint: Endpoint) -> (F64, F64) {
+  (0.95 * endpoint.volume_ml, 1.05 * endpoint.volume_ml)
 }
 
 pub spec fn are_windows_of(windows: [Window], endpoints: [Endpoint], curve: Curve) -> Bool {
@@ -79,4 +86,49 @@ pub fn Dye.verdict(self, stretches: [Stretch], windows: [Window]) -> Verdict {
 
 fn Dye.is_within(self, low_ph: F64, high_ph: F64) -> Bool {
   low_ph <= @low_ph and @high_ph <= high_ph
+}
+
+// The dye that marks an endpoint most closely.
+pub data Recommendation {
+  // Its index in the caller's array.
+  dye: Size,
+  // Where its change begins and ends. The smaller volume is first, with either liquid.
+  start_ml: F64,
+  end_ml: F64,
+  // How far the further of those is from the endpoint's volume.
+  error_ml: F64,
+}
+
+// Returns the first dye with the smallest error, of those that change within the endpoint's stretch
+// and its window. A small error isn't enough, since the best dye on a shelf may still be useless.
+pub fn best_for(
+  endpoint: Endpoint,
+  shelf: [Dye],
+  curve: Curve,
+  stretches: [Stretch],
+) -> Recommendation? {
+  window = try window_around(endpoint, curve)
+  steep = stretches[window.stretch]
+  var best: Recommendation? = none
+  for at, dye in shelf {
+    if not dye.is_within(steep.low_ph, steep.high_ph) { continue }
+    if not dye.is_within(window.low_ph, window.high_ph) { continue }
+
+    (start_ml, end_ml) = dye.change_near(endpoint, curve)
+    error_ml = max((start_ml - endpoint.volume_ml).abs(), (end_ml - endpoint.volume_ml).abs())
+    if best is some(earlier) and earlier.error_ml <= error_ml { continue }
+    best = Recommendation { dye: at, start_ml, end_ml, error_ml }
+  }
+
+  best
+}
+
+// Returns the smaller and the larger volume of a change that's within this endpoint's window.
+fn Dye.change_near(self, endpoint: Endpoint, curve: Curve) -> (F64, F64) {
+  // A tick begins a hair before the volumes that give it, so a dye at the window's edge could get
+  // one outside it, or even below 0. The curve has the same pH at the edge itself.
+  (from_ml, to_ml) = volumes_around(endpoint)
+  one = curve.volume_at_ph(@low_ph).clamp(from_ml, to_ml)
+  other = curve.volume_at_ph(@high_ph).clamp(from_ml, to_ml)
+  (min(one, other), max(one, other))
 }

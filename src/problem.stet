@@ -19,6 +19,9 @@ pub type Problem =
   | runs_backward
   | bad_flask_base
   | bad_burette_acid
+  // This holds how many endpoints there are.
+  | bad_endpoint(Size)
+  | bad_shelf_dye(Size)
 
 pub Problem is Shown {
   fn text(self) -> Text { @message() }
@@ -50,6 +53,10 @@ export fn Problem.message(self) -> Text {
       "flask_base must be 0 or more, and at most 100 mol/L together with the acids' protons"
     :bad_burette_acid =>
       "burette_acid must be 0, or else from 1e-100 to 100 mol/L with a base_concentration of 0"
+    :bad_endpoint(0) => "there's no endpoint to ask about, so change the flask or the liquid"
+    :bad_endpoint(1) => "endpoint must be 0, since there's only one"
+    :bad_endpoint(count) => "endpoint must be from 0 to {count - 1}"
+    :bad_shelf_dye(at) => "shelf[{at}] must have a finite range, with low_ph at most high_ph"
   }
 }
 

@@ -17,6 +17,10 @@ test shown {
   :runs_backward             => "the pH would run backward, so use a stronger burette, a weaker flask or the other liquid"
   :bad_flask_base            => "flask_base must be 0 or more, and at most 100 mol/L together with the acids' protons"
   :bad_burette_acid          => "burette_acid must be 0, or else from 1e-100 to 100 mol/L with a base_concentration of 0"
+  :bad_endpoint(0)           => "there's no endpoint to ask about, so change the flask or the liquid"
+  :bad_endpoint(1)           => "endpoint must be 0, since there's only one"
+  :bad_endpoint(3)           => "endpoint must be from 0 to 2"
+  :bad_shelf_dye(2)          => "shelf[2] must have a finite range, with low_ph at most high_ph"
 }
 
 test "a size that's needed is shown in full, however large" (size: u64) {
