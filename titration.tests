@@ -904,3 +904,75 @@ test "a dye at the edges of the 5% gets volumes within them, even for the merest
   expect 0.95 * volume_ml <= best.start_ml <= best.end_ml <= 1.05 * volume_ml
   expect experiment.points([best.start_ml, best.end_ml]) == edges
 }
+
+// Returns a dye from each spot's pH to each other's, in a drawn order.
+fn shelf_near(flask: Flask, spots: [Spot]) -> List<Dye> {
+  levels = spots.map(spot => flask.ph(spot.volume_ml(flask)))
+  levels.flat_map(one => levels.map(other => dye_from(min(one, other), max(one, other))))
+}
+
+// Returns the model's error for a dye, if it would mark this endpoint with `leeway` as in `suits`.
+fn Experiment.model_error(self, flask: Flask, endpoint: Int, dye: Dye, leeway: F64) -> F64? {
+  stretch = @stretches[try @endpoints[endpoint].stretch]
+  if dye.low_ph < stretch.low_ph or stretch.high_ph < dye.high_ph { return none }
+
+  exact_ml = flask.equivalent_ml(@endpoints[endpoint].pka)
+  (begins_ph, ends_ph) = flask.in_turn(dye.low_ph + leeway, dye.high_ph - leeway)
+  early_ml = exact_ml - flask.ml_to_reach(begins_ph)
+  late_ml = flask.ml_to_reach(ends_ph) - exact_ml
+  error_ml = max(early_ml, late_ml)
+  if error_ml <= 0.05 * exact_ml { error_ml } else { none }
+}
+
+test "the dye that's picked is the model's best, and the model has its pHs at its volumes" (
+  recipe: Recipe,
+  power: u8,
+  spots: [Spot; 6],
+) {
+  flask = recipe.flask()
+  if flask.endpoint_pkas().is_empty() { return }
+  experiment = prepared(flask, 10.0.powi(Int(power % 9) - 6))
+  shelf = shelf_near(flask, spots)
+  for at, endpoint in experiment.all_endpoints() {
+    // Each rival is taken at its worst within the tolerance, and the chosen dye at its best.
+    rivals = shelf.filter_map(dye => experiment.model_error(flask, at, dye, leeway: -promised))
+    best = experiment.recommend(at, shelf) else {
+      expect rivals.is_empty()
+      continue
+    }
+
+    dye = shelf[best.dye]
+    expect experiment.model_error(flask, at, dye, leeway: promised) is some(least_ml)
+      and least_ml <= best.error_ml
+    expect rivals.all(error_ml => best.error_ml <= error_ml)
+
+    (start_ph, end_ph) = flask.in_turn(dye.low_ph, dye.high_ph)
+    expect flask.ph(best.start_ml).is_near(start_ph, promised)
+    expect flask.ph(best.end_ml).is_near(end_ph, promised)
+    expect best.error_ml
+      == max(endpoint.volume_ml - best.start_ml, best.end_ml - endpoint.volume_ml)
+  }
+}
+
+test "reordering the shelf only changes the dye for an earlier one with the same error" (
+  recipe: Recipe,
+  spots: [Spot; 4],
+  seed: u16,
+) {
+  flask = recipe.flask()
+  if flask.endpoint_pkas().is_empty() { return }
+  experiment = prepared(flask, 1e-3)
+  shelf = shelf_near(flask, spots)
+  var shuffled = copy shelf
+  var rng = random.new(seed)
+  rng.shuffle(edit shuffled)
+
+  for at in 0..experiment.all_endpoints().size {
+    error_ml = experiment.recommend(at, shelf)?.error_ml
+    first = shuffled.find_where(
+      dye => experiment.recommend(at, [dye]) is some(alone) and alone.error_ml == error_ml
+    )
+    best = experiment.recommend(at, shuffled)
+    expect best?.error_ml == error_ml and best?.dye == first
+  }
+}

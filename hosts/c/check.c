@@ -20,7 +20,8 @@ _Static_assert(titration_Verdict_recommended == 0 && titration_Verdict_no_endpoi
                "a verdict's number has changed");
 _Static_assert(titration_Problem_bad_sample_volume == 0 && titration_Problem_bad_pkas == 4 &&
                  titration_Problem_bad_dye == 10 && titration_Problem_looks_like_ka == 11 &&
-                 titration_Problem_bad_protons_removed == 12 && titration_Problem_bad_burette_acid == 15,
+                 titration_Problem_bad_protons_removed == 12 && titration_Problem_bad_burette_acid == 15 &&
+                 titration_Problem_bad_endpoint == 16 && titration_Problem_bad_shelf_dye == 17,
                "a reason's number has changed");
 
 static void expect(bool is_true, const char *condition, int line) {
@@ -118,6 +119,48 @@ static void check_point(const titration_Setup *setup, const titration_Experiment
   free_results(results);
 }
 
+static titration_RecommendationOrNone recommend(const titration_Experiment *experiment,
+                                                int64_t endpoint, const titration_Dye *shelf,
+                                                size_t count) {
+  titration_RecommendationOrNoneOrProblem picked =
+    titration_Experiment_recommend(experiment, endpoint, (titration_DyeSlice){shelf, count});
+  EXPECT(picked.kind == titration_RecommendationOrNoneOrProblem_ok);
+  return picked.ok;
+}
+
+// Offers one dye for an endpoint. If it's picked, the curve must have its pHs at its volumes.
+static void check_dye(const titration_Setup *setup, const titration_Experiment *experiment,
+                      size_t index, titration_Dye dye) {
+  titration_RecommendationOrNone picked = recommend(experiment, index, &dye, 1);
+  if (!picked.is_some) return;
+
+  titration_Endpoint endpoint = titration_Experiment_all_endpoints(experiment).data[index];
+  titration_Verdict verdict = titration_Experiment_judge(experiment, &dye).ok;
+  EXPECT(verdict.kind == titration_Verdict_recommended && endpoint.stretch.is_some &&
+         verdict.recommended == endpoint.stretch.value);
+
+  double start_ml = picked.value.start_ml, end_ml = picked.value.end_ml;
+  EXPECT(0.95 * endpoint.volume_ml <= start_ml && start_ml <= end_ml &&
+         end_ml <= 1.05 * endpoint.volume_ml);
+  bool falls = setup->burette_acid != 0;
+  EXPECT(balances(setup, start_ml, falls ? dye.high_ph : dye.low_ph));
+  EXPECT(balances(setup, end_ml, falls ? dye.low_ph : dye.high_ph));
+}
+
+// Tries ranges that reach the edges of an endpoint's 5%, and ones that are only a few ticks wide.
+static void check_dyes(const titration_Setup *setup, const titration_Experiment *experiment,
+                       size_t index) {
+  titration_Endpoint endpoint = titration_Experiment_all_endpoints(experiment).data[index];
+  double ml = endpoint.volume_ml, volumes_ml[] = {0.95 * ml, 0.999 * ml, ml, 1.05 * ml};
+  Results results = fill(experiment, volumes_ml, 4);
+  for (int i = 0; i < 4; i++) {
+    double ph = results.ph[i];
+    check_dye(setup, experiment, index, (titration_Dye){fmin(ph, endpoint.ph), fmax(ph, endpoint.ph)});
+    check_dye(setup, experiment, index, (titration_Dye){ph - 1.5e-9, ph + 1.5e-9});
+  }
+  free_results(results);
+}
+
 // The endpoints are where rounding matters most.
 static void check_curve(const titration_Setup *setup) {
   titration_Experiment experiment = prepare(setup);
@@ -129,6 +172,7 @@ static void check_curve(const titration_Setup *setup) {
     EXPECT(endpoints.data[i].volume_ml >= (i == 0 ? 0 : endpoints.data[i - 1].volume_ml));
     check_point(setup, &experiment, endpoints.data[i].volume_ml);
     check_point(setup, &experiment, endpoints.data[i].volume_ml * between(0, 2));
+    check_dyes(setup, &experiment, i);
   }
 
   titration_StretchSlice stretches = titration_Experiment_steep_stretches(&experiment);
@@ -301,11 +345,11 @@ static void *fill_both_ways(void *experiment) {
   return NULL;
 }
 
-static void test_a_million_volumes_on_threads(void) {
+static void test_on_threads(void *(*work)(void *experiment)) {
   titration_Experiment experiment = prepare(&vinegar);
   pthread_t threads[THREADS];
   for (int i = 0; i < THREADS; i++) {
-    EXPECT(pthread_create(&threads[i], NULL, fill_both_ways, &experiment) == 0);
+    EXPECT(pthread_create(&threads[i], NULL, work, &experiment) == 0);
   }
   for (int i = 0; i < THREADS; i++) pthread_join(threads[i], NULL);
   titration_drop_Experiment(&experiment);
@@ -315,6 +359,23 @@ static void test_empty_arrays_may_be_null(void) {
   titration_Experiment experiment = prepare(&water);
   free_results(fill(&experiment, NULL, 0));
   titration_drop_Experiment(&experiment);
+
+  experiment = prepare(&vinegar);
+  EXPECT(!recommend(&experiment, 0, NULL, 0).is_some);
+  titration_drop_Experiment(&experiment);
+}
+
+enum { SHELF = 1000000, BEST = 765432 };
+
+// All of these dyes suit acetic acid, and the best is the one that's nearest to pH 8.73.
+static void *pick_from_a_huge_shelf(void *experiment) {
+  titration_Dye *shelf = malloc(SHELF * sizeof *shelf);
+  for (int i = 0; i < SHELF; i++) shelf[i] = (titration_Dye){8.7, 9 + 1e-6 * abs(i - BEST)};
+
+  titration_RecommendationOrNone picked = recommend(experiment, 0, shelf, SHELF);
+  EXPECT(picked.is_some && picked.value.dye == BEST && fabs(picked.value.error_ml - 0.0036) < 5e-5);
+  free(shelf);
+  return NULL;
 }
 
 static bool says(const titration_Problem *problem, const char *expected) {
@@ -339,6 +400,24 @@ static void test_a_refusal_names_the_acid(void) {
   made = titration_Experiment_new(&setup);
   EXPECT(made.kind == titration_ExperimentOrProblem_failed && made.failed.bad_protons_removed == 1);
   EXPECT(says(&made.failed, "acids[1].protons_removed must be from 0 to its number of pKas"));
+}
+
+static void test_a_refusal_names_the_endpoint_or_the_dye(void) {
+  titration_Experiment experiment = prepare(&vinegar);
+  titration_Dye dyes[] = {{8.2, 10.0}, {10.0, 8.2}, {NAN, 9.0}};
+  titration_DyeSlice shelf = {dyes, 3};
+  const int64_t indexes[] = {1, -1, INT64_MIN, INT64_MAX};
+  titration_RecommendationOrNoneOrProblem picked;
+  for (int i = 0; i < 4; i++) {
+    picked = titration_Experiment_recommend(&experiment, indexes[i], shelf);
+    EXPECT(picked.kind == titration_RecommendationOrNoneOrProblem_failed);
+    EXPECT(says(&picked.failed, "endpoint must be 0, since there's only one"));
+  }
+
+  picked = titration_Experiment_recommend(&experiment, 0, shelf);
+  EXPECT(picked.kind == titration_RecommendationOrNoneOrProblem_failed);
+  EXPECT(picked.failed.kind == titration_Problem_bad_shelf_dye && picked.failed.bad_shelf_dye == 1);
+  titration_drop_Experiment(&experiment);
 }
 
 static void test_a_refused_fill_leaves_every_byte(void) {
@@ -503,9 +582,11 @@ int main(void) {
   test_random_salts(100);
   test_the_limits();
   test_the_limits_of_salts();
-  test_a_million_volumes_on_threads();
+  test_on_threads(fill_both_ways);
+  test_on_threads(pick_from_a_huge_shelf);
   test_empty_arrays_may_be_null();
   test_a_refusal_names_the_acid();
+  test_a_refusal_names_the_endpoint_or_the_dye();
   test_a_refused_fill_leaves_every_byte();
   test_sizes_that_disagree_touch_no_array();
   test_sizes_that_disagree_are_refused_however_large(&vinegar);
