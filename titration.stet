@@ -265,7 +265,60 @@ pub proof fn recommended_dye_finds_an_endpoint(experiment: Experiment, dye: Dye,
 // several tie. `endpoint` is an index into `all_endpoints`. Only a dye that changes within that
 // endpoint's steep stretch, and within 5% of its volume, can be picked, so there may be none.
 export fn Experiment.recommend(self, endpoint: Int, shelf: [Dye]) -> Recommendation? fails Problem {
+  spec is_listed = 0 <= endpoint < @all_endpoints().size
+
+  claim never panics
+  claim terminates
+  claim succeeds == (is_listed and every dye in shelf { is_range(dye) })
+  claim if not is_listed {
+    fails :bad_endpoint(count) and count == @all_endpoints().size
+  }
+
+  claim if is_listed and fails {
+    fails :bad_shelf_dye(at)
+      and at < shelf.size
+      and not is_range(shelf[at])
+      and every k in 0..at { is_range(shelf[k]) }
+  }
+
+  claim if succeeds {
+    dyes.is_best_for(result, @all_endpoints()[endpoint], shelf, @curve, @steep_stretches())
+  }
+
   target = @endpoints.get(endpoint) else fail :bad_endpoint(@endpoints.size)
   if shelf.find_where(dye => not dye.is_valid()) is some(at) { fail :bad_shelf_dye(at) }
   dyes.best_for(target, shelf, @curve, @stretches)
+}
+
+spec fn is_range(dye: Dye) -> Bool { -F64.infinity() < dye.low_ph <= dye.high_ph < F64.infinity() }
+
+// However poor the shelf is, a lecturer is never handed a dye that `judge` would turn down.
+pub proof fn picked_dye_is_judged_fit(experiment: Experiment, endpoint: Int, shelf: [Dye]) {
+  claim if experiment.recommend(endpoint, shelf) returns some(best) {
+    experiment.judge(shelf[best.dye]) returns :recommended(at)
+      and experiment.all_endpoints()[endpoint].stretch == at
+  }
+}
+
+// Reordering a shelf never turns a dye into none, nor into one with a smaller or a larger error. So
+// it can only change the dye for one that ties.
+pub proof fn shelf_order_only_breaks_ties(
+  experiment: Experiment,
+  endpoint: Int,
+  shelf: [Dye],
+  reordered: [Dye],
+) {
+  require every dye in shelf {
+    any same in reordered { identical(dye, same) }
+  }
+
+  require every dye in reordered {
+    any same in shelf { identical(dye, same) }
+  }
+
+  claim if experiment.recommend(endpoint, shelf) returns some(one) {
+    experiment.recommend(endpoint, reordered) returns some(other)
+      and not one.error_ml < other.error_ml
+      and not other.error_ml < one.error_ml
+  }
 }

@@ -107,16 +107,22 @@ pub fn best_for(
   curve: Curve,
   stretches: [Stretch],
 ) -> Recommendation? {
+  proved require endpoint.is_in_its_stretch(stretches)
+
+  claim is_best_for(result, endpoint, shelf, curve, stretches)
+
   window = try window_around(endpoint, curve)
   steep = stretches[window.stretch]
   var best: Recommendation? = none
   for at, dye in shelf {
+    invariant is_best_for(best, endpoint, shelf[..at], curve, stretches)
+
     if not dye.is_within(steep.low_ph, steep.high_ph) { continue }
     if not dye.is_within(window.low_ph, window.high_ph) { continue }
 
     (start_ml, end_ml) = dye.change_near(endpoint, curve)
     error_ml = max((start_ml - endpoint.volume_ml).abs(), (end_ml - endpoint.volume_ml).abs())
-    if best is some(earlier) and earlier.error_ml <= error_ml { continue }
+    if best is some(earlier) and not error_ml < earlier.error_ml { continue }
     best = Recommendation { dye: at, start_ml, end_ml, error_ml }
   }
 
@@ -131,4 +137,55 @@ fn Dye.change_near(self, endpoint: Endpoint, curve: Curve) -> (F64, F64) {
   one = curve.volume_at_ph(@low_ph).clamp(from_ml, to_ml)
   other = curve.volume_at_ph(@high_ph).clamp(from_ml, to_ml)
   (min(one, other), max(one, other))
+}
+
+// Whether this is the first dye with the smallest error of those that suit the endpoint, or is none
+// because none does.
+pub spec fn is_best_for(
+  answer: Recommendation?,
+  endpoint: Endpoint,
+  shelf: [Dye],
+  curve: Curve,
+  stretches: [Stretch],
+) -> Bool {
+  best = answer else return every dye in shelf { not dye.suits(endpoint, curve, stretches) }
+  best.dye < shelf.size
+    and shelf[best.dye].suits(endpoint, curve, stretches)
+    and best.describes(shelf[best.dye], endpoint, curve)
+    and every at, dye in shelf {
+      if dye.suits(endpoint, curve, stretches) {
+        dye.change_near(endpoint, curve) returns _
+          and not error_of(dye.change_near(endpoint, curve), endpoint) < best.error_ml
+          and (at >= best.dye
+            or error_of(dye.change_near(endpoint, curve), endpoint) != best.error_ml)
+      }
+    }
+}
+
+// Whether a dye changes within the stretch that shows this endpoint, and from 95% to 105% of it.
+spec fn Dye.suits(self, endpoint: Endpoint, curve: Curve, stretches: [Stretch]) -> Bool {
+  endpoint.stretch is some(at)
+    and stretches.get(at) is some(stretch)
+    and stretch.low_ph <= @low_ph
+    and @high_ph <= stretch.high_ph
+    and curve.ph_at(0.95 * endpoint.volume_ml) returns _
+    and curve.ph_at(1.05 * endpoint.volume_ml) returns _
+    and if curve.titrant == :base {
+      curve.ph_at(0.95 * endpoint.volume_ml) <= @low_ph
+        and @high_ph <= curve.ph_at(1.05 * endpoint.volume_ml)
+    } else {
+      curve.ph_at(0.95 * endpoint.volume_ml) >= @high_ph
+        and @low_ph >= curve.ph_at(1.05 * endpoint.volume_ml)
+    }
+}
+
+spec fn Recommendation.describes(self, dye: Dye, endpoint: Endpoint, curve: Curve) -> Bool {
+  dye.change_near(endpoint, curve) returns _
+    and identical((@start_ml, @end_ml), dye.change_near(endpoint, curve))
+    and not @end_ml < @start_ml
+    and identical(@error_ml, error_of((@start_ml, @end_ml), endpoint))
+}
+
+spec fn error_of(change: (F64, F64), endpoint: Endpoint) -> F64 {
+  max((change.0 - endpoint.volume_ml).abs(), (change.1 - endpoint.volume_ml).abs())
 }
