@@ -59,6 +59,7 @@ and otherwise `off_endpoint`.
 | `Experiment_steep_stretches` | Lists the stretches, each with its range of volume and of pH |
 | `Experiment_all_endpoints` | Lists the endpoints, each with the stretch that shows it, if any does |
 | `Experiment_judge` | Gives a dye's verdict: `recommended`, `off_endpoint`, `no_endpoint` or `not_steep` |
+| `Experiment_recommend` | Picks the best dye on your shelf for one endpoint, in about 1 µs a dye for one acid |
 | `Problem_message` | Says why a call was refused. Free the text with `titration_drop_Text` |
 | `drop_Experiment` | Frees the experiment, along with the two lists |
 
@@ -66,12 +67,44 @@ Threads may share an experiment. Arrays that overlap, or a lack of memory, abort
 
 **A size counts items, not bytes.** `titration_fill` refuses sizes that disagree, however large they
 are and wherever the arrays lie, and touches no array. Nothing can catch sizes that agree and are all
-too large, or too large a count of acids or pKas.
+too large, or too large a count of acids, pKas or dyes.
 
 `titration_fill` is in the hand-written [titration_fill.h](hosts/c/titration_fill.h), so keep that with
 the headers in dist. It calls `titration_Experiment_check_sizes`, and then `titration_Experiment_fill`.
 A program may call that last one directly, with the same arguments, but a size that's huge or reaches
 into another argument then aborts.
+
+## The best dye for an endpoint
+Give the index of an endpoint, counting from 0 as they're listed, and your dyes. This goes before
+`titration_drop_Experiment` in the example above.
+```c
+titration_Dye shelf[] = {
+  {.low_ph = 3.1, .high_ph = 4.4},   // methyl orange
+  {.low_ph = 8.2, .high_ph = 10.0},  // phenolphthalein
+  {.low_ph = 9.3, .high_ph = 10.5},  // thymolphthalein
+};
+titration_RecommendationOrNoneOrProblem picked =
+  titration_Experiment_recommend(&made.ok, 0, (titration_DyeSlice){shelf, 3});
+if (picked.kind != titration_RecommendationOrNoneOrProblem_ok) return 1;
+
+if (picked.ok.is_some) {
+  titration_Recommendation best = picked.ok.value;
+  printf("dye %d, %.3f to %.3f mL, error %.3f mL\n", (int)best.dye, best.start_ml, best.end_ml,
+         best.error_ml);  // dye 1, 24.992 to 25.050 mL, error 0.050 mL
+} else {
+  puts("none to recommend");
+}
+```
+The smaller volume is first, with either liquid. The error is the distance from the endpoint's volume
+to the further of the two. The dye with the smallest error is picked, or the earliest if several tie.
+
+**Only a dye that shows that endpoint can be picked.** It must change within the endpoint's steep
+stretch, and within 5% of its volume. So methyl orange alone gives none for acetic acid, and any shelf
+gives none for an endpoint that can't be seen. `judge` says why a dye fails, unless it only marks
+another endpoint. The shelf may be empty.
+
+An index that names no endpoint is refused as `bad_endpoint`, which holds how many there are. Then a
+range that's backward or not finite is refused as `bad_shelf_dye`, which holds the first such index.
 
 ## Salts, buffers and bases
 Give each as the acid that it comes from, and say how many of its protons are already removed. A
@@ -131,11 +164,17 @@ billionth of a pH unit. That those formulas are right is only tested.
 - It's said to be seen exactly when its volume is in a stretch, and its pH is at or above its own pKa
   and below every higher one in the flask. With acid, it must be below its own, and at or above every
   lower one.
-- A dye is recommended exactly when its whole range lies within a stretch, and between the pHs that
+- `judge` recommends a dye exactly when its whole range lies within a stretch, and between the pHs that
   `fill` gives at 95% and 105% of one endpoint which that stretch shows. Each other verdict is given
   just as described above.
 - Wherever `fill` gives a pH that's strictly between a recommended dye's two ends, the volume is within
   5% of an endpoint which the dye's stretch shows.
+- `recommend` only picks a dye that passes that test for the endpoint that you asked about, so `judge`
+  recommends it too. It only gives none if no dye on the shelf passes.
+- No other dye that passes has a smaller error, and no earlier one has an equal error. The error is the
+  distance to the further of the two volumes, and the first volume is never the larger. Finding those
+  volumes is only tested.
+- Reordering the shelf never changes whether you get a dye, and never gives a smaller or a larger error.
 
 **Refusals and crashes**
 - A setup is refused exactly when a number is bad, or breaks a limit in [NOTES.md](NOTES.md). Adding
@@ -148,6 +187,7 @@ billionth of a pH unit. That those formulas are right is only tested.
 - `check_sizes` refuses just the sizes that disagree, up to `SIZE_MAX`. That `titration_fill` asks it
   first is only tested.
 - `judge` refuses just a range that's backward or not finite.
+- `recommend` refuses just an index that names no endpoint, and otherwise the first such range.
 - Every call ends, and none panics, short of a mixture with 2^63 forms, which no memory could hold.
   That doesn't cover bad pointers, a size that's larger than its array, arrays that overlap or a lack
   of memory.
@@ -159,6 +199,8 @@ billionth of a pH unit. That those formulas are right is only tested.
 - That a flask gives the same pHs by removed protons as by strong base.
 - That each endpoint's volume and pH are right, and that its pH, like its volume, lies in its stretch.
 - That a recommended dye is also within 5% on the textbook model's curve.
+- That the two volumes from `recommend` are finite and within 5% of the endpoint, and that the curve has
+  the dye's two pHs there, to within 1e-6.
 - That the stretches are in order and apart in volume, and that the endpoints are in order of volume.
 - The C interface, including threads and arrays that were never cleared, and the words of each refusal.
 - Which reason is given for refusing a setup, and which array is named for a wrong size.
