@@ -139,6 +139,10 @@ refused as `runs_backward`.
 
 ## What's proved
 These hold for every input, with rounding taken into account. None rests on a check at run time.
+`stet prove` checks them. `stet build` doesn't, so the header that it writes labels them "not proved".
+
+**That the numbers match the chemistry is only tested.** The rules below speak of the pHs, shares, slopes
+and volumes that the library works out, including each endpoint's volume and each dye's two volumes.
 
 **Results**
 - More base never gives a lower pH, and more acid never a higher one, by any amount.
@@ -147,34 +151,36 @@ These hold for every input, with rounding taken into account. None rests on a ch
   million protons.
 - A volume is marked exactly when it lies in a listed stretch.
 
-**Stretches.** These speak of the library's own formulas for the slope and the volume, at each
-billionth of a pH unit. That those formulas are right is only tested.
+**Stretches**
 - The stretches are in order of pH, rising with base and falling with acid, and no two ranges of pH
   touch.
-- Both ends of a stretch are steep, and the next point beyond each isn't, unless the curve ends there.
-- Any 0.001 pH that's steep throughout lies within one stretch, and no stretch has 0.001 pH that's
-  nowhere steep. A stretch or a gap that's narrower than that may be missed, and a dye is judged by
-  the stretches as they're listed.
+- Both ends of a stretch are steep. A billionth of a pH unit beyond each, the curve isn't steep, or has
+  ended.
+- A steep part that's at least 0.001 pH wide always lies within one stretch, and a flat part that wide
+  never does. Narrower parts may be missed, and a dye is judged by the stretches as they're listed.
 
-**Endpoints and dyes**
-- There's one endpoint for each different pKa in the flask that the library finds is still ahead, from
-  the lowest up with base, and from the highest down with acid. With acid, strong base counts as a pKa
-  of 14. The sums that say which are still ahead are only tested.
+**Endpoints**
+- There's one endpoint for each different pKa in the flask, unless the flask has already reached it.
+  Finding which it has reached is only tested.
+- They're listed from the lowest pKa up with base, and from the highest down with acid. With acid, the
+  flask's strong base counts as a pKa of 14.
 - An endpoint's volume lies in the stretch that's said to show it.
-- It's said to be seen exactly when its volume is in a stretch, and its pH is at or above its own pKa
-  and below every higher one in the flask. With acid, it must be below its own, and at or above every
-  lower one.
-- `judge` recommends a dye exactly when its whole range lies within a stretch, and between the pHs that
-  `fill` gives at 95% and 105% of one endpoint which that stretch shows. Each other verdict is given
-  just as described above.
-- Wherever `fill` gives a pH that's strictly between a recommended dye's two ends, the volume is within
-  5% of an endpoint which the dye's stretch shows.
-- `recommend` only picks a dye that passes that test for the endpoint that you asked about, so `judge`
-  recommends it too. It only gives none if no dye on the shelf passes.
-- No other dye that passes has a smaller error, and no earlier one has an equal error. The error is the
-  distance to the further of the two volumes, and the first volume is never the larger. Finding those
-  volumes is only tested.
-- Reordering the shelf never changes whether you get a dye, and never gives a smaller or a larger error.
+- An endpoint is said to be seen exactly when its volume is in a stretch, and its pH lies between its
+  own pKa and the next one that the titration will meet, if there is one. A pH that equals a pKa counts
+  as above it.
+
+**Dyes.** A dye *suits* an endpoint if its whole range lies within the stretch that shows the endpoint,
+and between the pHs that `fill` gives at 95% and 105% of the endpoint's volume.
+- `judge` recommends a dye exactly when it suits some endpoint. Each other verdict is given just as
+  [Call it](#call-it) describes.
+- If you stop partway through a recommended dye's change, you're within 5% of an endpoint that the
+  dye's stretch shows.
+- `recommend` only picks a dye that suits the endpoint that you asked about, so `judge` recommends it
+  too. It only gives none if no dye on the shelf suits that endpoint.
+- Of the dyes that suit it, the pick has the smallest error, and is the earliest if several tie.
+- The pick's error is the distance from the endpoint to the further of its two volumes, and the first
+  volume is never the larger.
+- Reordering the shelf never changes whether you get a dye, or the size of its error.
 
 **Refusals and crashes**
 - A setup is refused exactly when a number is bad, or breaks a limit in [NOTES.md](NOTES.md). Adding
@@ -183,11 +189,13 @@ billionth of a pH unit. That those formulas are right is only tested.
 - An acid that's named as `looks_like_ka` has a constant above 0 and below 0.01, and one that's
   named as `bad_protons_removed` has that out of range.
 - `fill` refuses just bad volumes and sizes that disagree, and then writes nothing. It only blames a
-  volume if that one is bad and the sizes agree. That it reads no volume otherwise is only tested.
+  volume if that one is bad and the sizes agree. That it reads no volume when the sizes disagree is only
+  tested.
 - `check_sizes` refuses just the sizes that disagree, up to `SIZE_MAX`. That `titration_fill` asks it
   first is only tested.
 - `judge` refuses just a range that's backward or not finite.
-- `recommend` refuses just an index that names no endpoint, and otherwise the first such range.
+- `recommend` refuses just an index that names no endpoint, or else a shelf with a range that's backward
+  or not finite. It names the first such dye.
 - Every call ends, and none panics, short of a mixture with 2^63 forms, which no memory could hold.
   That doesn't cover bad pointers, a size that's larger than its array, arrays that overlap or a lack
   of memory.
