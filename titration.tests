@@ -976,3 +976,46 @@ test "reordering the shelf only changes the dye for an earlier one with the same
     expect best?.error_ml == error_ml and best?.dye == first
   }
 }
+
+// Returns each endpoint's volume, and whether it can be seen at a slope of 0.5.
+fn seen_in(flask: Flask) -> List<(F64, Bool)> {
+  endpoints_of(flask).map(found => (found.1, found.3 is not none))
+}
+
+fn vinegar_with_carbonic(concentration: F64) -> Flask {
+  Flask { acids: [(0.1, [4.76]), (concentration, [6.35, 10.33])] }
+}
+
+fn lye_with_soda(concentration: F64) -> Flask {
+  Flask { ..salt(concentration, [6.35, 10.33], 2.0), strong_base: 0.1 }.with_acid()
+}
+
+test "a trace of carbon dioxide doesn't hide acetic acid's endpoint" {
+  flask = vinegar_with_carbonic(1e-5)
+  expect seen_in(flask) == [(25.0, true), (25.0025, true), (25.005, false)]
+  expect picked(flask, 0, full_shelf) == (4, 24.994, 25.053, 0.053)
+}
+
+test "carbon dioxide only hides an endpoint once its own is more than 0.5% away" {
+  close = vinegar_with_carbonic(4e-4)
+  expect seen_in(close)[0] == (25.0, true) and seen_in(close)[1].0 == 25.1
+  expect picked(close, 0, full_shelf) is some((4, _, _, error_ml)) and error_ml == 0.182
+
+  apart = vinegar_with_carbonic(6e-4)
+  expect seen_in(apart)[0] == (25.0, false) and seen_in(apart)[1].0 == 25.15
+  expect picked(apart, 0, full_shelf) is none
+}
+
+test "a trace of carbonate doesn't hide strong base's endpoint" {
+  flask = lye_with_soda(1e-5)
+  expect seen_in(flask) == [(25.0, true), (25.0025, true), (25.005, true)]
+  expect picked(flask, 0, full_shelf, places: 4) == (3, 25.0024, 25.0047, 0.0047)
+  expect [0, 1, 2].filter_map(at => picked(flask, at, [methyl_orange], places: 4)?.3)
+    == [0.4054, 0.4029, 0.4004]
+}
+
+test "a trace of a like acid doesn't hide acetic acid's endpoint" {
+  flask = Flask { acids: [(0.1, [4.76]), (1e-5, [4.87])] }
+  expect seen_in(flask)[0] == (25.0, true)
+  expect picked(flask, 0, full_shelf) is some((4, _, _, error_ml)) and error_ml == 0.052
+}
