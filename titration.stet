@@ -45,7 +45,7 @@ export fn Experiment.new(setup: Setup) -> Experiment fails Problem {
 
   claim if succeeds {
     every endpoint in result.all_endpoints() {
-      endpoint.is_seen_rightly(setup, result.steep_stretches())
+      endpoint.is_seen_rightly(result.all_endpoints(), setup.titrant(), result.steep_stretches())
     }
   }
 

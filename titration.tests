@@ -1,6 +1,6 @@
 import random
 import ./src/acid { Acid }
-import ./src/model { Flask, Recipe, salt }
+import ./src/model { Flask, PkaTenths, Recipe, salt }
 
 // The tolerance that README.md states. It's written out, so that it can't drift with the library's.
 const promised = 1e-6
@@ -1018,4 +1018,17 @@ test "a trace of a like acid doesn't hide acetic acid's endpoint" {
   flask = Flask { acids: [(0.1, [4.76]), (1e-5, [4.87])] }
   expect seen_in(flask)[0] == (25.0, true)
   expect picked(flask, 0, full_shelf) is some((4, _, _, error_ml)) and error_ml == 0.052
+}
+
+test "a trace that's too slight to move the curve never hides an endpoint, whatever its pKa" (
+  recipe: Recipe,
+  power: u8,
+  pka_tenths: PkaTenths,
+) {
+  flask = recipe.flask()
+  steep_slope = 10.0.powi(Int(power % 9) - 6)
+  tainted = prepared(flask.and_reagent(1e-40, F64(pka_tenths) / 10.0), steep_slope)
+  for pure in prepared(flask, steep_slope).endpoints {
+    expect tainted.endpoints.any(same => same.pka == pure.pka and same.stretch == pure.stretch)
+  }
 }

@@ -4,6 +4,7 @@ import math
 import ./curve { Curve }
 import ./setup { Setup }
 import ./stretches { Stretch }
+import ./titrant { Titrant }
 
 // A volume at which base has just removed all the protons up to some pKa, or at which acid has just
 // put back all those from some pKa up.
@@ -29,7 +30,7 @@ pub fn find(setup: Setup, curve: Curve, stretches: [Stretch]) -> List<Endpoint> 
   claim are_all_listed(result, setup)
   claim every endpoint in result { identical(endpoint.ph, curve.ph_at(endpoint.volume_ml)) }
   claim every endpoint in result { endpoint.is_in_its_stretch(stretches) }
-  claim every endpoint in result { endpoint.is_seen_rightly(setup, stretches) }
+  claim every endpoint in result { endpoint.is_seen_rightly(result, setup.titrant(), stretches) }
 
   titrant = setup.titrant()
   pkas = in_reacting_order(setup)
@@ -160,10 +161,28 @@ pub spec fn Endpoint.is_in_its_stretch(self, stretches: [Stretch]) -> Bool {
   }
 }
 
-// An endpoint is said to be seen exactly when it's in a stretch, and stands apart from the next.
-pub spec fn Endpoint.is_seen_rightly(self, setup: Setup, stretches: [Stretch]) -> Bool {
+// An endpoint is said to be seen exactly when it's in a stretch, its own protons have reacted, and
+// it stands apart from each later endpoint. One that's close to it has no say.
+pub spec fn Endpoint.is_seen_rightly(
+  self,
+  endpoints: [Endpoint],
+  titrant: Titrant,
+  stretches: [Stretch],
+) -> Bool {
   is_steep = any stretch in stretches { stretch.start_ml <= @volume_ml <= stretch.end_ml }
-  (@stretch is not none) == (is_steep and stands_apart(setup, @pka, @ph))
+  has_reacted = if titrant == :base { @pka <= @ph } else { @ph < @pka }
+  stands_apart = every other in endpoints {
+    if titrant.is_before(@pka, other.pka) and not @is_close_to(other) {
+      if titrant == :base { @ph < other.pka } else { other.pka <= @ph }
+    }
+  }
+
+  (@stretch is not none) == (is_steep and has_reacted and stands_apart)
+}
+
+// Whether two endpoints' volumes differ by at most 0.5% of the larger.
+pub spec fn Endpoint.is_close_to(self, other: Endpoint) -> Bool {
+  (@volume_ml - other.volume_ml).abs() <= 0.005 * max(@volume_ml, other.volume_ml)
 }
 
 // With base, whether a pH is at or above this pKa, and below every higher one in the flask. With

@@ -125,6 +125,16 @@ pub fn Flask.stands_apart(self, pka: F64, ph: F64) -> Bool {
 // Returns the same flask, made from free acids and strong base.
 pub fn Flask.from_free_acids(self) -> Flask { Flask { ..self, removed: [], strong_base: @gone() } }
 
+// Returns this flask with one more acid, in the form that the burette has yet to react with.
+pub fn Flask.and_reagent(self, concentration: F64, pka: F64) -> Flask {
+  removed = if @removed.is_empty() { List.filled(@acids.size, 0.0) } else { @removed }
+  Flask {
+    ..self,
+    acids: @acids + [(concentration, [pka])],
+    removed: removed + [if @acid == 0.0 { 0.0 } else { 1.0 }],
+  }
+}
+
 // A flask in whole numbers, for a test to generate. Most generated floats would be refused.
 // With no extras, it's free acids against a base.
 pub data Recipe { acids: List<Ingredient>, sample: Level, burette: Level, extras: Extras? }
