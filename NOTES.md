@@ -22,6 +22,7 @@
    strong base.
 8. At the two volumes that I'm given with a dye, the curve has the dye's two pHs, within the tolerance.
 9. Reordering my dyes never changes which one I'm given, unless their errors are equal.
+10. An endpoint is never hidden by the pKa of one that's close to it.
 
 ## Other rules that a user would notice
 - The burette holds a strong base with one hydroxide for each unit, like NaOH, or a strong acid with one
@@ -46,10 +47,10 @@
 - The protons that are gone at the start are the removed ones, plus the flask's strong base.
 - With base, a pKa's endpoint is where the base, with what's gone, matches all the protons up to and
   including that pKa. It can be seen if it lies in a steep stretch, and its pH is at or above its own
-  pKa and below the flask's next higher one.
+  pKa and below its next one, as README.md defines that.
 - With acid, it's where what's gone, less the added acid, matches all the protons below that pKa, and the
   flask's strong base also counts as protons with a pKa of 14. It can be seen if it lies in a steep
-  stretch, and its pH is below its own pKa and at or above the flask's next lower one.
+  stretch, and its pH is below its own pKa and at or above its next one.
 - An endpoint that's already reached or passed isn't listed. Nor is one that's short by at most 1e-12 of
   what's gone, since that's only rounding.
 - Endpoints share a stretch if the curve stays steep between them, which at a slope of 0.5 it can for

@@ -74,6 +74,16 @@ the headers in dist. It calls `titration_Experiment_check_sizes`, and then `titr
 A program may call that last one directly, with the same arguments, but a size that's huge or reaches
 into another argument then aborts.
 
+## Which endpoints can be seen
+An endpoint can be seen if it lies in a steep stretch, and its pH is between its own pKa and its next.
+
+- Two endpoints are **close** if their volumes differ by at most 0.5% of the larger. They're still
+  listed separately.
+- An endpoint's **next pKa** is that of the first later endpoint that isn't close to it, if there is
+  one. So a trace of carbon dioxide can't hide the main endpoint.
+
+A value that's at one of these limits, to within rounding, may fall on either side.
+
 ## The best dye for an endpoint
 Give the index of an endpoint, counting from 0 as they're listed, and your dyes. This goes before
 `titration_drop_Experiment` in the example above.
@@ -166,8 +176,8 @@ and volumes that the library works out, including each endpoint's volume and eac
   flask's strong base counts as a pKa of 14.
 - An endpoint's volume lies in the stretch that's said to show it.
 - An endpoint is said to be seen exactly when its volume is in a stretch, and its pH lies between its
-  own pKa and the next one that the titration will meet, if there is one. A pH that equals a pKa counts
-  as above it.
+  own pKa and its next one, if it has one. A pH that equals a pKa counts as above it. So it's never
+  hidden by the pKa of an endpoint that's close to it.
 
 **Dyes.** A dye *suits* an endpoint if its whole range lies within the stretch that shows the endpoint,
 and between the pHs that `fill` gives at 95% and 105% of the endpoint's volume.

@@ -1,9 +1,12 @@
 import random
 import ./src/acid { Acid }
-import ./src/model { Flask, PkaTenths, Recipe, salt }
+import ./src/model { Crowd, Flask, PkaTenths, Recipe, salt }
 
 // The tolerance that README.md states. It's written out, so that it can't drift with the library's.
 const promised = 1e-6
+
+// A value that's within this part of a limit on the endpoints may fall on either side.
+const rounding = 1e-8
 
 const vinegar = Flask { acids: [(0.1, [4.76])] }
 
@@ -371,21 +374,31 @@ test "a trace of acid doesn't borrow another's jump" {
 }
 
 test "an endpoint isn't seen if the next acid has already reacted there" {
-  // Both lie in the one jump, but at the first the pH is about 4.3, which is past the trace's pKa.
-  flask = Flask { acids: [(0.1, [-7.0]), (1e-4, [2.0])] }
+  // Both lie in the one jump, but at the first the pH is about 3.3, which is past the next pKa.
+  flask = Flask { acids: [(0.1, [-7.0]), (1e-3, [2.0])] }
   expect prepared(flask).points([25.0])[0].is_steep
-  expect sightings(flask) == [(25.0, none), (25.025, 0)]
+  expect sightings(flask) == [(25.0, none), (25.25, 0)]
+
+  // That doesn't count if the two are close.
+  expect sightings(Flask { acids: [(0.1, [-7.0]), (1e-4, [2.0])] }) == [(25.0, 0), (25.025, 0)]
 }
 
 test "a jump still shows an endpoint when its pH ties with a trace's pKa" {
   flask = Flask { acids: [(0.05, [-7.0]), (1e-20, [7.0])] }
   expect prepared(flask).all_endpoints().map(endpoint => endpoint.ph) == [7.0, 7.0]
-  expect sightings(flask) == [(12.5, none), (12.5, 0)]
+  expect sightings(flask) == [(12.5, 0), (12.5, 0)]
 }
 
 test "the endpoints are where the model has them" (recipe: Recipe, power: u8) {
-  flask = recipe.flask()
-  experiment = prepared(flask, 10.0.powi(Int(power % 5) - 2))
+  expect_model_endpoints(recipe.flask(), 10.0.powi(Int(power % 5) - 2))
+}
+
+test "endpoints that crowd into one jump are seen just when the model sees them" (crowd: Crowd) {
+  expect_model_endpoints(crowd.flask(), 0.5)
+}
+
+fn expect_model_endpoints(flask: Flask, steep_slope: F64) {
+  experiment = prepared(flask, steep_slope)
   found = experiment.all_endpoints()
   expect found.map(endpoint => endpoint.pka) == flask.endpoint_pkas()
 
@@ -397,11 +410,12 @@ test "the endpoints are where the model has them" (recipe: Recipe, power: u8) {
     expect at == 0 or found[at - 1].volume_ml <= endpoint.volume_ml
 
     is_steep = experiment.points([endpoint.volume_ml])[0].is_steep
-    expect (endpoint.stretch is not none)
-      == (is_steep and flask.stands_apart(endpoint.pka, endpoint.ph))
     if endpoint.stretch is some(shown_by) {
+      expect is_steep and flask.stands_apart(endpoint.pka, endpoint.ph, leeway: rounding)
       stretch = experiment.steep_stretches()[shown_by]
       expect stretch.low_ph - promised <= endpoint.ph <= stretch.high_ph + promised
+    } else {
+      expect not (is_steep and flask.stands_apart(endpoint.pka, endpoint.ph, leeway: -rounding))
     }
   }
 }
@@ -722,10 +736,13 @@ test "strong base takes its place among the pKas with acid, and has none with ba
 }
 
 test "with acid, an endpoint isn't seen if the next base has already reacted there" {
-  // Both lie in the one jump, but at the first the pH is about 9.7, which is past the trace's pKa.
-  flask = Flask { ..salt(1e-4, [12.0], 1.0), strong_base: 0.1 }.with_acid()
+  // Both lie in the one jump, but at the first the pH is about 10.7, which is past the next pKa.
+  flask = Flask { ..salt(1e-3, [12.0], 1.0), strong_base: 0.1 }.with_acid()
   expect prepared(flask).points([25.0])[0].is_steep
-  expect sightings(flask) == [(25.0, none), (25.025, 0)]
+  expect sightings(flask) == [(25.0, none), (25.25, 0)]
+
+  // That doesn't count if the two are close.
+  expect sightings(Flask { ..flask, acids: [(1e-4, [12.0])] }) == [(25.0, 0), (25.025, 0)]
 }
 
 test "with acid, a pH that ties with a pKa is above it" {
@@ -890,7 +907,7 @@ test "a dye isn't picked for one endpoint because it marks another" {
 }
 
 test "an endpoint that can't be seen gets no dye, though it's in the jump of one that can" {
-  flask = Flask { acids: [(0.1, [-7.0]), (1e-4, [2.0])] }
+  flask = Flask { acids: [(0.1, [-7.0]), (1e-3, [2.0])] }
   expect picked(flask, 0, [bromothymol_blue]) is none
   expect picked(flask, 1, [bromothymol_blue]) is not none
 }
@@ -1018,6 +1035,20 @@ test "a trace of a like acid doesn't hide acetic acid's endpoint" {
   flask = Flask { acids: [(0.1, [4.76]), (1e-5, [4.87])] }
   expect seen_in(flask)[0] == (25.0, true)
   expect picked(flask, 0, full_shelf) is some((4, _, _, error_ml)) and error_ml == 0.052
+}
+
+test "endpoints are close up to 0.5% of the larger volume, with either liquid" {
+  // The second reagent is so strong that it hides the first endpoint, unless the two are close.
+  (flask, pka) =
+    each((hydrochloric, 2.0), (Flask { acids: [], strong_base: 0.1 }.with_acid(), 12.0))
+  at_limit = 0.1 / 0.995 - 0.1
+  expect seen_in(flask.and_reagent(0.999999 * at_limit, pka))[0] == (25.0, true)
+  expect seen_in(flask.and_reagent(1.000001 * at_limit, pka))[0] == (25.0, false)
+}
+
+test "a trace doesn't shield an endpoint from a later acid that has already reacted" {
+  flask = hydrochloric.and_reagent(1e-5, 1.0).and_reagent(1e-3, 2.0)
+  expect seen_in(flask) == [(25.0, false), (25.0025, false), (25.2525, true)]
 }
 
 test "a trace that's too slight to move the curve never hides an endpoint, whatever its pKa" (

@@ -20,6 +20,9 @@ pub data Endpoint {
 // An endpoint that's short by at most this part of what's gone is only rounding.
 const rounding = 1e-12
 
+// Two endpoints are close if their volumes differ by at most this part of the larger.
+const closeness = 0.005
+
 // Acid turns the flask's strong base into water, so that counts as protons with water's pKa.
 const water_pka = 14.0
 
@@ -32,6 +35,57 @@ pub fn find(setup: Setup, curve: Curve, stretches: [Stretch]) -> List<Endpoint> 
   claim every endpoint in result { endpoint.is_in_its_stretch(stretches) }
   claim every endpoint in result { endpoint.is_seen_rightly(result, setup.titrant(), stretches) }
 
+  ahead = still_ahead(setup, curve)
+  found = ahead.map(endpoint => Endpoint {
+    ..endpoint,
+    stretch: if endpoint.is_distinct(ahead, setup.titrant()) {
+      stretches.find_where(steep => steep.has_volume(endpoint.volume_ml))
+    } else {
+      none
+    },
+  })
+
+  prove every at, endpoint in ahead {
+    found[at].stands_apart(found, setup.titrant()) == endpoint.stands_apart(ahead, setup.titrant())
+  } by {
+    prove every k in 0..ahead.size {
+      identical(found[k].pka, ahead[k].pka)
+        and identical(found[k].volume_ml, ahead[k].volume_ml)
+        and identical(found[k].ph, ahead[k].ph)
+    }
+  }
+
+  found
+}
+
+// A trace of acid can have its endpoint inside another acid's jump without reacting there. So most
+// of these protons must have reacted, and most of the next must not. The next are those of the
+// first later endpoint that isn't close, since a mere trace can't spoil a jump.
+fn Endpoint.is_distinct(self, endpoints: [Endpoint], titrant: Titrant) -> Bool {
+  proved require are_in_order(endpoints, titrant)
+
+  claim result == (@has_reacted(titrant) and @stands_apart(endpoints, titrant))
+
+  if not titrant.has_passed(@ph, @pka) { return false }
+  next = endpoints.first_where(
+    other => titrant.forward(@pka) < titrant.forward(other.pka)
+      and not are_close(@volume_ml, other.volume_ml)
+  ) else return true
+  not titrant.has_passed(@ph, next.pka)
+}
+
+// Whether two endpoints' volumes are too near each other for a class to tell apart.
+pub fn are_close(one_ml: F64, other_ml: F64) -> Bool {
+  (one_ml - other_ml).abs() <= closeness * max(one_ml, other_ml)
+}
+
+// Returns the endpoints, with none yet marked as seen.
+fn still_ahead(setup: Setup, curve: Curve) -> List<Endpoint> {
+  proved require every acid in setup.acids { acid.pkas.all(pka => pka.is_finite()) }
+
+  claim are_all_listed(result, setup)
+  claim every endpoint in result { identical(endpoint.ph, curve.ph_at(endpoint.volume_ml)) }
+
   titrant = setup.titrant()
   pkas = in_reacting_order(setup)
   var endpoints = List<Endpoint>()
@@ -40,10 +94,7 @@ pub fn find(setup: Setup, curve: Curve, stretches: [Stretch]) -> List<Endpoint> 
       has_pka(setup, endpoint.pka) and is_ahead(setup, endpoint.pka)
     }
 
-    invariant every k in 1..endpoints.size {
-      titrant.is_before(endpoints[k - 1].pka, endpoints[k].pka)
-    }
-
+    invariant are_in_order(endpoints, titrant)
     invariant if at < pkas.size {
       every endpoint in endpoints { titrant.is_before(endpoint.pka, pkas[at]) }
     }
@@ -54,37 +105,13 @@ pub fn find(setup: Setup, curve: Curve, stretches: [Stretch]) -> List<Endpoint> 
         or has_endpoint(endpoints, pkas[k])
     }
 
-    next_pka = pkas.get(at + 1) else titrant.forward(F64.infinity())
-    if next_pka == pka { continue }
+    if pkas.get(at + 1) == pka { continue }
 
     needed = shortfall(setup, pka)
     if not needed > rounding * gone(setup).value() { continue }
 
     volume_ml = curve.sample_ml * needed / curve.titrant_concentration
-    ph = curve.ph_at(volume_ml)
-
-    // A trace of acid can have its endpoint inside another acid's jump without reacting there. So
-    // most of these protons must have reacted, and most of the next must not. A pH that ties with a
-    // pKa counts as above it.
-    is_distinct = if titrant == :base { pka <= ph < next_pka } else { next_pka <= ph < pka }
-    prove ph.is_finite()
-    prove has_pka(setup, pka)
-    prove if at + 1 < pkas.size {
-      has_pka(setup, next_pka) and titrant.is_before(pka, next_pka)
-    }
-
-    prove every other in pkas {
-      titrant.is_no_later(other, pka) or titrant.is_no_later(next_pka, other)
-    }
-
-    prove is_distinct == stands_apart(setup, pka, ph)
-    stretch = stretches.find_where(steep => steep.has_volume(volume_ml))
-    endpoints.push(Endpoint {
-      pka,
-      volume_ml,
-      ph,
-      stretch: if is_distinct { stretch } else { none },
-    })
+    endpoints.push(Endpoint { pka, volume_ml, ph: curve.ph_at(volume_ml), stretch: none })
   }
 
   endpoints
@@ -131,14 +158,18 @@ pub spec fn are_all_listed(endpoints: [Endpoint], setup: Setup) -> Bool {
   (every endpoint in endpoints {
     has_pka(setup, endpoint.pka) and is_ahead(setup, endpoint.pka)
   })
-    and (every k in 1..endpoints.size {
-      setup.titrant().is_before(endpoints[k - 1].pka, endpoints[k].pka)
-    })
+    and are_in_order(endpoints, setup.titrant())
     and (if counts_strong_base(setup) { is_reached(setup, 14.0) or has_endpoint(endpoints, 14.0) })
     and every acid in setup.acids {
       acid.concentration == 0.0
         or every pka in acid.pkas { is_reached(setup, pka) or has_endpoint(endpoints, pka) }
     }
+}
+
+spec fn are_in_order(endpoints: [Endpoint], titrant: Titrant) -> Bool {
+  every later in 0..endpoints.size {
+    every k in 0..later { titrant.is_before(endpoints[k].pka, endpoints[later].pka) }
+  }
 }
 
 spec fn counts_strong_base(setup: Setup) -> Bool {
@@ -170,35 +201,25 @@ pub spec fn Endpoint.is_seen_rightly(
   stretches: [Stretch],
 ) -> Bool {
   is_steep = any stretch in stretches { stretch.start_ml <= @volume_ml <= stretch.end_ml }
-  has_reacted = if titrant == :base { @pka <= @ph } else { @ph < @pka }
-  stands_apart = every other in endpoints {
+  (@stretch is not none)
+    == (is_steep and @has_reacted(titrant) and @stands_apart(endpoints, titrant))
+}
+
+spec fn Endpoint.has_reacted(self, titrant: Titrant) -> Bool {
+  if titrant == :base { @pka <= @ph } else { @ph < @pka }
+}
+
+spec fn Endpoint.stands_apart(self, endpoints: [Endpoint], titrant: Titrant) -> Bool {
+  every other in endpoints {
     if titrant.is_before(@pka, other.pka) and not @is_close_to(other) {
       if titrant == :base { @ph < other.pka } else { other.pka <= @ph }
     }
   }
-
-  (@stretch is not none) == (is_steep and has_reacted and stands_apart)
 }
 
 // Whether two endpoints' volumes differ by at most 0.5% of the larger.
 pub spec fn Endpoint.is_close_to(self, other: Endpoint) -> Bool {
   (@volume_ml - other.volume_ml).abs() <= 0.005 * max(@volume_ml, other.volume_ml)
-}
-
-// With base, whether a pH is at or above this pKa, and below every higher one in the flask. With
-// acid, whether it's below this pKa, and at or above every lower one.
-spec fn stands_apart(setup: Setup, pka: F64, ph: F64) -> Bool {
-  if setup.burette_acid == 0.0 {
-    pka <= ph and every acid in setup.acids {
-      acid.concentration == 0.0 or every other in acid.pkas { other <= pka or ph < other }
-    }
-  } else {
-    ph < pka
-      and (if counts_strong_base(setup) { pka <= 14.0 or 14.0 <= ph })
-      and every acid in setup.acids {
-        acid.concentration == 0.0 or every other in acid.pkas { pka <= other or other <= ph }
-      }
-  }
 }
 
 // Returns the pKa of each proton that's present, in the order that the titrant meets them.

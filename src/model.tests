@@ -112,14 +112,19 @@ pub fn Flask.equivalent_ml(self, pka: F64) -> F64 {
   }
 }
 
-// Whether the pH at this pKa's endpoint lies between it and the next pKa that the burette meets.
-pub fn Flask.stands_apart(self, pka: F64, ph: F64) -> Bool {
-  pkas = @protons().map(proton => proton.1)
-  if @acid == 0.0 {
-    pka <= ph < (pkas.filter(other => other > pka).min_by(other => other) else F64.infinity())
-  } else {
-    (pkas.filter(other => other < pka).max_by(other => other) else -F64.infinity()) <= ph < pka
-  }
+// Whether two pKas' endpoints differ by at most 0.5% of the larger, with `leeway` added to that.
+pub fn Flask.are_close(self, pka: F64, other: F64, leeway: F64) -> Bool {
+  volumes_ml = [@equivalent_ml(pka), @equivalent_ml(other)].sorted_by(ml => ml)
+  1.0 - volumes_ml[0] / volumes_ml[1] <= 0.005 + leeway
+}
+
+// Whether the pH at this pKa's endpoint lies between it and the pKa of the first later endpoint
+// that isn't close. A positive `leeway` gives it the benefit of the doubt at the limit.
+pub fn Flask.stands_apart(self, pka: F64, ph: F64, leeway: F64) -> Bool {
+  later = @endpoint_pkas().filter(other => @direction() * (other - pka) > 0.0)
+  next = later.first_where(other => not @are_close(pka, other, leeway))
+    else @direction() * F64.infinity()
+  if @acid == 0.0 { pka <= ph < next } else { next <= ph < pka }
 }
 
 // Returns the same flask, made from free acids and strong base.
@@ -173,4 +178,26 @@ pub fn Recipe.any_flask(self) -> Flask {
 
   if extras.strong_base is some(level) { flask.strong_base = amount(level) }
   if extras.has_acid { flask.with_acid(flask.base) } else { flask }
+}
+
+// A strong acid or base with a few minor reagents. Unlike a Recipe's, its endpoints nearly always
+// crowd into one jump, where some are close and some aren't.
+pub data Crowd { minors: [Minor; 3], has_acid: Bool }
+pub data Minor { amount: MinorAmount, pka_tenths: MinorPkaTenths }
+pub type MinorAmount = Int where 0 <= it <= 27
+pub type MinorPkaTenths = Int where 20 <= it <= 120
+
+pub fn Crowd.flask(self) -> Flask {
+  var flask = if @has_acid {
+    Flask { acids: [], strong_base: 0.1 }.with_acid()
+  } else {
+    Flask { acids: [(0.1, [-7.0])] }
+  }
+
+  // Each moves an endpoint by from 5% down to 0.01%.
+  for minor in @minors {
+    flask = flask.and_reagent(0.005 * amount(minor.amount), F64(minor.pka_tenths) / 10.0)
+  }
+
+  flask
 }

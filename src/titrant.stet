@@ -30,6 +30,11 @@ pub fn Titrant.low_and_high(self, earlier_ph: F64, later_ph: F64) -> (F64, F64) 
   if self == :base { (earlier_ph, later_ph) } else { (later_ph, earlier_ph) }
 }
 
+// Whether most protons with this pKa have reacted by this pH. A pH that ties counts as above it.
+pub fn Titrant.has_passed(self, ph: F64, pka: F64) -> Bool {
+  if self == :base { pka <= ph } else { ph < pka }
+}
+
 // Whether a curve passes one pH or pKa before another.
 pub spec fn Titrant.is_before(self, one: F64, other: F64) -> Bool {
   if self == :base { one < other } else { one > other }
