@@ -1063,3 +1063,25 @@ test "a trace that's too slight to move the curve never hides an endpoint, whate
     expect tainted.endpoints.any(same => same.pka == pure.pka and same.stretch == pure.stretch)
   }
 }
+
+test "a dye isn't given for one endpoint of lye with soda if it marks another more closely" {
+  flask = lye_with_soda(0.002)
+  expect seen_in(flask) == [(25.0, true), (25.5, true), (26.0, true)]
+  expect [0, 1, 2].filter_map(at => picked(flask, at, full_shelf)?.0) == [5, 4, 1]
+
+  expect picked(flask, 0, [methyl_orange]) is none and picked(flask, 1, [methyl_orange]) is none
+  expect picked(flask, 2, [methyl_orange]) == (0, 26.015, 26.408, 0.408)
+
+  expect picked(flask, 0, [phenolphthalein]) is none and picked(flask, 2, [phenolphthalein]) is none
+  expect picked(flask, 1, [phenolphthalein]) == (0, 25.29, 25.502, 0.21)
+
+  expect prepared(flask, 0.5).verdicts([methyl_orange, phenolphthalein])
+    == [:recommended(0), :recommended(0)]
+}
+
+test "with base too, a dye is only given for the endpoint that it marks most closely" {
+  flask = Flask { acids: [(0.1, [-7.0]), (0.002, [6.35, 10.33])] }
+  expect seen_in(flask) == [(25.0, true), (25.5, true), (26.0, true)]
+  expect [0, 1, 2].map(at => picked(flask, at, [methyl_orange])?.3) == [0.394, none, none]
+  expect [0, 1, 2].map(at => picked(flask, at, [phenolphthalein])?.3) == [none, 0.21, none]
+}
