@@ -300,6 +300,20 @@ pub proof fn picked_dye_is_judged_fit(experiment: Experiment, endpoint: Int, she
   }
 }
 
+// A class is never sent to find one endpoint with a dye that would show it another.
+pub proof fn picked_dye_marks_no_other(experiment: Experiment, endpoint: Int, shelf: [Dye]) {
+  spec listed = experiment.all_endpoints()
+
+  claim if experiment.recommend(endpoint, shelf) returns some(best) {
+    not shelf[best.dye].marks_another(
+      listed[endpoint],
+      listed,
+      experiment.curve,
+      experiment.stretches,
+    )
+  }
+}
+
 // Reordering a shelf never turns a dye into none, nor into one with a smaller or a larger error. So
 // it can only change the dye for one that ties.
 pub proof fn shelf_order_only_breaks_ties(

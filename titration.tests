@@ -1085,3 +1085,24 @@ test "with base too, a dye is only given for the endpoint that it marks most clo
   expect [0, 1, 2].map(at => picked(flask, at, [methyl_orange])?.3) == [0.394, none, none]
   expect [0, 1, 2].map(at => picked(flask, at, [phenolphthalein])?.3) == [none, 0.21, none]
 }
+
+test "a recommended dye is given for some endpoint, and never also for a distant and worse one" (
+  crowd: Crowd,
+  spots: [Spot; 4],
+) {
+  flask = crowd.flask()
+  experiment = prepared(flask, 0.5)
+  for dye in full_shelf + shelf_near(flask, spots) {
+    var given = List<(Endpoint, F64)>()
+    for at, endpoint in experiment.endpoints {
+      if experiment.recommend(at, [dye]) is some(alone) { given.push((endpoint, alone.error_ml)) }
+    }
+
+    expect (experiment.judge(dye) is :recommended(_)) == (given.size > 0)
+    for (one, error_ml) in given {
+      for (other, other_error_ml) in given {
+        expect error_ml == other_error_ml or flask.are_close(one.pka, other.pka, leeway: rounding)
+      }
+    }
+  }
+}

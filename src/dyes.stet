@@ -179,6 +179,24 @@ spec fn Dye.suits(self, endpoint: Endpoint, curve: Curve, stretches: [Stretch]) 
     }
 }
 
+// Whether a dye has a smaller error for another endpoint that it suits, and that isn't close.
+pub spec fn Dye.marks_another(
+  self,
+  endpoint: Endpoint,
+  listed: [Endpoint],
+  curve: Curve,
+  stretches: [Stretch],
+) -> Bool {
+  any other in listed {
+    @suits(other, curve, stretches)
+      and not endpoint.is_close_to(other)
+      and @change_near(other, curve) returns _
+      and @change_near(endpoint, curve) returns _
+      and error_of(@change_near(other, curve), other)
+        < error_of(@change_near(endpoint, curve), endpoint)
+  }
+}
+
 spec fn Recommendation.describes(self, dye: Dye, endpoint: Endpoint, curve: Curve) -> Bool {
   dye.change_near(endpoint, curve) returns _
     and identical((@start_ml, @end_ml), dye.change_near(endpoint, curve))
