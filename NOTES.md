@@ -23,6 +23,9 @@
 8. At the two volumes that I'm given with a dye, the curve has the dye's two pHs, within the tolerance.
 9. Reordering my dyes never changes which one I'm given, unless their errors are equal.
 10. An endpoint is never hidden by the pKa of one that's close to it.
+11. I'm never given a dye that has a smaller error for another endpoint that it suits, unless the two
+    are close.
+12. A dye that's judged recommended is, when alone on my shelf, given for at least one endpoint.
 
 ## Other rules that a user would notice
 - The burette holds a strong base with one hydroxide for each unit, like NaOH, or a strong acid with one
@@ -64,9 +67,10 @@
 - A dye's change runs from the volume at which the curve reaches its low pH to the one at which it
   reaches its high pH, or from high to low with acid. Both 95% and 105% are allowed, but an end that's
   within the tolerance of the pH there may fall on either side.
-- Of the dyes that rule 4 allows for an endpoint, the one with the smallest error is given, and the
-  earliest of those that tie. So an endpoint that can't be seen gets none, and a dye that overhangs the
-  stretch loses to one inside it, even if its error is smaller.
+- Of the dyes that rules 4 and 11 allow for an endpoint, the one with the smallest error is given, and
+  the earliest of those that tie. So an endpoint that can't be seen gets none, and a dye that overhangs
+  the stretch loses to one inside it, even if its error is smaller.
+- A dye is never passed over for an endpoint that can't be seen, nor for one where its error is the same.
 - Errors tie only if they're the same double. A dye's pHs count to a billionth of a unit.
 - An index that names no endpoint is refused before any dye is looked at. Then the first dye whose
   range is backward or not finite is refused, even if another would serve or the endpoint can't be seen.

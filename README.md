@@ -110,8 +110,11 @@ to the further of the two. The dye with the smallest error is picked, or the ear
 
 **Only a dye that shows that endpoint can be picked.** It must change within the endpoint's steep
 stretch, and within 5% of its volume. So methyl orange alone gives none for acetic acid, and any shelf
-gives none for an endpoint that can't be seen. `judge` says why a dye fails, unless it only marks
-another endpoint. The shelf may be empty.
+gives none for an endpoint that can't be seen. The shelf may be empty.
+
+**A dye is passed over if it marks another endpoint better.** That's if it shows another endpoint too,
+which isn't [close](#which-endpoints-can-be-seen) to yours, and has a smaller error there. `judge` says
+why a dye fails, unless it marks another endpoint, and then it's still `recommended`.
 
 An index that names no endpoint is refused as `bad_endpoint`, which holds how many there are. Then a
 range that's backward or not finite is refused as `bad_shelf_dye`, which holds the first such index.
@@ -186,8 +189,11 @@ and between the pHs that `fill` gives at 95% and 105% of the endpoint's volume.
 - If you stop partway through a recommended dye's change, you're within 5% of an endpoint that the
   dye's stretch shows.
 - `recommend` only picks a dye that suits the endpoint that you asked about, so `judge` recommends it
-  too. It only gives none if no dye on the shelf suits that endpoint.
-- Of the dyes that suit it, the pick has the smallest error, and is the earliest if several tie.
+  too. It passes over any that has a smaller error for another endpoint that it suits, unless the two
+  endpoints are close.
+- Of the dyes that remain, the pick has the smallest error, and is the earliest if several tie. It only
+  gives none if no dye remains.
+- A dye that `judge` recommends is, when alone on the shelf, picked for at least one endpoint.
 - The pick's error is the distance from the endpoint to the further of its two volumes, and the first
   volume is never the larger.
 - Reordering the shelf never changes whether you get a dye, or the size of its error.

@@ -263,7 +263,9 @@ pub proof fn recommended_dye_finds_an_endpoint(experiment: Experiment, dye: Dye,
 
 // Picks the dye on the shelf that marks one endpoint with the smallest error, or the earliest if
 // several tie. `endpoint` is an index into `all_endpoints`. Only a dye that changes within that
-// endpoint's steep stretch, and within 5% of its volume, can be picked, so there may be none.
+// endpoint's steep stretch, and within 5% of its volume, can be picked, so there may be none. A dye
+// is passed over if it would do for another endpoint too, more than 0.5% away, with a smaller
+// error.
 export fn Experiment.recommend(self, endpoint: Int, shelf: [Dye]) -> Recommendation? fails Problem {
   spec is_listed = 0 <= endpoint < @all_endpoints().size
 
@@ -282,12 +284,19 @@ export fn Experiment.recommend(self, endpoint: Int, shelf: [Dye]) -> Recommendat
   }
 
   claim if succeeds {
-    dyes.is_best_for(result, @all_endpoints()[endpoint], shelf, @curve, @steep_stretches())
+    dyes.is_best_for(
+      result,
+      @all_endpoints()[endpoint],
+      @all_endpoints(),
+      shelf,
+      @curve,
+      @steep_stretches(),
+    )
   }
 
   target = @endpoints.get(endpoint) else fail :bad_endpoint(@endpoints.size)
   if shelf.find_where(dye => not dye.is_valid()) is some(at) { fail :bad_shelf_dye(at) }
-  dyes.best_for(target, shelf, @curve, @stretches)
+  dyes.best_for(target, shelf, @curve, @stretches, @windows, @endpoints)
 }
 
 spec fn is_range(dye: Dye) -> Bool { -F64.infinity() < dye.low_ph <= dye.high_ph < F64.infinity() }
@@ -312,6 +321,19 @@ pub proof fn picked_dye_marks_no_other(experiment: Experiment, endpoint: Int, sh
       experiment.stretches,
     )
   }
+}
+
+// Passing dyes over never leaves a lecturer with a recommended dye that no endpoint will take.
+pub proof fn recommended_dye_is_picked_somewhere(experiment: Experiment, dye: Dye) {
+  spec count = experiment.all_endpoints().size
+
+  // `recommend` has claims of its own that these calls end and succeed.
+  require every at in 0..count { experiment.recommend(at, [dye]) returns _ }
+  require experiment.judge(dye) returns :recommended(_)
+
+  claim any at in 0..count { experiment.recommend(at, [dye]) returns some(_) }
+
+  dyes.serves_somewhere(dye, experiment.endpoints, experiment.curve, experiment.stretches)
 }
 
 // Reordering a shelf never turns a dye into none, nor into one with a smaller or a larger error. So

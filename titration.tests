@@ -941,6 +941,19 @@ fn Experiment.model_error(self, flask: Flask, endpoint: Int, dye: Dye, leeway: F
   if error_ml <= 0.05 * exact_ml { error_ml } else { none }
 }
 
+// Returns `model_error`, unless the dye has a smaller one for another endpoint that isn't close. A
+// `favor` of 1 settles each doubt within the tolerance for this endpoint, and -1 against it.
+fn Experiment.usable_error(self, flask: Flask, endpoint: Int, dye: Dye, favor: F64) -> F64? {
+  error_ml = try @model_error(flask, endpoint, dye, leeway: favor * promised)
+  for at, other in @endpoints {
+    if flask.are_close(@endpoints[endpoint].pka, other.pka, leeway: favor * rounding) { continue }
+    other_ml = @model_error(flask, at, dye, leeway: -favor * promised) else continue
+    if other_ml < error_ml { return none }
+  }
+
+  error_ml
+}
+
 test "the dye that's picked is the model's best, and the model has its pHs at its volumes" (
   recipe: Recipe,
   power: u8,
@@ -948,18 +961,29 @@ test "the dye that's picked is the model's best, and the model has its pHs at it
 ) {
   flask = recipe.flask()
   if flask.endpoint_pkas().is_empty() { return }
-  experiment = prepared(flask, 10.0.powi(Int(power % 9) - 6))
-  shelf = shelf_near(flask, spots)
+  expect_model_picks(flask, 10.0.powi(Int(power % 9) - 6), shelf_near(flask, spots))
+}
+
+test "endpoints that crowd into one jump each get the model's best dye" (
+  crowd: Crowd,
+  spots: [Spot; 4],
+) {
+  flask = crowd.flask()
+  expect_model_picks(flask, 0.5, full_shelf + shelf_near(flask, spots))
+}
+
+fn expect_model_picks(flask: Flask, steep_slope: F64, shelf: [Dye]) {
+  experiment = prepared(flask, steep_slope)
   for at, endpoint in experiment.all_endpoints() {
     // Each rival is taken at its worst within the tolerance, and the chosen dye at its best.
-    rivals = shelf.filter_map(dye => experiment.model_error(flask, at, dye, leeway: -promised))
+    rivals = shelf.filter_map(dye => experiment.usable_error(flask, at, dye, favor: -1.0))
     best = experiment.recommend(at, shelf) else {
       expect rivals.is_empty()
       continue
     }
 
     dye = shelf[best.dye]
-    expect experiment.model_error(flask, at, dye, leeway: promised) is some(least_ml)
+    expect experiment.usable_error(flask, at, dye, favor: 1.0) is some(least_ml)
       and least_ml <= best.error_ml
     expect rivals.all(error_ml => best.error_ml <= error_ml)
 
@@ -1084,6 +1108,20 @@ test "with base too, a dye is only given for the endpoint that it marks most clo
   expect seen_in(flask) == [(25.0, true), (25.5, true), (26.0, true)]
   expect [0, 1, 2].map(at => picked(flask, at, [methyl_orange])?.3) == [0.394, none, none]
   expect [0, 1, 2].map(at => picked(flask, at, [phenolphthalein])?.3) == [none, 0.21, none]
+}
+
+test "a dye that's passed over gives way to the next best, though its own error is smaller" {
+  // The first turns from 25.29 to 25.325 mL, which is nearer the endpoint at 25.5.
+  flask = lye_with_soda(0.002)
+  shelf = [dye_from(9.9, 10.0), dye_from(10.9, 11.0)]
+  expect picked(flask, 1, shelf) == (0, 25.29, 25.325, 0.21)
+  expect picked(flask, 0, shelf) == (1, 24.592, 24.711, 0.408)
+}
+
+test "a dye isn't passed over for an endpoint that can't be seen" {
+  flask = Flask { acids: [(0.1, [-7.0]), (1e-3, [2.0])] }
+  hidden = prepared(flask, 0.5).endpoints[0]
+  expect picked(flask, 1, [dye_from(hidden.ph, hidden.ph)]) == (0, 25.0, 25.0, 0.25)
 }
 
 test "a recommended dye is given for some endpoint, and never also for a distant and worse one" (

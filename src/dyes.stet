@@ -20,7 +20,7 @@ pub type Verdict =
   | off_endpoint(Size)
 
 // The pHs from 95% to 105% of an endpoint's volume, and the index of the stretch that shows it.
-pub data Window { low_ph: F64, high_ph: F64, stretch: Size }
+pub data Window { endpoint_ml: F64, low_ph: F64, high_ph: F64, stretch: Size }
 
 // Returns a window for each endpoint that can be seen. A dye must change within one to mark it.
 pub fn find_windows(endpoints: [Endpoint], curve: Curve) -> List<Window> {
@@ -37,14 +37,12 @@ pub fn find_windows(endpoints: [Endpoint], curve: Curve) -> List<Window> {
 // Returns none if the endpoint can't be seen.
 fn window_around(endpoint: Endpoint, curve: Curve) -> Window? {
   stretch = try endpoint.stretch
-  (from_ml, to_ml) = volumes_around(endpoint)
+  (from_ml, to_ml) = volumes_around(endpoint.volume_ml)
   (low_ph, high_ph) = curve.titrant.low_and_high(curve.ph_at(from_ml), curve.ph_at(to_ml))
-  Window { low_ph, high_ph, stretch }
+  Window { endpoint_ml: endpoint.volume_ml, low_ph, high_ph, stretch }
 }
 
-fn volumes_around(endpoint: Endpoint) -> (F64, F64) {
-  (0.95 * endpoint.volume_ml, 1.05 * endpoint.volume_ml)
-}
+fn volumes_around(endpoint_ml: F64) -> (F64, F64) { (0.95 * endpoint_ml, 1.05 * endpoint_ml) }
 
 pub spec fn are_windows_of(windows: [Window], endpoints: [Endpoint], curve: Curve) -> Bool {
   (every window in windows {
@@ -63,6 +61,7 @@ spec fn Window.is_around(self, endpoint: Endpoint, curve: Curve) -> Bool {
   }
 
   endpoint.stretch == @stretch
+    and identical(@endpoint_ml, endpoint.volume_ml)
     and curve.ph_at(0.95 * endpoint.volume_ml) returns _
     and curve.ph_at(1.05 * endpoint.volume_ml) returns _
     and identical(begins_ph, curve.ph_at(0.95 * endpoint.volume_ml))
@@ -99,67 +98,113 @@ pub data Recommendation {
   error_ml: F64,
 }
 
-// Returns the first dye with the smallest error, of those that change within the endpoint's stretch
-// and its window. A small error isn't enough, since the best dye on a shelf may still be useless.
+// Returns the first dye with the smallest error, of those that suit one of the listed endpoints and
+// don't mark another. A small error isn't enough, since the best dye on a shelf may still be
+// useless.
 pub fn best_for(
   endpoint: Endpoint,
   shelf: [Dye],
   curve: Curve,
   stretches: [Stretch],
+  windows: [Window],
+  listed: [Endpoint],
 ) -> Recommendation? {
   proved require endpoint.is_in_its_stretch(stretches)
+  proved require every other in listed { other.is_in_its_stretch(stretches) }
+  proved require are_windows_of(windows, listed, curve)
 
-  claim is_best_for(result, endpoint, shelf, curve, stretches)
+  claim is_best_for(result, endpoint, listed, shelf, curve, stretches)
 
   window = try window_around(endpoint, curve)
-  steep = stretches[window.stretch]
   var best: Recommendation? = none
   for at, dye in shelf {
-    invariant is_best_for(best, endpoint, shelf[..at], curve, stretches)
+    invariant is_best_for(best, endpoint, listed, shelf[..at], curve, stretches)
 
-    if not dye.is_within(steep.low_ph, steep.high_ph) { continue }
-    if not dye.is_within(window.low_ph, window.high_ph) { continue }
+    if not dye.fits(window, stretches) { continue }
 
-    (start_ml, end_ml) = dye.change_near(endpoint, curve)
-    error_ml = max((start_ml - endpoint.volume_ml).abs(), (end_ml - endpoint.volume_ml).abs())
+    prove dye.suits(endpoint, curve, stretches)
+    change = dye.change(curve)
+    error_ml = change.error_near(endpoint.volume_ml)
     if best is some(earlier) and not error_ml < earlier.error_ml { continue }
+
+    marks_another = windows.any(
+      other => dye.fits(other, stretches)
+        and not endpoints.are_close(endpoint.volume_ml, other.endpoint_ml)
+        and change.error_near(other.endpoint_ml) < error_ml
+    )
+    prove if marks_another { dye.marks_another(endpoint, listed, curve, stretches) }
+    prove if dye.marks_another(endpoint, listed, curve, stretches) { marks_another }
+    if marks_another { continue }
+
+    (start_ml, end_ml) = change.near(endpoint.volume_ml)
     best = Recommendation { dye: at, start_ml, end_ml, error_ml }
   }
 
   best
 }
 
+// Whether a dye changes within this window, and within its stretch.
+fn Dye.fits(self, window: Window, stretches: [Stretch]) -> Bool {
+  proved require window.stretch < stretches.size
+
+  steep = stretches[window.stretch]
+  @is_within(steep.low_ph, steep.high_ph) and @is_within(window.low_ph, window.high_ph)
+}
+
+// The volumes at which the curve reaches a dye's low pH and its high one.
+data Change { at_low_ml: F64, at_high_ml: F64 }
+
+fn Dye.change(self, curve: Curve) -> Change {
+  Change { at_low_ml: curve.volume_at_ph(@low_ph), at_high_ml: curve.volume_at_ph(@high_ph) }
+}
+
 // Returns the smaller and the larger volume of a change that's within this endpoint's window.
-fn Dye.change_near(self, endpoint: Endpoint, curve: Curve) -> (F64, F64) {
+fn Change.near(self, endpoint_ml: F64) -> (F64, F64) {
   // A tick begins a hair before the volumes that give it, so a dye at the window's edge could get
   // one outside it, or even below 0. The curve has the same pH at the edge itself.
-  (from_ml, to_ml) = volumes_around(endpoint)
-  one = curve.volume_at_ph(@low_ph).clamp(from_ml, to_ml)
-  other = curve.volume_at_ph(@high_ph).clamp(from_ml, to_ml)
+  (from_ml, to_ml) = volumes_around(endpoint_ml)
+  one = @at_low_ml.clamp(from_ml, to_ml)
+  other = @at_high_ml.clamp(from_ml, to_ml)
   (min(one, other), max(one, other))
 }
 
-// Whether this is the first dye with the smallest error of those that suit the endpoint, or is none
-// because none does.
+fn Change.error_near(self, endpoint_ml: F64) -> F64 {
+  (start_ml, end_ml) = @near(endpoint_ml)
+  max((start_ml - endpoint_ml).abs(), (end_ml - endpoint_ml).abs())
+}
+
+// Whether this is the first dye with the smallest error of those that serve for the endpoint, or is
+// none because none does.
 pub spec fn is_best_for(
   answer: Recommendation?,
   endpoint: Endpoint,
+  listed: [Endpoint],
   shelf: [Dye],
   curve: Curve,
   stretches: [Stretch],
 ) -> Bool {
-  best = answer else return every dye in shelf { not dye.suits(endpoint, curve, stretches) }
+  best = answer
+    else return every dye in shelf { not dye.serves(endpoint, listed, curve, stretches) }
   best.dye < shelf.size
-    and shelf[best.dye].suits(endpoint, curve, stretches)
+    and shelf[best.dye].serves(endpoint, listed, curve, stretches)
     and best.describes(shelf[best.dye], endpoint, curve)
     and every at, dye in shelf {
-      if dye.suits(endpoint, curve, stretches) {
-        dye.change_near(endpoint, curve) returns _
-          and not error_of(dye.change_near(endpoint, curve), endpoint) < best.error_ml
-          and (at >= best.dye
-            or error_of(dye.change_near(endpoint, curve), endpoint) != best.error_ml)
+      if dye.serves(endpoint, listed, curve, stretches) {
+        dye.change(curve) returns _
+          and not error_of(dye.change(curve), endpoint) < best.error_ml
+          and (at >= best.dye or error_of(dye.change(curve), endpoint) != best.error_ml)
       }
     }
+}
+
+spec fn Dye.serves(
+  self,
+  endpoint: Endpoint,
+  listed: [Endpoint],
+  curve: Curve,
+  stretches: [Stretch],
+) -> Bool {
+  @suits(endpoint, curve, stretches) and not @marks_another(endpoint, listed, curve, stretches)
 }
 
 // Whether a dye changes within the stretch that shows this endpoint, and from 95% to 105% of it.
@@ -190,20 +235,60 @@ pub spec fn Dye.marks_another(
   any other in listed {
     @suits(other, curve, stretches)
       and not endpoint.is_close_to(other)
-      and @change_near(other, curve) returns _
-      and @change_near(endpoint, curve) returns _
-      and error_of(@change_near(other, curve), other)
-        < error_of(@change_near(endpoint, curve), endpoint)
+      and @change(curve) returns _
+      and error_of(@change(curve), other) < error_of(@change(curve), endpoint)
   }
 }
 
 spec fn Recommendation.describes(self, dye: Dye, endpoint: Endpoint, curve: Curve) -> Bool {
-  dye.change_near(endpoint, curve) returns _
-    and identical((@start_ml, @end_ml), dye.change_near(endpoint, curve))
+  dye.change(curve) returns _
+    and identical((@start_ml, @end_ml), dye.change(curve).near(endpoint.volume_ml))
     and not @end_ml < @start_ml
-    and identical(@error_ml, error_of((@start_ml, @end_ml), endpoint))
+    and identical(@error_ml, error_of(dye.change(curve), endpoint))
 }
 
-spec fn error_of(change: (F64, F64), endpoint: Endpoint) -> F64 {
-  max((change.0 - endpoint.volume_ml).abs(), (change.1 - endpoint.volume_ml).abs())
+spec fn error_of(change: Change, endpoint: Endpoint) -> F64 {
+  (start_ml, end_ml) = change.near(endpoint.volume_ml)
+  max((start_ml - endpoint.volume_ml).abs(), (end_ml - endpoint.volume_ml).abs())
+}
+
+// Of the endpoints that a dye suits, the one where its error is smallest can't lose it to another.
+pub proof fn serves_somewhere(dye: Dye, listed: [Endpoint], curve: Curve, stretches: [Stretch]) {
+  require any endpoint in listed { dye.suits(endpoint, curve, stretches) }
+  require dye.change(curve) returns _
+
+  claim any endpoint in listed { dye.serves(endpoint, listed, curve, stretches) }
+
+  if best_suited(dye, listed, listed.size, curve, stretches) is some(at) {
+    prove dye.serves(listed[at], listed, curve, stretches)
+  }
+}
+
+// Looks among the first `count` endpoints.
+spec fn best_suited(
+  dye: Dye,
+  listed: [Endpoint],
+  count: Int,
+  curve: Curve,
+  stretches: [Stretch],
+) -> Int? {
+  require 0 <= count <= listed.size
+  require dye.change(curve) returns _
+  decreases count
+
+  claim if result is some(at) { 0 <= at < count and dye.suits(listed[at], curve, stretches) }
+  claim every k in 0..count {
+    if dye.suits(listed[k], curve, stretches) {
+      result is some(at)
+        and not error_of(dye.change(curve), listed[k]) < error_of(dye.change(curve), listed[at])
+    }
+  }
+
+  if count == 0 { return none }
+  last = count - 1
+  earlier = best_suited(dye, listed, last, curve, stretches)
+  if not dye.suits(listed[last], curve, stretches) { return earlier }
+  at = earlier else return last
+  change = dye.change(curve)
+  if error_of(change, listed[last]) < error_of(change, listed[at]) { last } else { at }
 }
