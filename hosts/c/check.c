@@ -385,6 +385,35 @@ static bool says(const titration_Problem *problem, const char *expected) {
   return is_same;
 }
 
+// Whether a refusal comes out as these words, when it's printed as an ordinary string.
+static bool prints(const titration_Problem *problem, const char *expected) {
+  titration_Text message = titration_Problem_message(problem);
+  bool is_same = strcmp(message.data, expected) == 0;
+  titration_drop_Text(&message);
+  return is_same;
+}
+
+static void test_a_refusal_prints_with_the_right_number(void) {
+  const double pkas[] = {2.15, 7.20, 12.35};
+  titration_Setup setup = vinegar;
+  setup.acids = (titration_AcidSlice){&(titration_Acid){.concentration = 0.1, .pkas = {pkas, 3}}, 1};
+  titration_Experiment experiment = prepare(&setup);
+
+  titration_RecommendationOrNoneOrProblem picked =
+    titration_Experiment_recommend(&experiment, 3, (titration_DyeSlice){NULL, 0});
+  EXPECT(picked.kind == titration_RecommendationOrNoneOrProblem_failed);
+  EXPECT(prints(&picked.failed, "endpoint must be from 0 to 2"));
+
+  double volumes_ml[65] = {0}, ph[64], shares[65 * 4];
+  bool is_steep[65];
+  titration_NothingOrProblem filled = titration_fill(
+    &experiment, (titration_F64Slice){volumes_ml, 65}, (titration_MutableF64Slice){ph, 64},
+    (titration_MutableF64Slice){shares, 65 * 4}, (titration_MutableBoolSlice){is_steep, 65});
+  EXPECT(filled.kind == titration_NothingOrProblem_failed);
+  EXPECT(prints(&filled.failed, "ph must have a size of 65"));
+  titration_drop_Experiment(&experiment);
+}
+
 static void test_a_refusal_names_the_acid(void) {
   titration_Acid acids[] = {acetic, {.concentration = NAN, .pkas = acetic.pkas}};
   titration_Setup setup = vinegar;
@@ -585,6 +614,7 @@ int main(void) {
   test_on_threads(fill_both_ways);
   test_on_threads(pick_from_a_huge_shelf);
   test_empty_arrays_may_be_null();
+  test_a_refusal_prints_with_the_right_number();
   test_a_refusal_names_the_acid();
   test_a_refusal_names_the_endpoint_or_the_dye();
   test_a_refused_fill_leaves_every_byte();
