@@ -393,6 +393,26 @@ static bool prints(const titration_Problem *problem, const char *expected) {
   return is_same;
 }
 
+// Tries each reason, with the shortest and the longest numbers that it can hold.
+static void test_every_refusal_prints_its_own_words(void) {
+  const int64_t numbers[] = {0, 1, 2, 65, 1ll << 56, INT64_MIN, -1};
+  for (int kind = 0; kind <= titration_Problem_bad_shelf_dye; kind++) {
+    bool holds_any_size =
+      titration_Problem_wrong_ph_size <= kind && kind <= titration_Problem_wrong_is_steep_size;
+    for (size_t i = 0; i < sizeof numbers / sizeof *numbers; i++) {
+      if (numbers[i] < 0 && !holds_any_size) continue;
+
+      // Every reason's number is in the same place.
+      titration_Problem problem = {.kind = kind, .wrong_ph_size = numbers[i]};
+      titration_Text message = titration_Problem_message(&problem);
+      char *words = strndup(message.data, message.size);
+      EXPECT(strlen(words) == message.size && prints(&problem, words));
+      free(words);
+      titration_drop_Text(&message);
+    }
+  }
+}
+
 static void test_a_refusal_prints_with_the_right_number(void) {
   const double pkas[] = {2.15, 7.20, 12.35};
   titration_Setup setup = vinegar;
@@ -614,6 +634,7 @@ int main(void) {
   test_on_threads(fill_both_ways);
   test_on_threads(pick_from_a_huge_shelf);
   test_empty_arrays_may_be_null();
+  test_every_refusal_prints_its_own_words();
   test_a_refusal_prints_with_the_right_number();
   test_a_refusal_names_the_acid();
   test_a_refusal_names_the_endpoint_or_the_dye();
