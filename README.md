@@ -60,7 +60,8 @@ and otherwise `off_endpoint`.
 | `Experiment_all_endpoints` | Lists the endpoints, each with the stretch that shows it, if any does |
 | `Experiment_judge` | Gives a dye's verdict: `recommended`, `off_endpoint`, `no_endpoint` or `not_steep` |
 | `Experiment_recommend` | Picks the best dye on your shelf for one endpoint, in about 1 µs a dye for one acid |
-| `Problem_message` | Says why a call was refused. Free the text with `titration_drop_Text` |
+| `Problem_write_message` | Writes why a call was refused into your array, as an ordinary string |
+| `Problem_message` | Gives the same words as a text with a size and no zero byte. Free it with `titration_drop_Text` |
 | `drop_Experiment` | Frees the experiment, along with the two lists |
 
 Threads may share an experiment. Arrays that overlap, or a lack of memory, abort the program.
@@ -73,6 +74,21 @@ too large, or too large a count of acids, pKas or dyes.
 the headers in dist. It calls `titration_Experiment_check_sizes`, and then `titration_Experiment_fill`.
 A program may call that last one directly, with the same arguments, but a size that's huge or reaches
 into another argument then aborts.
+
+## Print a refusal
+```c
+if (made.kind == titration_ExperimentOrProblem_failed) {
+  char words[titration_message_room];
+  titration_Problem_write_message(&made.failed, (titration_MutableBytes){(uint8_t *)words, sizeof words});
+  puts(words);
+}
+```
+The string ends in a zero byte, and nothing is written beyond your room. `titration_message_room` bytes
+hold any refusal. The call returns how many bytes this one needs, with its zero. A room that's too small
+gets an empty string, since words that were cut short could give a wrong number.
+
+**The text from `titration_Problem_message` has no zero byte after it.** With `puts` or `%s`, it runs on
+into other memory. Print it with `printf("%.*s\n", (int)text.size, text.data)`.
 
 ## Which endpoints can be seen
 An endpoint can be seen if it lies in a steep stretch, and its pH is between its own pKa and its next.
@@ -212,6 +228,8 @@ and between the pHs that `fill` gives at 95% and 105% of the endpoint's volume.
 - `judge` refuses just a range that's backward or not finite.
 - `recommend` refuses just an index that names no endpoint, or else a shelf with a range that's backward
   or not finite. It names the first such dye.
+- `write_message` writes just a refusal's words and a zero byte if they fit, as they always do in
+  `titration_message_room` bytes. Otherwise it writes one zero byte, or nothing in a room of 0.
 - Every call ends, and none panics, short of a mixture with 2^63 forms, which no memory could hold.
   That doesn't cover bad pointers, a size that's larger than its array, arrays that overlap or a lack
   of memory.

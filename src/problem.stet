@@ -27,7 +27,8 @@ pub Problem is Shown {
   fn text(self) -> Text { @message() }
 }
 
-// Says what's wrong, in words to show to the lecturer.
+// Says what's wrong, in words to show to the lecturer. The text has NO ZERO BYTE after it, so in C,
+// print it with `%.*s` and its size, and never with `puts` or `%s`. For those, use `write_message`.
 export fn Problem.message(self) -> Text {
   claim never panics
   claim terminates
@@ -58,6 +59,34 @@ export fn Problem.message(self) -> Text {
     :bad_endpoint(count) => "endpoint must be from 0 to {count - 1}"
     :bad_shelf_dye(at) => "shelf[{at}] must have a finite range, with low_ph at most high_ph"
   }
+}
+
+// This many bytes hold any refusal's words, with their zero byte.
+export const message_room = 128
+
+// Writes `message` into `room` as a C string, which ends in a zero byte, and returns how many bytes
+// that needs. If the room is smaller it gets an empty string, since words that were cut short could
+// give a wrong number. A room with a size of 0 is left alone.
+export fn Problem.write_message(self, edit room: [u8]) -> Int {
+  claim never panics
+  claim terminates
+  claim result == @message().size + 1
+  claim result <= message_room
+  claim if result <= room.size {
+    room == @message().bytes + [0] + (old room)[result..]
+  } else {
+    room.is_empty() or room == [0] + (old room)[1..]
+  }
+
+  words = @message()
+  if words.size < room.size {
+    room[..words.size].copy_from(words.bytes)
+    room[words.size] = 0
+  } else if not room.is_empty() {
+    room[0] = 0
+  }
+
+  words.size + 1
 }
 
 // A wrong count can be any size_t, but callers know a Problem's fields as int64_t. So a field holds

@@ -26,3 +26,20 @@ test shown {
 test "a size that's needed is shown in full, however large" (size: u64) {
   expect shown(:wrong_ph_size(from_size_t(size))) == "ph must have a size of {size}"
 }
+
+test "a refusal is written whole with a zero byte, or else as an empty string" {
+  problem = Problem.wrong_ph_size(65)
+  var room = [u8('#'); 27]
+  expect problem.write_message(edit room[..0]) == 26 and room.all(byte => byte == '#')
+  expect problem.write_message(edit room[..25]) == 26 and room[..] == concat([[0], "#".repeat(26)])
+  expect problem.write_message(edit room[..26]) == 26
+  expect room[..] == concat(["ph must have a size of 65", [0], "#"])
+}
+
+test "any refusal fits in the room that's promised, with no zero byte of its own" (
+  problem: Problem,
+) {
+  var room = [u8('#'); message_room]
+  size = problem.write_message(edit room)
+  expect room.find(0) == size - 1 and room[..size - 1] == shown(problem).bytes
+}

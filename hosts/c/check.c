@@ -385,12 +385,22 @@ static bool says(const titration_Problem *problem, const char *expected) {
   return is_same;
 }
 
-// Whether a refusal comes out as these words, when it's printed as an ordinary string.
+// Whether a refusal comes out as these words, when it's printed as an ordinary string. This tries
+// each size of room, in memory that's full of digits. One that's too small must get an empty string.
 static bool prints(const titration_Problem *problem, const char *expected) {
-  titration_Text message = titration_Problem_message(problem);
-  bool is_same = strcmp(message.data, expected) == 0;
-  titration_drop_Text(&message);
-  return is_same;
+  size_t needed = strlen(expected) + 1;
+  EXPECT(needed <= titration_message_room);
+  EXPECT(titration_Problem_write_message(problem, (titration_MutableBytes){NULL, 0}) == (int64_t)needed);
+
+  for (size_t size = 0; size <= titration_message_room; size++) {
+    char memory[1 + titration_message_room + 1], *room = memory + 1;
+    memset(memory, '0', sizeof memory);
+    titration_Problem_write_message(problem, (titration_MutableBytes){(uint8_t *)room, size});
+    EXPECT(memory[0] == '0');
+    for (size_t i = size; i <= titration_message_room; i++) EXPECT(room[i] == '0');
+    if (size > 0 && strcmp(room, size >= needed ? expected : "") != 0) return false;
+  }
+  return true;
 }
 
 // Tries each reason, with the shortest and the longest numbers that it can hold.

@@ -25,9 +25,9 @@ static const titration_Dye dyes[DYES] = {
 };
 
 static void quit(const titration_Problem *problem) {
-  titration_Text message = titration_Problem_message(problem);
-  fprintf(stderr, "%.*s\n", (int)message.size, message.data);
-  titration_drop_Text(&message);
+  char words[titration_message_room];
+  titration_Problem_write_message(problem, (titration_MutableBytes){(uint8_t *)words, sizeof words});
+  fprintf(stderr, "%s\n", words);
   exit(1);
 }
 
