@@ -1144,3 +1144,16 @@ test "a recommended dye is given for some endpoint, and never also for a distant
     }
   }
 }
+
+fn phosphoric_with_lye(concentration: F64) -> Flask {
+  Flask { acids: [(concentration, [2.15, 7.2, 12.35])], strong_base: 0.1 }
+}
+
+test "a concentration in single precision adds no endpoint, but a real shortfall does" {
+  flask = phosphoric_with_lye(0.10000000149011612)
+  expect endpoints_of(flask).map(found => found.1.round_to(3)) == [25.0, 50.0]
+  expect picked(flask, 0, full_shelf)?.0 == 5
+
+  short = endpoints_of(phosphoric_with_lye(0.10001))
+  expect short.size == 3 and short[0].1 == 0.0025
+}
