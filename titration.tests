@@ -1157,3 +1157,26 @@ test "a concentration in single precision adds no endpoint, but a real shortfall
   short = endpoints_of(phosphoric_with_lye(0.10001))
   expect short.size == 3 and short[0].1 == 0.0025
 }
+
+fn in_single_precision(number: F64) -> F64 { F64(F32(number)) }
+
+test "a flask that's made up to an endpoint has reached it, though it's given in single precision" (
+  recipe: Recipe,
+  proton: u8,
+  has_acid: Bool,
+) {
+  // These acids are diluted, so that the burette is stronger than any flask.
+  free = Flask { acids: recipe.flask().acids.map(acid => (acid.0 / 10.0, acid.1)), base: 10.0 }
+  protons = free.acids.flat_map(acid => acid.1.map(pka => (acid.0, pka)))
+  if protons.is_empty() { return }
+  pka = protons[proton % protons.size].1
+  removed = protons.filter(other => other.1 < pka or (other.1 == pka and not has_acid))
+  flask = Flask {
+    ..free,
+    acids: free.acids.map(acid => (in_single_precision(acid.0), acid.1)),
+    strong_base: in_single_precision(removed.sum(other => other.0)),
+  }
+
+  found = prepared(if has_acid { flask.with_acid(10.0) } else { flask }).endpoints
+  expect found.all(endpoint => endpoint.pka != pka)
+}

@@ -143,7 +143,7 @@ fn gone(setup: Setup) -> math.ExactSum {
 fn has_water_pka(setup: Setup) -> Bool { setup.titrant() == :acid and setup.flask_base != 0.0 }
 
 spec fn is_ahead(setup: Setup, pka: F64) -> Bool {
-  shortfall(setup, pka) > 1e-12 * gone(setup).value()
+  shortfall(setup, pka) > 1e-6 * gone(setup).value()
 }
 
 // The opposite of `is_ahead`, for a pKa of 0 with either sign, since 0.0 and -0.0 share an
