@@ -54,8 +54,8 @@
 - With acid, it's where what's gone, less the added acid, matches all the protons below that pKa, and the
   flask's strong base also counts as protons with a pKa of 14. It can be seen if it lies in a steep
   stretch, and its pH is below its own pKa and at or above its next one.
-- An endpoint that's already reached or passed isn't listed. Nor is one that's short by at most 1e-12 of
-  what's gone, since that's only rounding.
+- All that's gone counts toward the millionth within which an endpoint is reached, even a salt that takes
+  no part. So beside 1 M NaCl, given as HCl less its proton, 1e-7 M of an acid has no endpoint.
 - Endpoints share a stretch if the curve stays steep between them, which at a slope of 0.5 it can for
   3 mL.
 - Stretches belong to the whole curve, and don't stop at the last volume that's passed, so that coarse

@@ -160,8 +160,12 @@ titration_Setup setup = {
 don't need. The burette holds `base_concentration` or `burette_acid`, and never both. `flask_base` has
 no shares, and with acid its endpoint has a pKa of 14.
 
-Endpoints that the flask has already reached aren't listed. Stretches and endpoints are in order of
-volume, so with acid a stretch starts at its `high_ph`, and the highest pKa comes first.
+Endpoints that the flask has already reached aren't listed. **One that's short by at most a millionth of
+what's gone counts as reached,** so that a `float` can't add one. What's gone is the removed protons and
+`flask_base`. Right at that limit, rounding may go either way.
+
+Stretches and endpoints are in order of volume, so with acid a stretch starts at its `high_ph`, and the
+highest pKa comes first.
 
 A flask that's more alkaline than the burette's base alone, or more acidic than its acid alone, is
 refused as `runs_backward`.

@@ -400,7 +400,9 @@ test "endpoints that crowd into one jump are seen just when the model sees them"
 fn expect_model_endpoints(flask: Flask, steep_slope: F64) {
   experiment = prepared(flask, steep_slope)
   found = experiment.all_endpoints()
-  expect found.map(endpoint => endpoint.pka) == flask.endpoint_pkas()
+  pkas = found.map(endpoint => endpoint.pka)
+  expect pkas == flask.endpoint_pkas(leeway: rounding)
+    or pkas == flask.endpoint_pkas(leeway: -rounding)
 
   for at, endpoint in found {
     // The model rounds what's gone before it subtracts that.
@@ -596,10 +598,10 @@ test "a buffer resists base, however it's described" {
   expect endpoints_of(buffer) == [(4.76, 12.5, 8.792, 0)]
 }
 
-test "an endpoint isn't listed if it's short by at most 1e-12 of what's gone" {
+test "an endpoint isn't listed if it's short by at most a millionth of what's gone" {
   concentration = each(1e-30, 0.1, 10.0)
-  expect endpoints_of(salt(concentration, [4.76], 1.0 - 0.99e-12)).is_empty()
-  expect endpoints_of(salt(concentration, [4.76], 1.0 - 1.01e-12)).size == 1
+  expect endpoints_of(salt(concentration, [4.76], 1.0 - 0.99e-6)).is_empty()
+  expect endpoints_of(salt(concentration, [4.76], 1.0 - 1.01e-6)).size == 1
 }
 
 test "a salt that's more alkaline than the base is refused" {
@@ -751,9 +753,9 @@ test "with acid, a pH that ties with a pKa is above it" {
   expect sightings(flask) == [(12.5, 0), (12.5, none)]
 }
 
-test "with acid too, an endpoint isn't listed if it's short by at most 1e-12 of what's gone" {
-  expect endpoints_of(salt(0.1, [2.34, 9.6], 1.0 + 0.99e-12).with_acid()).size == 1
-  expect endpoints_of(salt(0.1, [2.34, 9.6], 1.0 + 1.01e-12).with_acid()).size == 2
+test "with acid too, an endpoint isn't listed if it's short by at most a millionth of what's gone" {
+  expect endpoints_of(salt(0.1, [2.34, 9.6], 1.0 + 0.99e-6).with_acid()).size == 1
+  expect endpoints_of(salt(0.1, [2.34, 9.6], 1.0 + 1.01e-6).with_acid()).size == 2
 }
 
 test "a flask that's more acidic than the acid is refused" {
@@ -1179,4 +1181,10 @@ test "a flask that's made up to an endpoint has reached it, though it's given in
 
   found = prepared(if has_acid { flask.with_acid(10.0) } else { flask }).endpoints
   expect found.all(endpoint => endpoint.pka != pka)
+}
+
+test "beside a strong salt, an acid that's under a millionth of it has no endpoint" {
+  brine = salt(1.0, [-7.0], 1.0)
+  expect endpoints_of(brine.and_reagent(1e-7, 4.76)).is_empty()
+  expect endpoints_of(brine.and_reagent(1e-5, 4.76)).size == 1
 }

@@ -17,8 +17,9 @@ pub data Endpoint {
   stretch: Size?,
 }
 
-// An endpoint that's short by at most this part of what's gone is only rounding.
-const rounding = 1e-12
+// An endpoint that's short by at most this part of what's gone is only rounding. That allows for a
+// caller whose numbers were floats, which are good to about 1e-7.
+const rounding = 1e-6
 
 // Two endpoints are close if their volumes differ by at most this part of the larger.
 const closeness = 0.005

@@ -90,11 +90,12 @@ fn Flask.protons(self) -> List<(F64, F64)> {
   protons
 }
 
-// Returns each pKa that has an endpoint once, in order of volume.
-pub fn Flask.endpoint_pkas(self) -> List<F64> {
+// Returns each pKa that has an endpoint once, in order of volume. One has been reached if it's
+// short by at most a millionth of what's gone, and `leeway` widens that by a part of itself.
+pub fn Flask.endpoint_pkas(self, leeway: F64 = 0.0) -> List<F64> {
   var pkas = @protons().map(proton => proton.1).sorted_by(pka => @direction() * pka)
   pkas.dedup()
-  pkas.filter(pka => @equivalent_ml(pka) > 1e-12 * @gone_ml())
+  pkas.filter(pka => @equivalent_ml(pka) > 1e-6 * (1.0 + leeway) * @gone_ml())
 }
 
 // Returns the mL from the burette that are as many moles as the protons that are gone.
