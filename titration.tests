@@ -1188,3 +1188,25 @@ test "beside a strong salt, an acid that's under a millionth of it has no endpoi
   expect endpoints_of(brine.and_reagent(1e-7, 4.76)).is_empty()
   expect endpoints_of(brine.and_reagent(1e-5, 4.76)).size == 1
 }
+
+fn hcl_with_acetic_and(pka: F64) -> Flask {
+  hydrochloric.and_reagent(0.002, 4.76).and_reagent(0.002, pka)
+}
+
+test "the endpoint between two like acids can't be seen, and gets no dye" {
+  flask = hcl_with_acetic_and(each(4.87, 5.66))
+  expect seen_in(flask) == [(25.0, true), (25.5, false), (26.0, true)]
+  expect [0, 1, 2].map(at => picked(flask, at, full_shelf)?.0) == [0, none, 4]
+}
+
+test "the endpoint between two acids whose pKas are over 1 apart can be seen" {
+  flask = hcl_with_acetic_and(5.86)
+  expect seen_in(flask)[1] == (25.5, true)
+  expect picked(flask, 1, full_shelf) is some((2, _, _, error_ml)) and error_ml == 0.351
+}
+
+test "with acid, the endpoint between two like bases can't be seen" {
+  lye = Flask { acids: [], strong_base: 0.1 }.with_acid()
+  flask = lye.and_reagent(0.002, 9.25).and_reagent(0.002, 9.6)
+  expect seen_in(flask) == [(25.0, true), (25.5, false), (26.0, true)]
+}
