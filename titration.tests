@@ -1210,3 +1210,19 @@ test "with acid, the endpoint between two like bases can't be seen" {
   flask = lye.and_reagent(0.002, 9.25).and_reagent(0.002, 9.6)
   expect seen_in(flask) == [(25.0, true), (25.5, false), (26.0, true)]
 }
+
+type Hundredths = Int where 1 <= it <= 99
+
+test "no endpoint is seen in the buffer region that two reagents share, however low the slope" (
+  crowd: Crowd,
+  gap: Hundredths,
+  power: u8,
+) {
+  flask = crowd.flask()
+  pka = F64(crowd.minors[0].pka_tenths) / 10.0
+
+  // This reacts just after the crowd's first reagent, and takes 0.5 mL, which a class could read.
+  shared = flask.and_reagent(0.002, pka + flask.direction() * F64(gap) / 100.0)
+  found = prepared(shared, 10.0.powi(Int(power % 7) - 6)).endpoints
+  expect found.any(endpoint => endpoint.pka == pka and endpoint.stretch is none)
+}

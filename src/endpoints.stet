@@ -213,7 +213,11 @@ spec fn Endpoint.has_reacted(self, titrant: Titrant) -> Bool {
 spec fn Endpoint.stands_apart(self, endpoints: [Endpoint], titrant: Titrant) -> Bool {
   every other in endpoints {
     if titrant.is_before(@pka, other.pka) and not @is_close_to(other) {
-      if titrant == :base { @ph < other.pka } else { other.pka <= @ph }
+      if titrant == :base {
+        @ph < other.pka and @pka + 1.0 <= other.pka
+      } else {
+        other.pka <= @ph and other.pka <= @pka - 1.0
+      }
     }
   }
 }
