@@ -50,10 +50,10 @@
 - The protons that are gone at the start are the removed ones, plus the flask's strong base.
 - With base, a pKa's endpoint is where the base, with what's gone, matches all the protons up to and
   including that pKa. It can be seen if it lies in a steep stretch, and its pH is at or above its own
-  pKa and below its next one, as README.md defines that.
+  pKa and below its next one, as README.md defines that, and those are at least 1 apart.
 - With acid, it's where what's gone, less the added acid, matches all the protons below that pKa, and the
   flask's strong base also counts as protons with a pKa of 14. It can be seen if it lies in a steep
-  stretch, and its pH is below its own pKa and at or above its next one.
+  stretch, and its pH is below its own pKa and at or above its next one, and those are at least 1 apart.
 - All that's gone counts toward the millionth within which an endpoint is reached, even a salt that takes
   no part. So beside 1 M NaCl, given as HCl less its proton, 1e-7 M of an acid has no endpoint.
 - Endpoints share a stretch if the curve stays steep between them, which at a slope of 0.5 it can for

@@ -91,12 +91,14 @@ gets an empty string, since words that were cut short could give a wrong number.
 into other memory. Print it with `printf("%.*s\n", (int)text.size, text.data)`.
 
 ## Which endpoints can be seen
-An endpoint can be seen if it lies in a steep stretch, and its pH is between its own pKa and its next.
+An endpoint can be seen if it lies in a steep stretch, its pH is between its own pKa and its next, and
+**those two pKas are at least 1 apart.** Acids that are more alike react together, with no jump between.
 
 - Two endpoints are **close** if their volumes differ by at most 0.5% of the larger. They're still
   listed separately.
 - An endpoint's **next pKa** is that of the first later endpoint that isn't close to it, if there is
-  one. So a trace of carbon dioxide can't hide the main endpoint.
+  one. So a trace of carbon dioxide can't hide the main endpoint. With none, its pH need only be past
+  its own pKa.
 
 A value that's at one of these limits, to within rounding, may fall on either side.
 
@@ -198,9 +200,9 @@ and volumes that the library works out, including each endpoint's volume and eac
 - They're listed from the lowest pKa up with base, and from the highest down with acid. With acid, the
   flask's strong base counts as a pKa of 14.
 - An endpoint's volume lies in the stretch that's said to show it.
-- An endpoint is said to be seen exactly when its volume is in a stretch, and its pH lies between its
-  own pKa and its next one, if it has one. A pH that equals a pKa counts as above it. So it's never
-  hidden by the pKa of an endpoint that's close to it.
+- An endpoint is said to be seen exactly when its volume is in a stretch, its pH is past its own pKa,
+  and any next pKa is still ahead of that pH and at least 1 from its own. A pH that equals a pKa counts
+  as above it. So an endpoint is never hidden by the pKa of one that's close to it.
 
 **Dyes.** A dye *suits* an endpoint if its whole range lies within the stretch that shows the endpoint,
 and between the pHs that `fill` gives at 95% and 105% of the endpoint's volume.

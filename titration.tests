@@ -1211,6 +1211,19 @@ test "with acid, the endpoint between two like bases can't be seen" {
   expect seen_in(flask) == [(25.0, true), (25.5, false), (26.0, true)]
 }
 
+test "an endpoint can be seen once the next pKa is 1 from its own, with either liquid" {
+  flask =
+    each(hydrochloric, Flask { acids: [], strong_base: 0.1 }.with_acid()).and_reagent(0.002, 7.0)
+  expect not seen_in(flask.and_reagent(0.002, 7.0 + flask.direction() * 0.999999))[1].1
+  expect seen_in(flask.and_reagent(0.002, 7.0 + flask.direction() * 1.000001))[1].1
+}
+
+test "a dye that only marked the flat part between two like acids isn't recommended" {
+  experiment = prepared(Flask { acids: [(0.002, [4.76]), (0.002, [4.87])] }, 0.5)
+  ph = experiment.endpoints[0].ph
+  expect 4.76 < ph < 4.87 and experiment.judge(dye_from(ph, ph)) == :off_endpoint(0)
+}
+
 type Hundredths = Int where 1 <= it <= 99
 
 test "no endpoint is seen in the buffer region that two reagents share, however low the slope" (

@@ -24,6 +24,9 @@ const rounding = 1e-6
 // Two endpoints are close if their volumes differ by at most this part of the larger.
 const closeness = 0.005
 
+// Protons whose pKas are nearer than this react together, so there's no jump between them.
+const min_pka_gap = 1.0
+
 // Acid turns the flask's strong base into water, so that counts as protons with water's pKa.
 const water_pka = 14.0
 
@@ -60,8 +63,8 @@ pub fn find(setup: Setup, curve: Curve, stretches: [Stretch]) -> List<Endpoint> 
 }
 
 // A trace of acid can have its endpoint inside another acid's jump without reacting there. So most
-// of these protons must have reacted, and most of the next must not. The next are those of the
-// first later endpoint that isn't close, since a mere trace can't spoil a jump.
+// of these protons must have reacted, and most of the next must not, nor be much like them. A trace
+// can't spoil a jump either, so the next are those of the first later endpoint that isn't close.
 fn Endpoint.is_distinct(self, endpoints: [Endpoint], titrant: Titrant) -> Bool {
   proved require are_in_order(endpoints, titrant)
 
@@ -72,7 +75,8 @@ fn Endpoint.is_distinct(self, endpoints: [Endpoint], titrant: Titrant) -> Bool {
     other => titrant.forward(@pka) < titrant.forward(other.pka)
       and not are_close(@volume_ml, other.volume_ml)
   ) else return true
-  not titrant.has_passed(@ph, next.pka)
+  if titrant.has_passed(@ph, next.pka) { return false }
+  if titrant == :base { @pka + min_pka_gap <= next.pka } else { next.pka <= @pka - min_pka_gap }
 }
 
 // Whether two endpoints' volumes are too near each other for a class to tell apart.

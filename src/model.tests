@@ -120,11 +120,13 @@ pub fn Flask.are_close(self, pka: F64, other: F64, leeway: F64) -> Bool {
 }
 
 // Whether the pH at this pKa's endpoint lies between it and the pKa of the first later endpoint
-// that isn't close. A positive `leeway` gives it the benefit of the doubt at the limit.
+// that isn't close, and those are at least 1 apart. A positive `leeway` gives it the benefit of the
+// doubt at the limits.
 pub fn Flask.stands_apart(self, pka: F64, ph: F64, leeway: F64) -> Bool {
   later = @endpoint_pkas().filter(other => @direction() * (other - pka) > 0.0)
   next = later.first_where(other => not @are_close(pka, other, leeway))
     else @direction() * F64.infinity()
+  if (next - pka).abs() < 1.0 - leeway { return false }
   if @acid == 0.0 { pka <= ph < next } else { next <= ph < pka }
 }
 
