@@ -1,11 +1,7 @@
 # Notes
 
 ## Open questions
-- **Should `recommend` ever give a dye that doesn't show the endpoint?** Its ticket only passes over a
-  dye if the curve doesn't go through its range. Taken alone, that would recommend methyl orange for
-  acetic acid, though it begins to turn 24.7 mL early, which SPEC.md and rule 4 forbid. So rule 4 is
-  kept, and is read as speaking of the endpoint that was asked for. If the nearest miss is wanted too,
-  it could be a separate answer that isn't called a recommendation.
+None.
 
 ## Rules that must always hold
 1. The pH that I'm given is the one at which the charges balance, within the tolerance.
@@ -14,7 +10,7 @@
 3. Each acid's shares sum to one, within the tolerance.
 4. A recommended dye changes wholly within a steep stretch, and within 5% of the volume of an endpoint
    that I can see there, whatever slope I chose, and with either liquid in the burette. If I asked
-   for one endpoint's dye, it's that endpoint.
+   for one endpoint's dye, it's that endpoint, and I'm never given a nearest miss.
 5. Reordering the volumes only reorders the results.
 6. A bad number, or array sizes that disagree, never crash my lecture. They're refused, and my arrays
    are left as they were.
