@@ -98,9 +98,9 @@ pub data Recommendation {
   error_ml: F64,
 }
 
-// Returns the first dye with the smallest error, of those that suit one of the listed endpoints and
-// don't mark another. A small error isn't enough, since the best dye on a shelf may still be
-// useless.
+// Returns the first dye with the smallest error, of those that suit the endpoint and mark no other.
+// A small error isn't enough, since the best dye on a shelf may still be useless. `listed` is all
+// the endpoints, which `windows` were made from.
 pub fn best_for(
   endpoint: Endpoint,
   shelf: [Dye],
