@@ -1,6 +1,6 @@
 import random
 import ./src/acid { Acid }
-import ./src/model { Crowd, Flask, PkaTenths, Recipe, salt }
+import ./src/model { Crowd, Flask, PkaTenths, Reagent, Recipe, free_acid, salt }
 
 // The tolerance that README.md states. It's written out, so that it can't drift with the library's.
 const promised = 1e-6
@@ -8,17 +8,15 @@ const promised = 1e-6
 // A value that's within this part of a limit on the endpoints may fall on either side.
 const rounding = 1e-8
 
-const vinegar = Flask { acids: [(0.1, [4.76])] }
+const vinegar = free_acid(0.1, [4.76])
 
 fn prepared(flask: Flask, steep_slope: F64 = 1.0) -> Experiment {
-  var acids = List<Acid>()
-  for at, acid in flask.acids {
-    protons_removed = if flask.removed.is_empty() { 0.0 } else { flask.removed[at] }
-    acids.push(Acid { concentration: acid.0, pkas: acid.1, protons_removed })
-  }
-
   Experiment(Setup {
-    acids,
+    acids: flask.acids.map(acid => Acid {
+      concentration: acid.concentration,
+      pkas: acid.pkas,
+      protons_removed: acid.removed,
+    }),
     sample_ml: flask.sample_ml,
     base_concentration: flask.base,
     steep_slope,
@@ -53,7 +51,7 @@ test "the pH and the shares match the textbook model" (recipe: Recipe, drops: [u
     ph = flask.ph(volumes_ml[at])
     expect point.ph.is_near(ph, promised)
 
-    shares = flask.acids.flat_map(acid => model.shares(acid.1, ph))
+    shares = flask.acids.flat_map(acid => model.shares(acid.pkas, ph))
     expect point.shares.size == shares.size
     for k, share in shares { expect point.shares[k].is_near(share, promised) }
   }
@@ -75,7 +73,9 @@ test "removed protons and strong base give the same pHs" (recipe: Recipe, drops:
   plain = flask.from_free_acids()
 
   // Strong base counts toward the limit of 100 mol/L, so the very strongest salts have no twin.
-  if plain.strong_base + plain.acids.sum(acid => acid.0 * F64(acid.1.size)) > 100.0 { return }
+  if plain.strong_base + plain.acids.sum(acid => acid.concentration * F64(acid.pkas.size)) > 100.0 {
+    return
+  }
 
   volumes_ml = in_ml(drops) + [0.0] + flask.endpoint_pkas().map(pka => flask.equivalent_ml(pka))
   points = prepared(flask).points(volumes_ml)
@@ -99,7 +99,7 @@ test "a flask is accepted at the burette's own pH, and refused just past the tol
   strength = each(1e-4, 0.1, 99.0)
   flask = each(
     Flask { acids: [], strong_base: strength, base: strength },
-    Flask { acids: [(strength, [-30.0])] }.with_acid(strength),
+    free_acid(strength, [-30.0]).with_acid(strength),
   )
   expect prepared(flask)
     .points([0.0, 25.0])
@@ -131,7 +131,7 @@ test "no volumes give no results" { expect prepared(vinegar).points([]).is_empty
 
 test "the most extreme numbers that are accepted still give a pH and shares" {
   flask = Flask {
-    acids: [(each(0.0, 5e-324, 50.0), [each(-1e308, 7.0), each(7.0, 1e308)])],
+    acids: [Reagent(each(0.0, 5e-324, 50.0), [each(-1e308, 7.0), each(7.0, 1e308)])],
     sample_ml: each(1e-100, 1e100),
     base: each(1e-100, 100.0),
   }
@@ -161,7 +161,10 @@ test "a number that's negative or not finite is refused" {
   bad = each(-1.0, -5e-324, F64.nan(), F64.infinity(), -F64.infinity())
   expect prepared(Flask { ..vinegar, sample_ml: bad }) fails :bad_sample_volume
   expect prepared(Flask { ..vinegar, base: bad }) fails :bad_base_concentration
-  expect prepared(Flask { acids: [(0.1, [3.0]), (bad, [4.0])] }) fails :bad_acid_concentration(1)
+  expect prepared(Flask {
+    acids: [Reagent(0.1, [3.0]), Reagent(bad, [4.0])],
+  }) fails :bad_acid_concentration(1)
+
   expect prepared(vinegar, bad) fails :bad_steep_slope
   expect prepared(vinegar).points([1.0, 2.0, bad]) fails :bad_volume(2)
 }
@@ -170,14 +173,14 @@ test "an empty flask, a burette of water and an impossible strength are refused"
   expect prepared(Flask { ..vinegar, sample_ml: 0.0 }) fails :bad_sample_volume
   expect prepared(Flask { ..vinegar, base: each(0.0, 100.1) }) fails :bad_base_concentration
 
-  crowded = Flask { acids: [(each(30.0, 1e308), [1.0, 2.0]), (40.1, [3.0])] }
+  crowded = Flask { acids: [Reagent(each(30.0, 1e308), [1.0, 2.0]), Reagent(40.1, [3.0])] }
   expect prepared(crowded) fails :too_much_acid
 }
 
 test "a number at its limit is accepted" {
   expect prepared(Flask { ..vinegar, sample_ml: 1e-100, base: 1e-100 }, 1e-100) succeeds
   expect prepared(Flask { ..vinegar, sample_ml: 1e100, base: 100.0 }, 1e100) succeeds
-  expect prepared(Flask { acids: [(30.0, [1.0, 2.0]), (40.0, [3.0])] }) succeeds
+  expect prepared(Flask { acids: [Reagent(30.0, [1.0, 2.0]), Reagent(40.0, [3.0])] }) succeeds
 }
 
 test "a number that's one double past its limit is refused" {
@@ -189,22 +192,22 @@ test "a number that's one double past its limit is refused" {
   too_strong = 100.0.nextafter(101.0)
   base = each(too_small, too_strong)
   expect prepared(Flask { ..vinegar, base }) fails :bad_base_concentration
-  expect prepared(Flask { acids: [(too_strong / 2.0, [1.0, 2.0])] }) fails :too_much_acid
+  expect prepared(free_acid(too_strong / 2.0, [1.0, 2.0])) fails :too_much_acid
 }
 
 test "constants that are missing, not finite or falling are refused" {
   cases: List<List<F64>> = [[], [F64.nan()], [2.0, F64.infinity()], [7.2, 2.15]]
-  expect prepared(Flask { acids: [(0.1, each(cases))] }) fails :bad_pkas(0)
-  expect prepared(Flask { acids: [(0.1, [4.0, 4.0]), (0.0, [5.0, 4.0])] }) fails :bad_pkas(1)
+  expect prepared(free_acid(0.1, each(cases))) fails :bad_pkas(0)
+  expect prepared(Flask {
+    acids: [Reagent(0.1, [4.0, 4.0]), Reagent(0.0, [5.0, 4.0])],
+  }) fails :bad_pkas(1)
 }
 
 test "acetic acid's Ka isn't taken for a pKa" {
-  expect prepared(Flask { acids: [(0.1, [1.8e-5])] }) fails :looks_like_ka(0)
+  expect prepared(free_acid(0.1, [1.8e-5])) fails :looks_like_ka(0)
 }
 
-fn beside_hcl(constants: [F64], concentration: F64 = 0.1) -> Flask {
-  Flask { acids: [(0.1, [-7.0]), (concentration, constants)] }
-}
+fn beside_hcl(reagent: Reagent) -> Flask { Flask { acids: [Reagent(0.1, [-7.0]), reagent] } }
 
 test "an acid with any constant that looks like a Ka is named, even if it's absent or they fall" {
   cases: List<List<F64>> = [
@@ -217,25 +220,25 @@ test "an acid with any constant that looks like a Ka is named, even if it's abse
     [5e-324],
     [0.01.nextafter(0.0)],
   ]
-  expect prepared(beside_hcl(each(cases), each(0.0, 0.1, 200.0))) fails :looks_like_ka(1)
+  expect prepared(beside_hcl(Reagent(each(0.0, 0.1, 200.0), each(cases)))) fails :looks_like_ka(1)
 }
 
 test "constants that aren't finite, or that only fall, aren't taken for Kas" {
   cases: List<List<F64>> = [[1.8e-5, F64.nan()], [-F64.infinity(), 1.8e-5], [7.2, 2.15]]
-  expect prepared(beside_hcl(each(cases))) fails :bad_pkas(1)
+  expect prepared(beside_hcl(Reagent(0.1, each(cases)))) fails :bad_pkas(1)
 }
 
 test "a pKa of 0 or less, or of 0.01 or more, is accepted" {
-  expect prepared(beside_hcl([each(0.0, -0.0, 0.01, -0.005)])) succeeds
+  expect prepared(beside_hcl(Reagent(0.1, [each(0.0, -0.0, 0.01, -0.005)]))) succeeds
 }
 
 test "a flask is refused if any one pKa above 2 is given as its Ka" (recipe: Recipe) {
   flask = recipe.flask()
   for at, acid in flask.acids {
-    for k, pka in acid.1 {
+    for k, pka in acid.pkas {
       if pka <= 2.0 { continue }
       var mistaken = copy flask
-      mistaken.acids[at].1[k] = 10.0.pow(-pka)
+      mistaken.acids[at].pkas[k] = 10.0.pow(-pka)
       expect prepared(mistaken) fails :looks_like_ka(at)
     }
   }
@@ -269,7 +272,7 @@ test "too large a count of volumes is refused, and what lies past the real ones 
 }
 
 test "a strong acid is steep within 1 / ln 10 mL of its endpoint" {
-  experiment = prepared(Flask { acids: [(0.1, [-7.0])] })
+  experiment = prepared(free_acid(0.1, [-7.0]))
   [jump] = experiment.steep_stretches() else panic("expected one stretch")
   expect jump.start_ml.is_near(24.56, 0.01) and jump.end_ml.is_near(25.43, 0.01)
   expect jump.low_ph.is_near(3.05, 0.01) and jump.high_ph.is_near(10.93, 0.01)
@@ -279,7 +282,7 @@ test "a strong acid is steep within 1 / ln 10 mL of its endpoint" {
 }
 
 test "a very weak acid is steep only at the first drop" {
-  experiment = prepared(Flask { acids: [(0.1, [9.24])] })
+  experiment = prepared(free_acid(0.1, [9.24]))
   [leap] = experiment.steep_stretches() else panic("expected one stretch")
   expect leap.start_ml == 0.0 and leap.end_ml < 0.5
   expect experiment.points([0.0, 25.0]).map(point => point.is_steep) == [true, false]
@@ -350,41 +353,46 @@ test "acetic acid's endpoint is alkaline" {
 }
 
 test "phosphoric acid shows two of its three endpoints" {
-  flask = Flask { acids: [(0.1, [2.15, 7.2, 12.35])] }
+  flask = free_acid(0.1, [2.15, 7.2, 12.35])
   expect sightings(flask) == [(25.0, 0), (50.0, 1), (75.0, none)]
 }
 
 test "citric acid shows only its last endpoint" {
-  flask = Flask { acids: [(0.1, [3.13, 4.76, 6.4])] }
+  flask = free_acid(0.1, [3.13, 4.76, 6.4])
   expect sightings(flask) == [(25.0, none), (50.0, none), (75.0, 0)]
 }
 
 test "a mixture's endpoints go by strength, and not by the order of its acids" {
-  flask = Flask { acids: [(0.1, [9.25]), (0.02, [-7.0])] }
+  flask = Flask { acids: [Reagent(0.1, [9.25]), Reagent(0.02, [-7.0])] }
   expect sightings(flask) == [(5.0, 0), (30.0, none)]
 }
 
 test "acids of one strength share an endpoint, and one that's absent has none" {
-  expect sightings(Flask { acids: [(0.06, [4.0]), (0.0, [9.0]), (0.04, [4.0])] }) == [(25.0, 0)]
+  expect sightings(Flask {
+    acids: [Reagent(0.06, [4.0]), Reagent(0.0, [9.0]), Reagent(0.04, [4.0])],
+  }) == [(25.0, 0)]
+
   expect sightings(Flask { acids: [] }).is_empty()
 }
 
 test "a trace of acid doesn't borrow another's jump" {
-  expect sightings(Flask { acids: [(0.1, [-7.0]), (1e-4, [16.0])] }) == [(25.0, 0), (25.025, none)]
+  expect sightings(Flask { acids: [Reagent(0.1, [-7.0]), Reagent(1e-4, [16.0])] })
+    == [(25.0, 0), (25.025, none)]
 }
 
 test "an endpoint isn't seen if the next acid has already reacted there" {
   // Both lie in the one jump, but at the first the pH is about 3.3, which is past the next pKa.
-  flask = Flask { acids: [(0.1, [-7.0]), (1e-3, [2.0])] }
+  flask = Flask { acids: [Reagent(0.1, [-7.0]), Reagent(1e-3, [2.0])] }
   expect prepared(flask).points([25.0])[0].is_steep
   expect sightings(flask) == [(25.0, none), (25.25, 0)]
 
   // That doesn't count if the two are close.
-  expect sightings(Flask { acids: [(0.1, [-7.0]), (1e-4, [2.0])] }) == [(25.0, 0), (25.025, 0)]
+  expect sightings(Flask { acids: [Reagent(0.1, [-7.0]), Reagent(1e-4, [2.0])] })
+    == [(25.0, 0), (25.025, 0)]
 }
 
 test "a jump still shows an endpoint when its pH ties with a trace's pKa" {
-  flask = Flask { acids: [(0.05, [-7.0]), (1e-20, [7.0])] }
+  flask = Flask { acids: [Reagent(0.05, [-7.0]), Reagent(1e-20, [7.0])] }
   expect prepared(flask).all_endpoints().map(endpoint => endpoint.ph) == [7.0, 7.0]
   expect sightings(flask) == [(12.5, 0), (12.5, 0)]
 }
@@ -434,7 +442,7 @@ test "the dyes are the ones that textbooks give" {
   shelf = [methyl_orange, bromothymol_blue, phenolphthalein]
   expect prepared(vinegar).verdicts(shelf) == [:not_steep, :not_steep, :recommended(0)]
 
-  strong = prepared(Flask { acids: [(0.1, [-7.0])] })
+  strong = prepared(free_acid(0.1, [-7.0]))
   expect strong.verdicts(shelf) == [:recommended(0), :recommended(0), :recommended(0)]
 }
 
@@ -451,17 +459,17 @@ test "a dye's range may be a single pH" {
 }
 
 test "a dye with an end in each of two stretches isn't recommended" {
-  experiment = prepared(Flask { acids: [(0.1, [2.15, 7.2, 12.35])] })
+  experiment = prepared(free_acid(0.1, [2.15, 7.2, 12.35]))
   shelf = [(4.5, 5.0), (9.5, 10.0), (4.5, 10.0)].map(((low_ph, high_ph)) => Dye { low_ph, high_ph })
   expect experiment.verdicts(shelf) == [:recommended(0), :recommended(1), :not_steep]
 }
 
 test "a dye that changes at the first drop, far from the endpoint, isn't recommended" {
-  boric = prepared(Flask { acids: [(0.1, [9.24])] })
+  boric = prepared(free_acid(0.1, [9.24]))
   expect boric.verdicts([Dye { low_ph: 5.2, high_ph: 6.8 }]) == [:no_endpoint(0)]
 }
 
-const weak_vinegar = Flask { acids: [(0.01, [4.76])] }
+const weak_vinegar = free_acid(0.01, [4.76])
 
 test "a dye that fades through a steep buffer region isn't recommended" {
   // The endpoint allows 2.375 to 2.625 mL. The first two begin at 0.21 and 2.364 mL.
@@ -482,7 +490,7 @@ test "a dye may change from 95% to 105% of the endpoint, but no further" {
 }
 
 test "any endpoint of a stretch will do, but both ends of the change must be near the same one" {
-  experiment = prepared(Flask { acids: [(0.1, [2.15, 7.2, 12.35])], base: 1.0 }, 0.5)
+  experiment = prepared(Flask { acids: [Reagent(0.1, [2.15, 7.2, 12.35])], base: 1.0 }, 0.5)
   expect experiment.all_endpoints().map(endpoint => endpoint.stretch) == [0, 0, none]
 
   shelf = [bromocresol_green, phenolphthalein, bromothymol_blue, Dye { low_ph: 4.4, high_ph: 10.0 }]
@@ -492,22 +500,25 @@ test "any endpoint of a stretch will do, but both ends of the change must be nea
 
 test "an endpoint that can't be seen doesn't count, though it's in the dye's stretch" {
   // These acids are so alike that they react together.
-  experiment = prepared(Flask { acids: [(0.005, [4.7]), (0.005, [4.71]), (0.002, [4.72])] }, 0.1)
+  experiment = prepared(
+    Flask { acids: [Reagent(0.005, [4.7]), Reagent(0.005, [4.71]), Reagent(0.002, [4.72])] },
+    0.1,
+  )
   [hidden, _, seen] = experiment.all_endpoints() else panic("expected three endpoints")
   expect hidden.stretch is none and seen.stretch == 0
   expect experiment.judge(Dye { low_ph: hidden.ph, high_ph: hidden.ph }) == :off_endpoint(0)
 }
 
 test "an endpoint within the first drop doesn't get a dye recommended for the leap that follows" {
-  boric = Flask { acids: [(0.1, [9.24])] }
+  boric = free_acid(0.1, [9.24])
   expect prepared(boric, 0.5).judge(bromothymol_blue) == :no_endpoint(0)
 
-  tainted = Flask { acids: [(0.1, [9.24]), (1e-9, [-7.0])] }
+  tainted = Flask { acids: [Reagent(0.1, [9.24]), Reagent(1e-9, [-7.0])] }
   expect prepared(tainted, 0.5).judge(bromothymol_blue) == :off_endpoint(0)
 }
 
 test "a dye that changes within 5% of the endpoint must still lie within the stretch" {
-  strong = prepared(Flask { acids: [(0.1, [-7.0])] }, 0.5)
+  strong = prepared(free_acid(0.1, [-7.0]), 0.5)
   shelf = [Dye { low_ph: 2.65, high_ph: 7.0 }, methyl_orange]
   expect strong.verdicts(shelf) == [:not_steep, :recommended(0)]
 }
@@ -588,7 +599,7 @@ test "a salt only has the endpoints that it hasn't reached" {
 
 const acetate_buffers = [
   salt(0.1, [4.76], 0.5),
-  Flask { acids: [(0.05, [4.76]), (0.05, [4.76])], removed: [0.0, 1.0] },
+  Flask { acids: [Reagent(0.05, [4.76]), Reagent(0.05, [4.76], removed: 1.0)] },
   Flask { ..vinegar, strong_base: 0.05 },
 ]
 
@@ -614,22 +625,21 @@ test "a salt that's more alkaline than the base is refused" {
 
 test "removed protons that are out of range are refused, even in an acid that's absent" {
   bad = each(-0.1, 2.1, F64.nan(), F64.infinity(), -5e-324, 2.0.nextafter(3.0))
-  flask = beside_hcl([6.35, 10.33], each(0.0, 0.05, 200.0))
-  expect prepared(Flask { ..flask, removed: [0.0, bad] }) fails :bad_protons_removed(1)
+  flask = beside_hcl(Reagent(each(0.0, 0.05, 200.0), [6.35, 10.33], removed: bad))
+  expect prepared(flask) fails :bad_protons_removed(1)
 }
 
 test "removed protons are an acid's last check, and come before the next acid's first" {
   expect prepared(salt(-1.0, [4.76], 2.0)) fails :bad_acid_concentration(0)
   expect prepared(salt(0.1, [1.8e-5], 2.0)) fails :looks_like_ka(0)
   expect prepared(salt(0.1, [7.2, 2.15], 3.0)) fails :bad_pkas(0)
-  expect prepared(Flask {
-    ..beside_hcl([4.76], -1.0),
-    removed: [2.0, 0.0],
-  }) fails :bad_protons_removed(0)
+
+  both_bad = Flask { acids: [Reagent(0.1, [-7.0], removed: 2.0), Reagent(-1.0, [4.76])] }
+  expect prepared(both_bad) fails :bad_protons_removed(0)
 }
 
 test "strong base that matches every proton leaves no endpoint, though 3 × 0.1 rounds above 0.3" {
-  citric = Flask { acids: [(0.1, [3.13, 4.76, 6.4])], strong_base: 0.3 }
+  citric = Flask { acids: [Reagent(0.1, [3.13, 4.76, 6.4])], strong_base: 0.3 }
   expect phs(citric, [0.0]) == [9.6999]
   expect endpoints_of(citric).is_empty()
   expect endpoints_of(Flask { ..citric, strong_base: 0.299 }).map(found => (found.0, found.1))
@@ -651,13 +661,13 @@ test "strong base that's negative, not finite or too much beside the acids is re
   bad = each(-0.1, -5e-324, F64.nan(), F64.infinity(), 100.0.nextafter(101.0))
   expect prepared(Flask { acids: [], strong_base: bad }) fails :bad_flask_base
 
-  expect prepared(Flask { acids: [(41.0, [-7.0])], strong_base: 60.0 }) fails :bad_flask_base
+  expect prepared(Flask { acids: [Reagent(41.0, [-7.0])], strong_base: 60.0 }) fails :bad_flask_base
   expect prepared(Flask { ..salt(41.0, [-7.0], 1.0), strong_base: 60.0 }) fails :bad_flask_base
-  expect prepared(Flask { acids: [(40.0, [-7.0])], strong_base: 60.0, base: 100.0 }) succeeds
+  expect prepared(Flask { acids: [Reagent(40.0, [-7.0])], strong_base: 60.0, base: 100.0 }) succeeds
 }
 
 test "strong base is checked after the acids" {
-  expect prepared(Flask { acids: [(101.0, [-7.0])], strong_base: -1.0 }) fails :too_much_acid
+  expect prepared(Flask { acids: [Reagent(101.0, [-7.0])], strong_base: -1.0 }) fails :too_much_acid
   expect prepared(Flask { ..salt(0.1, [4.76], 2.0), strong_base: -1.0 }) fails :bad_protons_removed(
     0
   )
@@ -732,7 +742,7 @@ test "strong base takes its place among the pKas with acid, and has none with ba
   alkoxide = Flask { ..salt(0.02, [16.0], 1.0), strong_base: 0.04 }
   expect sightings(alkoxide.with_acid()) == [(5.0, none), (15.0, 0)]
 
-  alcohol = Flask { acids: [(0.06, [16.0])], strong_base: 0.04 }
+  alcohol = Flask { acids: [Reagent(0.06, [16.0])], strong_base: 0.04 }
   expect sightings(alcohol) == [(5.0, none)]
   expect sightings(alcohol.with_acid()) == [(10.0, 0)]
 }
@@ -744,7 +754,8 @@ test "with acid, an endpoint isn't seen if the next base has already reacted the
   expect sightings(flask) == [(25.0, none), (25.25, 0)]
 
   // That doesn't count if the two are close.
-  expect sightings(Flask { ..flask, acids: [(1e-4, [12.0])] }) == [(25.0, 0), (25.025, 0)]
+  expect sightings(Flask { ..flask, acids: [Reagent(1e-4, [12.0], removed: 1.0)] })
+    == [(25.0, 0), (25.025, 0)]
 }
 
 test "with acid, a pH that ties with a pKa is above it" {
@@ -792,8 +803,8 @@ test "the strongest base can meet the strongest acid" {
 test "a strong salt that's all but neutral has no stretch whose volumes are only rounding" {
   // Each curve spans a few billionths of a pH, which is less than rounding 25 mol/L can move it.
   with_base = each(
-    Flask { acids: [(25.0, [-0.999999989, 15.0])], strong_base: 25.0, base: 1e-16 },
-    Flask { acids: [(24.0, [-0.500000004, 14.5])], strong_base: 24.0, base: 1e-16 },
+    Flask { acids: [Reagent(25.0, [-0.999999989, 15.0])], strong_base: 25.0, base: 1e-16 },
+    Flask { acids: [Reagent(24.0, [-0.500000004, 14.5])], strong_base: 24.0, base: 1e-16 },
   )
   flask = each(with_base, with_base.with_acid(1e-16))
   expect prepared(flask, 1e-12).steep_stretches().all(steep => 0.0 <= steep.start_ml < steep.end_ml)
@@ -810,8 +821,8 @@ const full_shelf = [
   thymolphthalein,
 ]
 
-const hydrochloric = Flask { acids: [(0.1, [-7.0])] }
-const phosphoric = Flask { acids: [(0.1, [2.15, 7.2, 12.35])] }
+const hydrochloric = free_acid(0.1, [-7.0])
+const phosphoric = free_acid(0.1, [2.15, 7.2, 12.35])
 
 fn dye_from(low_ph: F64, high_ph: F64) -> Dye { Dye { low_ph, high_ph } }
 
@@ -909,14 +920,17 @@ test "a dye isn't picked for one endpoint because it marks another" {
 }
 
 test "an endpoint that can't be seen gets no dye, though it's in the jump of one that can" {
-  flask = Flask { acids: [(0.1, [-7.0]), (1e-3, [2.0])] }
+  flask = Flask { acids: [Reagent(0.1, [-7.0]), Reagent(1e-3, [2.0])] }
   expect picked(flask, 0, [bromothymol_blue]) is none
   expect picked(flask, 1, [bromothymol_blue]) is not none
 }
 
 test "a dye at the edges of the 5% gets volumes within them, even for the merest trace of acid" {
   // The trace's endpoint comes before the pH has moved by a tick.
-  experiment = prepared(each(weak_vinegar, Flask { acids: [(1e-20, [-7.0]), (0.1, [9.24])] }), 0.5)
+  experiment = prepared(
+    each(weak_vinegar, Flask { acids: [Reagent(1e-20, [-7.0]), Reagent(0.1, [9.24])] }),
+    0.5,
+  )
   volume_ml = experiment.all_endpoints()[0].volume_ml
   edges = experiment.points([0.95 * volume_ml, 1.05 * volume_ml])
   best = experiment.recommend(0, [dye_from(edges[0].ph, edges[1].ph)]) else panic("expected a dye")
@@ -1026,7 +1040,7 @@ fn seen_in(flask: Flask) -> List<(F64, Bool)> {
 }
 
 fn vinegar_with_carbonic(concentration: F64) -> Flask {
-  Flask { acids: [(0.1, [4.76]), (concentration, [6.35, 10.33])] }
+  Flask { acids: [Reagent(0.1, [4.76]), Reagent(concentration, [6.35, 10.33])] }
 }
 
 fn lye_with_soda(concentration: F64) -> Flask {
@@ -1058,7 +1072,7 @@ test "a trace of carbonate doesn't hide strong base's endpoint" {
 }
 
 test "a trace of a like acid doesn't hide acetic acid's endpoint" {
-  flask = Flask { acids: [(0.1, [4.76]), (1e-5, [4.87])] }
+  flask = Flask { acids: [Reagent(0.1, [4.76]), Reagent(1e-5, [4.87])] }
   expect seen_in(flask)[0] == (25.0, true)
   expect picked(flask, 0, full_shelf) is some((4, _, _, error_ml)) and error_ml == 0.052
 }
@@ -1106,7 +1120,7 @@ test "a dye isn't given for one endpoint of lye with soda if it marks another mo
 }
 
 test "with base too, a dye is only given for the endpoint that it marks most closely" {
-  flask = Flask { acids: [(0.1, [-7.0]), (0.002, [6.35, 10.33])] }
+  flask = Flask { acids: [Reagent(0.1, [-7.0]), Reagent(0.002, [6.35, 10.33])] }
   expect seen_in(flask) == [(25.0, true), (25.5, true), (26.0, true)]
   expect [0, 1, 2].map(at => picked(flask, at, [methyl_orange])?.3) == [0.394, none, none]
   expect [0, 1, 2].map(at => picked(flask, at, [phenolphthalein])?.3) == [none, 0.21, none]
@@ -1121,7 +1135,7 @@ test "a dye that's passed over gives way to the next best, though its own error 
 }
 
 test "a dye isn't passed over for an endpoint that can't be seen" {
-  flask = Flask { acids: [(0.1, [-7.0]), (1e-3, [2.0])] }
+  flask = Flask { acids: [Reagent(0.1, [-7.0]), Reagent(1e-3, [2.0])] }
   hidden = prepared(flask, 0.5).endpoints[0]
   expect picked(flask, 1, [dye_from(hidden.ph, hidden.ph)]) == (0, 25.0, 25.0, 0.25)
 }
@@ -1148,7 +1162,7 @@ test "a recommended dye is given for some endpoint, and never also for a distant
 }
 
 fn phosphoric_with_lye(concentration: F64) -> Flask {
-  Flask { acids: [(concentration, [2.15, 7.2, 12.35])], strong_base: 0.1 }
+  Flask { acids: [Reagent(concentration, [2.15, 7.2, 12.35])], strong_base: 0.1 }
 }
 
 test "a concentration in single precision adds no endpoint, but a real shortfall does" {
@@ -1168,15 +1182,19 @@ test "a flask that's made up to an endpoint has reached it, though it's given in
   has_acid: Bool,
 ) {
   // These acids are diluted, so that the burette is stronger than any flask.
-  free = Flask { acids: recipe.flask().acids.map(acid => (acid.0 / 10.0, acid.1)), base: 10.0 }
-  protons = free.acids.flat_map(acid => acid.1.map(pka => (acid.0, pka)))
+  free = Flask {
+    acids: recipe.flask().acids.map(acid => Reagent(acid.concentration / 10.0, acid.pkas)),
+    base: 10.0,
+  }
+
+  protons = free.protons()
   if protons.is_empty() { return }
-  pka = protons[proton % protons.size].1
-  removed = protons.filter(other => other.1 < pka or (other.1 == pka and not has_acid))
+  pka = protons[proton % protons.size].pka
+  removed = protons.filter(other => other.pka < pka or (other.pka == pka and not has_acid))
   flask = Flask {
     ..free,
-    acids: free.acids.map(acid => (in_single_precision(acid.0), acid.1)),
-    strong_base: in_single_precision(removed.sum(other => other.0)),
+    acids: free.acids.map(acid => Reagent(in_single_precision(acid.concentration), acid.pkas)),
+    strong_base: in_single_precision(removed.sum(other => other.concentration)),
   }
 
   found = prepared(if has_acid { flask.with_acid(10.0) } else { flask }).endpoints
@@ -1219,7 +1237,7 @@ test "an endpoint can be seen once the next pKa is 1 from its own, with either l
 }
 
 test "a dye that only marked the flat part between two like acids isn't recommended" {
-  experiment = prepared(Flask { acids: [(0.002, [4.76]), (0.002, [4.87])] }, 0.5)
+  experiment = prepared(Flask { acids: [Reagent(0.002, [4.76]), Reagent(0.002, [4.87])] }, 0.5)
   ph = experiment.endpoints[0].ph
   expect 4.76 < ph < 4.87 and experiment.judge(dye_from(ph, ph)) == :off_endpoint(0)
 }

@@ -1,9 +1,14 @@
 // Flasks for the tests, and a slow textbook model of them that uses none of the library's code.
 
+// An acid in the flask, and how many of its protons it begins without.
+pub data Reagent { concentration: F64, pkas: List<F64>, removed: F64 }
+
+pub fn Reagent.new(concentration: F64, pkas: [F64], removed: F64 = 0.0) -> Reagent {
+  Reagent { concentration, pkas, removed }
+}
+
 pub data Flask {
-  acids: List<(F64, List<F64>)>,
-  // The protons that each acid begins without. It's empty if they're all free acids.
-  removed: List<F64> = [],
+  acids: List<Reagent>,
   strong_base: F64 = 0.0,
   sample_ml: F64 = 25.0,
   // These two are the burette's.
@@ -13,14 +18,18 @@ pub data Flask {
 
 pub fn Flask.with_acid(self, acid: F64 = 0.1) -> Flask { Flask { ..self, base: 0.0, acid } }
 
+pub fn free_acid(concentration: F64, pkas: [F64]) -> Flask {
+  Flask { acids: [Reagent(concentration, pkas)] }
+}
+
 pub fn salt(concentration: F64, pkas: [F64], removed: F64) -> Flask {
-  Flask { acids: [(concentration, pkas)], removed: [removed] }
+  Flask { acids: [Reagent(concentration, pkas, removed)] }
 }
 
 // Returns the mol/L of protons that are gone at the start. Each has left a spectator ion behind.
 pub fn Flask.gone(self) -> F64 {
   var total = @strong_base
-  for at, removed in @removed { total += @acids[at].0 * removed }
+  for acid in @acids { total += acid.concentration * acid.removed }
   total
 }
 
@@ -35,9 +44,9 @@ pub fn Flask.net_charge(self, volume_ml: F64, ph: F64) -> F64 {
   total_ml = @sample_ml + volume_ml
   var charge = 10.0.pow(-ph) - 10.0.pow(ph - 14.0) + (@base - @acid) * volume_ml / total_ml
   charge += @gone() * @sample_ml / total_ml
-  for (concentration, pkas) in @acids {
-    for lost, share in shares(pkas, ph) {
-      charge -= F64(lost) * share * concentration * @sample_ml / total_ml
+  for acid in @acids {
+    for lost, share in shares(acid.pkas, ph) {
+      charge -= F64(lost) * share * acid.concentration * @sample_ml / total_ml
     }
   }
 
@@ -83,17 +92,23 @@ pub fn Flask.ml_to_reach(self, ph: F64) -> F64 {
   if @direction() * @net_charge(1e30, ph) > 0.0 { @volume_ml(ph) } else { F64.infinity() }
 }
 
-// Returns the concentration and the pKa of each proton that counts toward an endpoint.
-fn Flask.protons(self) -> List<(F64, F64)> {
-  var protons = @acids.flat_map(acid => acid.1.map(pka => (acid.0, pka)))
-  if @acid > 0.0 and @strong_base > 0.0 { protons.push((@strong_base, 14.0)) }
+pub data Proton { concentration: F64, pka: F64 }
+
+// Returns each proton that counts toward an endpoint.
+pub fn Flask.protons(self) -> List<Proton> {
+  var protons =
+    @acids.flat_map(acid => acid.pkas.map(pka => Proton { concentration: acid.concentration, pka }))
+  if @acid > 0.0 and @strong_base > 0.0 {
+    protons.push(Proton { concentration: @strong_base, pka: 14.0 })
+  }
+
   protons
 }
 
 // Returns each pKa that has an endpoint once, in order of volume. One has been reached if it's
 // short by at most a millionth of what's gone, and `leeway` widens that by a part of itself.
 pub fn Flask.endpoint_pkas(self, leeway: F64 = 0.0) -> List<F64> {
-  var pkas = @protons().map(proton => proton.1).sorted_by(pka => @direction() * pka)
+  var pkas = @protons().map(proton => proton.pka).sorted_by(pka => @direction() * pka)
   pkas.dedup()
   pkas.filter(pka => @equivalent_ml(pka) > 1e-6 * (1.0 + leeway) * @gone_ml())
 }
@@ -105,11 +120,11 @@ pub fn Flask.gone_ml(self) -> F64 { @gone() * @sample_ml / (@base + @acid) }
 // or the mL of acid that leave what's gone matching every proton below it.
 pub fn Flask.equivalent_ml(self, pka: F64) -> F64 {
   if @acid == 0.0 {
-    (@protons().filter(proton => proton.1 <= pka).sum(proton => proton.0) - @gone()) * @sample_ml
-      / @base
+    reacted = @protons().filter(proton => proton.pka <= pka)
+    (reacted.sum(proton => proton.concentration) - @gone()) * @sample_ml / @base
   } else {
-    (@gone() - @protons().filter(proton => proton.1 < pka).sum(proton => proton.0)) * @sample_ml
-      / @acid
+    below = @protons().filter(proton => proton.pka < pka)
+    (@gone() - below.sum(proton => proton.concentration)) * @sample_ml / @acid
   }
 }
 
@@ -131,16 +146,18 @@ pub fn Flask.stands_apart(self, pka: F64, ph: F64, leeway: F64) -> Bool {
 }
 
 // Returns the same flask, made from free acids and strong base.
-pub fn Flask.from_free_acids(self) -> Flask { Flask { ..self, removed: [], strong_base: @gone() } }
+pub fn Flask.from_free_acids(self) -> Flask {
+  Flask {
+    ..self,
+    acids: @acids.map(acid => Reagent { ..acid, removed: 0.0 }),
+    strong_base: @gone(),
+  }
+}
 
 // Returns this flask with one more acid, in the form that the burette has yet to react with.
 pub fn Flask.and_reagent(self, concentration: F64, pka: F64) -> Flask {
-  removed = if @removed.is_empty() { List.filled(@acids.size, 0.0) } else { @removed }
-  Flask {
-    ..self,
-    acids: @acids + [(concentration, [pka])],
-    removed: removed + [if @acid == 0.0 { 0.0 } else { 1.0 }],
-  }
+  removed = if @acid == 0.0 { 0.0 } else { 1.0 }
+  Flask { ..self, acids: @acids + [Reagent(concentration, [pka], removed)] }
 }
 
 // A flask in whole numbers, for a test to generate. Most generated floats would be refused.
@@ -168,15 +185,15 @@ pub fn Recipe.flask(self) -> Flask {
 pub fn Recipe.any_flask(self) -> Flask {
   var flask = Flask {
     acids: @acids.map(
-      acid => (amount(acid.level), acid.pka_tenths.sorted().map(n => F64(n) / 10.0))
+      acid => Reagent(amount(acid.level), acid.pka_tenths.sorted().map(n => F64(n) / 10.0))
     ),
     sample_ml: 100.0 * amount(@sample).sqrt(),
     base: amount(@burette),
   }
 
   extras = @extras else return flask
-  for at, acid in @acids {
-    flask.removed.push(F64(extras.quarters_removed[at] % (4 * acid.pka_tenths.size + 1)) / 4.0)
+  for at, edit acid in flask.acids {
+    acid.removed = F64(extras.quarters_removed[at] % (4 * acid.pkas.size + 1)) / 4.0
   }
 
   if extras.strong_base is some(level) { flask.strong_base = amount(level) }
@@ -194,7 +211,7 @@ pub fn Crowd.flask(self) -> Flask {
   var flask = if @has_acid {
     Flask { acids: [], strong_base: 0.1 }.with_acid()
   } else {
-    Flask { acids: [(0.1, [-7.0])] }
+    free_acid(0.1, [-7.0])
   }
 
   // Each moves an endpoint by from 5% down to 0.01%.
