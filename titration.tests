@@ -1,14 +1,17 @@
 import random
 import ./src/acid { Acid }
 import ./src/model { Crowd, Flask, PkaTenths, Reagent, Recipe, free_acid, salt }
+import ./test/classroom {
+  ammonia, boric, bromocresol_green, bromothymol_blue, citric, dye_from, full_shelf, glycine,
+  hydrochloric, lye, lye_with_soda, methyl_orange, methyl_red, phenolphthalein, phosphoric, soda,
+  thymolphthalein, trisodium_phosphate, vinegar, water, weak_vinegar,
+}
 
 // The tolerance that README.md states. It's written out, so that it can't drift with the library's.
 const promised = 1e-6
 
 // A value that's within this part of a limit on the endpoints may fall on either side.
 const rounding = 1e-8
-
-const vinegar = free_acid(0.1, [4.76])
 
 fn prepared(flask: Flask, steep_slope: F64 = 1.0) -> Experiment {
   Experiment(Setup {
@@ -98,7 +101,7 @@ test "a flask is refused just when the model has it beyond the burette's pH" (re
 test "a flask is accepted at the burette's own pH, and refused just past the tolerance" {
   strength = each(1e-4, 0.1, 99.0)
   flask = each(
-    Flask { acids: [], strong_base: strength, base: strength },
+    Flask { ..water, strong_base: strength, base: strength },
     free_acid(strength, [-30.0]).with_acid(strength),
   )
   expect prepared(flask)
@@ -207,7 +210,7 @@ test "acetic acid's Ka isn't taken for a pKa" {
   expect prepared(free_acid(0.1, [1.8e-5])) fails :looks_like_ka(0)
 }
 
-fn beside_hcl(reagent: Reagent) -> Flask { Flask { acids: [Reagent(0.1, [-7.0]), reagent] } }
+fn beside_hcl(reagent: Reagent) -> Flask { Flask { acids: hydrochloric.acids + [reagent] } }
 
 test "an acid with any constant that looks like a Ka is named, even if it's absent or they fall" {
   cases: List<List<F64>> = [
@@ -272,7 +275,7 @@ test "too large a count of volumes is refused, and what lies past the real ones 
 }
 
 test "a strong acid is steep within 1 / ln 10 mL of its endpoint" {
-  experiment = prepared(free_acid(0.1, [-7.0]))
+  experiment = prepared(hydrochloric)
   [jump] = experiment.steep_stretches() else panic("expected one stretch")
   expect jump.start_ml.is_near(24.56, 0.01) and jump.end_ml.is_near(25.43, 0.01)
   expect jump.low_ph.is_near(3.05, 0.01) and jump.high_ph.is_near(10.93, 0.01)
@@ -282,7 +285,7 @@ test "a strong acid is steep within 1 / ln 10 mL of its endpoint" {
 }
 
 test "a very weak acid is steep only at the first drop" {
-  experiment = prepared(free_acid(0.1, [9.24]))
+  experiment = prepared(boric)
   [leap] = experiment.steep_stretches() else panic("expected one stretch")
   expect leap.start_ml == 0.0 and leap.end_ml < 0.5
   expect experiment.points([0.0, 25.0]).map(point => point.is_steep) == [true, false]
@@ -353,13 +356,11 @@ test "acetic acid's endpoint is alkaline" {
 }
 
 test "phosphoric acid shows two of its three endpoints" {
-  flask = free_acid(0.1, [2.15, 7.2, 12.35])
-  expect sightings(flask) == [(25.0, 0), (50.0, 1), (75.0, none)]
+  expect sightings(phosphoric) == [(25.0, 0), (50.0, 1), (75.0, none)]
 }
 
 test "citric acid shows only its last endpoint" {
-  flask = free_acid(0.1, [3.13, 4.76, 6.4])
-  expect sightings(flask) == [(25.0, none), (50.0, none), (75.0, 0)]
+  expect sightings(citric) == [(25.0, none), (50.0, none), (75.0, 0)]
 }
 
 test "a mixture's endpoints go by strength, and not by the order of its acids" {
@@ -372,23 +373,21 @@ test "acids of one strength share an endpoint, and one that's absent has none" {
     acids: [Reagent(0.06, [4.0]), Reagent(0.0, [9.0]), Reagent(0.04, [4.0])],
   }) == [(25.0, 0)]
 
-  expect sightings(Flask { acids: [] }).is_empty()
+  expect sightings(water).is_empty()
 }
 
 test "a trace of acid doesn't borrow another's jump" {
-  expect sightings(Flask { acids: [Reagent(0.1, [-7.0]), Reagent(1e-4, [16.0])] })
-    == [(25.0, 0), (25.025, none)]
+  expect sightings(hydrochloric.and_reagent(1e-4, 16.0)) == [(25.0, 0), (25.025, none)]
 }
 
 test "an endpoint isn't seen if the next acid has already reacted there" {
   // Both lie in the one jump, but at the first the pH is about 3.3, which is past the next pKa.
-  flask = Flask { acids: [Reagent(0.1, [-7.0]), Reagent(1e-3, [2.0])] }
+  flask = hydrochloric.and_reagent(1e-3, 2.0)
   expect prepared(flask).points([25.0])[0].is_steep
   expect sightings(flask) == [(25.0, none), (25.25, 0)]
 
   // That doesn't count if the two are close.
-  expect sightings(Flask { acids: [Reagent(0.1, [-7.0]), Reagent(1e-4, [2.0])] })
-    == [(25.0, 0), (25.025, 0)]
+  expect sightings(hydrochloric.and_reagent(1e-4, 2.0)) == [(25.0, 0), (25.025, 0)]
 }
 
 test "a jump still shows an endpoint when its pH ties with a trace's pKa" {
@@ -430,19 +429,13 @@ fn expect_model_endpoints(flask: Flask, steep_slope: F64) {
   }
 }
 
-const methyl_orange = Dye { low_ph: 3.1, high_ph: 4.4 }
-const bromocresol_green = Dye { low_ph: 3.8, high_ph: 5.4 }
-const bromothymol_blue = Dye { low_ph: 6.0, high_ph: 7.6 }
-const phenolphthalein = Dye { low_ph: 8.2, high_ph: 10.0 }
-const thymolphthalein = Dye { low_ph: 9.3, high_ph: 10.5 }
-
 fn Experiment.verdicts(self, dyes: [Dye]) -> List<Verdict> { dyes.map(dye => @judge(dye)) }
 
 test "the dyes are the ones that textbooks give" {
   shelf = [methyl_orange, bromothymol_blue, phenolphthalein]
   expect prepared(vinegar).verdicts(shelf) == [:not_steep, :not_steep, :recommended(0)]
 
-  strong = prepared(free_acid(0.1, [-7.0]))
+  strong = prepared(hydrochloric)
   expect strong.verdicts(shelf) == [:recommended(0), :recommended(0), :recommended(0)]
 }
 
@@ -455,21 +448,18 @@ test "a dye may fill a stretch, but not overhang it at all" {
 }
 
 test "a dye's range may be a single pH" {
-  expect prepared(vinegar).judge(Dye { low_ph: 9.0, high_ph: 9.0 }) == :recommended(0)
+  expect prepared(vinegar).judge(dye_from(9.0, 9.0)) == :recommended(0)
 }
 
 test "a dye with an end in each of two stretches isn't recommended" {
-  experiment = prepared(free_acid(0.1, [2.15, 7.2, 12.35]))
-  shelf = [(4.5, 5.0), (9.5, 10.0), (4.5, 10.0)].map(((low_ph, high_ph)) => Dye { low_ph, high_ph })
+  experiment = prepared(phosphoric)
+  shelf = [dye_from(4.5, 5.0), dye_from(9.5, 10.0), dye_from(4.5, 10.0)]
   expect experiment.verdicts(shelf) == [:recommended(0), :recommended(1), :not_steep]
 }
 
 test "a dye that changes at the first drop, far from the endpoint, isn't recommended" {
-  boric = prepared(free_acid(0.1, [9.24]))
-  expect boric.verdicts([Dye { low_ph: 5.2, high_ph: 6.8 }]) == [:no_endpoint(0)]
+  expect prepared(boric).verdicts([dye_from(5.2, 6.8)]) == [:no_endpoint(0)]
 }
-
-const weak_vinegar = free_acid(0.01, [4.76])
 
 test "a dye that fades through a steep buffer region isn't recommended" {
   // The endpoint allows 2.375 to 2.625 mL. The first two begin at 0.21 and 2.364 mL.
@@ -480,20 +470,20 @@ test "a dye that fades through a steep buffer region isn't recommended" {
 
 test "a dye may change from 95% to 105% of the endpoint, but no further" {
   experiment = prepared(weak_vinegar, 0.5)
-  expect experiment.judge(Dye { low_ph: 6.04, high_ph: 10.65 }) == :recommended(0)
-  expect experiment.judge(Dye { low_ph: 6.03, high_ph: 10.65 }) == :off_endpoint(0)
-  expect experiment.judge(Dye { low_ph: 6.04, high_ph: 10.66 }) == :off_endpoint(0)
-  expect experiment.judge(Dye { low_ph: 10.1, high_ph: 12.0 }) == :not_steep
+  expect experiment.judge(dye_from(6.04, 10.65)) == :recommended(0)
+  expect experiment.judge(dye_from(6.03, 10.65)) == :off_endpoint(0)
+  expect experiment.judge(dye_from(6.04, 10.66)) == :off_endpoint(0)
+  expect experiment.judge(dye_from(10.1, 12.0)) == :not_steep
 
   limits = experiment.points([2.375, 2.625])
-  expect experiment.judge(Dye { low_ph: limits[0].ph, high_ph: limits[1].ph }) == :recommended(0)
+  expect experiment.judge(dye_from(limits[0].ph, limits[1].ph)) == :recommended(0)
 }
 
 test "any endpoint of a stretch will do, but both ends of the change must be near the same one" {
-  experiment = prepared(Flask { acids: [Reagent(0.1, [2.15, 7.2, 12.35])], base: 1.0 }, 0.5)
+  experiment = prepared(Flask { ..phosphoric, base: 1.0 }, 0.5)
   expect experiment.all_endpoints().map(endpoint => endpoint.stretch) == [0, 0, none]
 
-  shelf = [bromocresol_green, phenolphthalein, bromothymol_blue, Dye { low_ph: 4.4, high_ph: 10.0 }]
+  shelf = [bromocresol_green, phenolphthalein, bromothymol_blue, dye_from(4.4, 10.0)]
   expect experiment.verdicts(shelf)
     == [:recommended(0), :recommended(0), :off_endpoint(0), :off_endpoint(0)]
 }
@@ -506,20 +496,19 @@ test "an endpoint that can't be seen doesn't count, though it's in the dye's str
   )
   [hidden, _, seen] = experiment.all_endpoints() else panic("expected three endpoints")
   expect hidden.stretch is none and seen.stretch == 0
-  expect experiment.judge(Dye { low_ph: hidden.ph, high_ph: hidden.ph }) == :off_endpoint(0)
+  expect experiment.judge(dye_from(hidden.ph, hidden.ph)) == :off_endpoint(0)
 }
 
 test "an endpoint within the first drop doesn't get a dye recommended for the leap that follows" {
-  boric = free_acid(0.1, [9.24])
   expect prepared(boric, 0.5).judge(bromothymol_blue) == :no_endpoint(0)
 
-  tainted = Flask { acids: [Reagent(0.1, [9.24]), Reagent(1e-9, [-7.0])] }
+  tainted = boric.and_reagent(1e-9, -7.0)
   expect prepared(tainted, 0.5).judge(bromothymol_blue) == :off_endpoint(0)
 }
 
 test "a dye that changes within 5% of the endpoint must still lie within the stretch" {
-  strong = prepared(free_acid(0.1, [-7.0]), 0.5)
-  shelf = [Dye { low_ph: 2.65, high_ph: 7.0 }, methyl_orange]
+  strong = prepared(hydrochloric, 0.5)
+  shelf = [dye_from(2.65, 7.0), methyl_orange]
   expect strong.verdicts(shelf) == [:not_steep, :recommended(0)]
 }
 
@@ -568,7 +557,7 @@ fn Experiment.suits(self, flask: Flask, dye: Dye, leeway: F64) -> Bool {
 }
 
 test "a dye whose range is backward or not finite is refused" {
-  bad = Dye { low_ph: 9.0, high_ph: each(8.0, F64.nan(), F64.infinity()) }
+  bad = dye_from(9.0, each(8.0, F64.nan(), F64.infinity()))
   expect prepared(vinegar).judge(bad) fails :bad_dye
 }
 
@@ -583,9 +572,6 @@ fn endpoints_of(flask: Flask) -> List<(F64, F64, F64, Size?)> {
     .all_endpoints()
     .map(found => (found.pka, found.volume_ml.round_to(6), found.ph.round_to(4), found.stretch))
 }
-
-const glycine = salt(0.1, [2.34, 9.6], 1.0)
-const trisodium_phosphate = salt(0.1, [2.15, 7.2, 12.35], 3.0)
 
 test "a salt only has the endpoints that it hasn't reached" {
   phthalate = salt(0.1, [2.95, 5.41], 1.0)
@@ -639,27 +625,26 @@ test "removed protons are an acid's last check, and come before the next acid's 
 }
 
 test "strong base that matches every proton leaves no endpoint, though 3 × 0.1 rounds above 0.3" {
-  citric = Flask { acids: [Reagent(0.1, [3.13, 4.76, 6.4])], strong_base: 0.3 }
-  expect phs(citric, [0.0]) == [9.6999]
-  expect endpoints_of(citric).is_empty()
-  expect endpoints_of(Flask { ..citric, strong_base: 0.299 }).map(found => (found.0, found.1))
+  flask = Flask { ..citric, strong_base: 0.3 }
+  expect phs(flask, [0.0]) == [9.6999]
+  expect endpoints_of(flask).is_empty()
+  expect endpoints_of(Flask { ..flask, strong_base: 0.299 }).map(found => (found.0, found.1))
     == [(6.4, 0.25)]
 }
 
 test "strong base has no shares" {
   expect prepared(Flask { ..vinegar, strong_base: 0.05 }).form_count() == 2
-  expect prepared(Flask { acids: [], strong_base: 0.05 }).form_count() == 0
+  expect prepared(Flask { ..water, strong_base: 0.05 }).form_count() == 0
 }
 
 test "a flask at the base's own pH is accepted, and stays there" {
-  lye = Flask { acids: [], strong_base: 0.1 }
   expect phs(lye, [0.0, 25.0, 1e300]) == [13.0; 3]
   expect endpoints_of(lye).is_empty() and prepared(lye, 1e-100).steep_stretches().is_empty()
 }
 
 test "strong base that's negative, not finite or too much beside the acids is refused" {
   bad = each(-0.1, -5e-324, F64.nan(), F64.infinity(), 100.0.nextafter(101.0))
-  expect prepared(Flask { acids: [], strong_base: bad }) fails :bad_flask_base
+  expect prepared(Flask { ..water, strong_base: bad }) fails :bad_flask_base
 
   expect prepared(Flask { acids: [Reagent(41.0, [-7.0])], strong_base: 60.0 }) fails :bad_flask_base
   expect prepared(Flask { ..salt(41.0, [-7.0], 1.0), strong_base: 60.0 }) fails :bad_flask_base
@@ -682,8 +667,6 @@ fn stretches_of(flask: Flask) -> List<List<F64>> {
     )
 }
 
-const soda = salt(0.05, [6.35, 10.33], 2.0)
-
 test "sodium carbonate shows two endpoints with acid" {
   flask = soda.with_acid()
   expect phs(flask, [0.0, 5.0, 12.5, 25.0, 30.0]) == [11.5003, 10.4927, 8.3386, 3.9769, 2.0413]
@@ -700,19 +683,19 @@ test "with acid, a dye may change from 95% at its high pH to 105% at its low one
   expect experiment.verdicts([methyl_orange, phenolphthalein]) == [:recommended(1), :not_steep]
 
   expect phs(soda.with_acid(), [11.875, 13.125]) == [9.0654, 7.6116]
-  expect experiment.judge(Dye { low_ph: 7.62, high_ph: 9.06 }) == :recommended(0)
-  expect experiment.judge(Dye { low_ph: 7.61, high_ph: 9.06 }) == :off_endpoint(0)
-  expect experiment.judge(Dye { low_ph: 7.62, high_ph: 9.07 }) == :off_endpoint(0)
+  expect experiment.judge(dye_from(7.62, 9.06)) == :recommended(0)
+  expect experiment.judge(dye_from(7.61, 9.06)) == :off_endpoint(0)
+  expect experiment.judge(dye_from(7.62, 9.07)) == :off_endpoint(0)
 }
 
 test "ammonia is steep at the first drop of acid, and again at its endpoint" {
-  ammonia = salt(0.1, [9.25], 1.0).with_acid()
-  expect phs(ammonia, [0.0]) == [11.1221]
-  expect stretches_of(ammonia)[0] == [0.0, 0.601, 10.761, 11.122]
-  expect endpoints_of(ammonia) == [(9.25, 25.0, 5.2755, 1)]
+  flask = ammonia.with_acid()
+  expect phs(flask, [0.0]) == [11.1221]
+  expect stretches_of(flask)[0] == [0.0, 0.601, 10.761, 11.122]
+  expect endpoints_of(flask) == [(9.25, 25.0, 5.2755, 1)]
 
-  shelf = [Dye { low_ph: 4.4, high_ph: 6.2 }, Dye { low_ph: 10.8, high_ph: 11.1 }]
-  expect prepared(ammonia, 0.5).verdicts(shelf) == [:recommended(1), :no_endpoint(0)]
+  shelf = [dye_from(4.4, 6.2), dye_from(10.8, 11.1)]
+  expect prepared(flask, 0.5).verdicts(shelf) == [:recommended(1), :no_endpoint(0)]
 }
 
 test "glycine has its other endpoint with acid" {
@@ -726,9 +709,8 @@ test "a buffer resists acid, however it's described" {
 }
 
 test "with acid, the flask's strong base has an endpoint at pKa 14" {
-  lye = Flask { acids: [], strong_base: 0.1 }.with_acid()
-  expect phs(lye, [0.0, 25.0]) == [13.0, 7.0]
-  expect endpoints_of(lye) == [(14.0, 25.0, 7.0, 0)]
+  expect phs(lye.with_acid(), [0.0, 25.0]) == [13.0, 7.0]
+  expect endpoints_of(lye.with_acid()) == [(14.0, 25.0, 7.0, 0)]
 
   mixed = Flask { ..salt(0.03, [6.35, 10.33], 2.0), strong_base: 0.04 }.with_acid()
   expect endpoints_of(mixed)
@@ -749,13 +731,12 @@ test "strong base takes its place among the pKas with acid, and has none with ba
 
 test "with acid, an endpoint isn't seen if the next base has already reacted there" {
   // Both lie in the one jump, but at the first the pH is about 10.7, which is past the next pKa.
-  flask = Flask { ..salt(1e-3, [12.0], 1.0), strong_base: 0.1 }.with_acid()
+  flask = lye.with_acid().and_reagent(1e-3, 12.0)
   expect prepared(flask).points([25.0])[0].is_steep
   expect sightings(flask) == [(25.0, none), (25.25, 0)]
 
   // That doesn't count if the two are close.
-  expect sightings(Flask { ..flask, acids: [Reagent(1e-4, [12.0], removed: 1.0)] })
-    == [(25.0, 0), (25.025, 0)]
+  expect sightings(lye.with_acid().and_reagent(1e-4, 12.0)) == [(25.0, 0), (25.025, 0)]
 }
 
 test "with acid, a pH that ties with a pKa is above it" {
@@ -796,7 +777,7 @@ test "the burette's acid is checked where its base is, and running backward is c
 }
 
 test "the strongest base can meet the strongest acid" {
-  flask = Flask { acids: [], strong_base: 100.0 }.with_acid(100.0)
+  flask = Flask { ..water, strong_base: 100.0 }.with_acid(100.0)
   expect phs(flask, [0.0, 25.0, 50.0]) == [16.0, 7.0, -1.5229]
 }
 
@@ -809,22 +790,6 @@ test "a strong salt that's all but neutral has no stretch whose volumes are only
   flask = each(with_base, with_base.with_acid(1e-16))
   expect prepared(flask, 1e-12).steep_stretches().all(steep => 0.0 <= steep.start_ml < steep.end_ml)
 }
-
-const methyl_red = Dye { low_ph: 4.4, high_ph: 6.2 }
-
-const full_shelf = [
-  methyl_orange,
-  bromocresol_green,
-  methyl_red,
-  bromothymol_blue,
-  phenolphthalein,
-  thymolphthalein,
-]
-
-const hydrochloric = free_acid(0.1, [-7.0])
-const phosphoric = free_acid(0.1, [2.15, 7.2, 12.35])
-
-fn dye_from(low_ph: F64, high_ph: F64) -> Dye { Dye { low_ph, high_ph } }
 
 // Returns the recommended dye's index, its two volumes and its error.
 fn picked(flask: Flask, endpoint: Int, shelf: [Dye], places: Int = 3) -> (Int, F64, F64, F64)? {
@@ -858,7 +823,7 @@ test "each of phosphoric acid's jumps gets its own dye" {
 }
 
 test "with acid, the smaller volume is still first" {
-  expect picked(salt(0.1, [9.25], 1.0).with_acid(), 0, full_shelf) == (2, 24.978, 25.02, 0.022)
+  expect picked(ammonia.with_acid(), 0, full_shelf) == (2, 24.978, 25.02, 0.022)
   expect picked(soda.with_acid(), 1, full_shelf) == (0, 24.881, 25.393, 0.393)
 }
 
@@ -880,7 +845,7 @@ test "an index that names no endpoint is refused, whatever is on the shelf" {
   expect picked(vinegar, each(1, -1, Int.min_value(), Int.max_value()), shelf) fails :bad_endpoint(
     1
   )
-  expect picked(Flask { acids: [] }, 0, shelf) fails :bad_endpoint(0)
+  expect picked(water, 0, shelf) fails :bad_endpoint(0)
 }
 
 test "the first bad dye is named, even if another would serve or the endpoint can't be seen" {
@@ -920,7 +885,7 @@ test "a dye isn't picked for one endpoint because it marks another" {
 }
 
 test "an endpoint that can't be seen gets no dye, though it's in the jump of one that can" {
-  flask = Flask { acids: [Reagent(0.1, [-7.0]), Reagent(1e-3, [2.0])] }
+  flask = hydrochloric.and_reagent(1e-3, 2.0)
   expect picked(flask, 0, [bromothymol_blue]) is none
   expect picked(flask, 1, [bromothymol_blue]) is not none
 }
@@ -1043,10 +1008,6 @@ fn vinegar_with_carbonic(concentration: F64) -> Flask {
   Flask { acids: [Reagent(0.1, [4.76]), Reagent(concentration, [6.35, 10.33])] }
 }
 
-fn lye_with_soda(concentration: F64) -> Flask {
-  Flask { ..salt(concentration, [6.35, 10.33], 2.0), strong_base: 0.1 }.with_acid()
-}
-
 test "a trace of carbon dioxide doesn't hide acetic acid's endpoint" {
   flask = vinegar_with_carbonic(1e-5)
   expect seen_in(flask) == [(25.0, true), (25.0025, true), (25.005, false)]
@@ -1072,15 +1033,14 @@ test "a trace of carbonate doesn't hide strong base's endpoint" {
 }
 
 test "a trace of a like acid doesn't hide acetic acid's endpoint" {
-  flask = Flask { acids: [Reagent(0.1, [4.76]), Reagent(1e-5, [4.87])] }
+  flask = vinegar.and_reagent(1e-5, 4.87)
   expect seen_in(flask)[0] == (25.0, true)
   expect picked(flask, 0, full_shelf) is some((4, _, _, error_ml)) and error_ml == 0.052
 }
 
 test "endpoints are close up to 0.5% of the larger volume, with either liquid" {
   // The second reagent is so strong that it hides the first endpoint, unless the two are close.
-  (flask, pka) =
-    each((hydrochloric, 2.0), (Flask { acids: [], strong_base: 0.1 }.with_acid(), 12.0))
+  (flask, pka) = each((hydrochloric, 2.0), (lye.with_acid(), 12.0))
   at_limit = 0.1 / 0.995 - 0.1
   expect seen_in(flask.and_reagent(0.999999 * at_limit, pka))[0] == (25.0, true)
   expect seen_in(flask.and_reagent(1.000001 * at_limit, pka))[0] == (25.0, false)
@@ -1120,7 +1080,7 @@ test "a dye isn't given for one endpoint of lye with soda if it marks another mo
 }
 
 test "with base too, a dye is only given for the endpoint that it marks most closely" {
-  flask = Flask { acids: [Reagent(0.1, [-7.0]), Reagent(0.002, [6.35, 10.33])] }
+  flask = beside_hcl(Reagent(0.002, [6.35, 10.33]))
   expect seen_in(flask) == [(25.0, true), (25.5, true), (26.0, true)]
   expect [0, 1, 2].map(at => picked(flask, at, [methyl_orange])?.3) == [0.394, none, none]
   expect [0, 1, 2].map(at => picked(flask, at, [phenolphthalein])?.3) == [none, 0.21, none]
@@ -1135,7 +1095,7 @@ test "a dye that's passed over gives way to the next best, though its own error 
 }
 
 test "a dye isn't passed over for an endpoint that can't be seen" {
-  flask = Flask { acids: [Reagent(0.1, [-7.0]), Reagent(1e-3, [2.0])] }
+  flask = hydrochloric.and_reagent(1e-3, 2.0)
   hidden = prepared(flask, 0.5).endpoints[0]
   expect picked(flask, 1, [dye_from(hidden.ph, hidden.ph)]) == (0, 25.0, 25.0, 0.25)
 }
@@ -1224,14 +1184,12 @@ test "the endpoint between two acids whose pKas are over 1 apart can be seen" {
 }
 
 test "with acid, the endpoint between two like bases can't be seen" {
-  lye = Flask { acids: [], strong_base: 0.1 }.with_acid()
-  flask = lye.and_reagent(0.002, 9.25).and_reagent(0.002, 9.6)
+  flask = lye.with_acid().and_reagent(0.002, 9.25).and_reagent(0.002, 9.6)
   expect seen_in(flask) == [(25.0, true), (25.5, false), (26.0, true)]
 }
 
 test "an endpoint can be seen once the next pKa is 1 from its own, with either liquid" {
-  flask =
-    each(hydrochloric, Flask { acids: [], strong_base: 0.1 }.with_acid()).and_reagent(0.002, 7.0)
+  flask = each(hydrochloric, lye.with_acid()).and_reagent(0.002, 7.0)
   expect not seen_in(flask.and_reagent(0.002, 7.0 + flask.direction() * 0.999999))[1].1
   expect seen_in(flask.and_reagent(0.002, 7.0 + flask.direction() * 1.000001))[1].1
 }
