@@ -13,7 +13,10 @@ const promised = 1e-6
 // A value that's within this part of a limit on the endpoints may fall on either side.
 const rounding = 1e-8
 
-fn prepared(flask: Flask, steep_slope: F64 = 1.0) -> Experiment {
+// The slope that README.md suggests for 25 mL. Every test has this one, unless it gives another.
+const usual_slope = 0.5
+
+fn prepared(flask: Flask, steep_slope: F64 = usual_slope) -> Experiment {
   Experiment(Setup {
     acids: flask.acids.map(acid => Acid {
       concentration: acid.concentration,
@@ -275,7 +278,7 @@ test "too large a count of volumes is refused, and what lies past the real ones 
 }
 
 test "a strong acid is steep within 1 / ln 10 mL of its endpoint" {
-  experiment = prepared(hydrochloric)
+  experiment = prepared(hydrochloric, steep_slope: 1.0)
   [jump] = experiment.steep_stretches() else panic("expected one stretch")
   expect jump.start_ml.is_near(24.56, 0.01) and jump.end_ml.is_near(25.43, 0.01)
   expect jump.low_ph.is_near(3.05, 0.01) and jump.high_ph.is_near(10.93, 0.01)
@@ -285,7 +288,7 @@ test "a strong acid is steep within 1 / ln 10 mL of its endpoint" {
 }
 
 test "a very weak acid is steep only at the first drop" {
-  experiment = prepared(boric)
+  experiment = prepared(boric, steep_slope: 1.0)
   [leap] = experiment.steep_stretches() else panic("expected one stretch")
   expect leap.start_ml == 0.0 and leap.end_ml < 0.5
   expect experiment.points([0.0, 25.0]).map(point => point.is_steep) == [true, false]
@@ -342,58 +345,58 @@ test "the stretches are apart in volume, and end where the model's slope meets t
   }
 }
 
-// Returns each endpoint's volume, and the stretch that shows it.
-fn sightings(flask: Flask) -> List<(F64, Size?)> {
-  prepared(flask)
-    .all_endpoints()
-    .map(endpoint => (endpoint.volume_ml.round_to(6), endpoint.stretch))
-}
-
 test "acetic acid's endpoint is alkaline" {
-  experiment = prepared(vinegar)
+  experiment = prepared(vinegar, steep_slope: 1.0)
   [endpoint] = experiment.all_endpoints() else panic("expected one endpoint")
   expect endpoint.pka == 4.76 and endpoint.ph.is_near(8.7295372, promised)
 }
 
 test "phosphoric acid shows two of its three endpoints" {
-  expect sightings(phosphoric) == [(25.0, 0), (50.0, 1), (75.0, none)]
+  found = endpoints_of(phosphoric, steep_slope: 1.0)
+  expect found.volumes_ml == [25.0, 50.0, 75.0] and found.stretches == [0, 1, none]
 }
 
 test "citric acid shows only its last endpoint" {
-  expect sightings(citric) == [(25.0, none), (50.0, none), (75.0, 0)]
+  found = endpoints_of(citric, steep_slope: 1.0)
+  expect found.volumes_ml == [25.0, 50.0, 75.0] and found.stretches == [none, none, 0]
 }
 
 test "a mixture's endpoints go by strength, and not by the order of its acids" {
   flask = Flask { acids: [Reagent(0.1, [9.25]), Reagent(0.02, [-7.0])] }
-  expect sightings(flask) == [(5.0, 0), (30.0, none)]
+  found = endpoints_of(flask, steep_slope: 1.0)
+  expect found.volumes_ml == [5.0, 30.0] and found.stretches == [0, none]
 }
 
 test "acids of one strength share an endpoint, and one that's absent has none" {
-  expect sightings(Flask {
-    acids: [Reagent(0.06, [4.0]), Reagent(0.0, [9.0]), Reagent(0.04, [4.0])],
-  }) == [(25.0, 0)]
-
-  expect sightings(water).is_empty()
+  flask = free_acid(0.06, [4.0]).and_reagent(0.0, 9.0).and_reagent(0.04, 4.0)
+  found = endpoints_of(flask, steep_slope: 1.0)
+  expect found.volumes_ml == [25.0] and found.stretches == [0]
+  expect endpoints_of(water).pkas.is_empty()
 }
 
 test "a trace of acid doesn't borrow another's jump" {
-  expect sightings(hydrochloric.and_reagent(1e-4, 16.0)) == [(25.0, 0), (25.025, none)]
+  found = endpoints_of(hydrochloric.and_reagent(1e-4, 16.0), steep_slope: 1.0)
+  expect found.volumes_ml == [25.0, 25.025] and found.stretches == [0, none]
 }
 
 test "an endpoint isn't seen if the next acid has already reacted there" {
   // Both lie in the one jump, but at the first the pH is about 3.3, which is past the next pKa.
   flask = hydrochloric.and_reagent(1e-3, 2.0)
-  expect prepared(flask).points([25.0])[0].is_steep
-  expect sightings(flask) == [(25.0, none), (25.25, 0)]
+  expect prepared(flask, steep_slope: 1.0).points([25.0])[0].is_steep
+  found = endpoints_of(flask, steep_slope: 1.0)
+  expect found.volumes_ml == [25.0, 25.25] and found.stretches == [none, 0]
 
   // That doesn't count if the two are close.
-  expect sightings(hydrochloric.and_reagent(1e-4, 2.0)) == [(25.0, 0), (25.025, 0)]
+  close = endpoints_of(hydrochloric.and_reagent(1e-4, 2.0), steep_slope: 1.0)
+  expect close.volumes_ml == [25.0, 25.025] and close.stretches == [0, 0]
 }
 
 test "a jump still shows an endpoint when its pH ties with a trace's pKa" {
   flask = Flask { acids: [Reagent(0.05, [-7.0]), Reagent(1e-20, [7.0])] }
-  expect prepared(flask).all_endpoints().map(endpoint => endpoint.ph) == [7.0, 7.0]
-  expect sightings(flask) == [(12.5, 0), (12.5, 0)]
+  expect prepared(flask, steep_slope: 1.0).all_endpoints().map(endpoint => endpoint.ph)
+    == [7.0, 7.0]
+  found = endpoints_of(flask, steep_slope: 1.0)
+  expect found.volumes_ml == [12.5, 12.5] and found.stretches == [0, 0]
 }
 
 test "the endpoints are where the model has them" (recipe: Recipe, power: u8) {
@@ -401,7 +404,7 @@ test "the endpoints are where the model has them" (recipe: Recipe, power: u8) {
 }
 
 test "endpoints that crowd into one jump are seen just when the model sees them" (crowd: Crowd) {
-  expect_model_endpoints(crowd.flask(), 0.5)
+  expect_model_endpoints(crowd.flask(), usual_slope)
 }
 
 fn expect_model_endpoints(flask: Flask, steep_slope: F64) {
@@ -433,14 +436,15 @@ fn Experiment.verdicts(self, dyes: [Dye]) -> List<Verdict> { dyes.map(dye => @ju
 
 test "the dyes are the ones that textbooks give" {
   shelf = [methyl_orange, bromothymol_blue, phenolphthalein]
-  expect prepared(vinegar).verdicts(shelf) == [:not_steep, :not_steep, :recommended(0)]
+  expect prepared(vinegar, steep_slope: 1.0).verdicts(shelf)
+    == [:not_steep, :not_steep, :recommended(0)]
 
-  strong = prepared(hydrochloric)
+  strong = prepared(hydrochloric, steep_slope: 1.0)
   expect strong.verdicts(shelf) == [:recommended(0), :recommended(0), :recommended(0)]
 }
 
 test "a dye may fill a stretch, but not overhang it at all" {
-  experiment = prepared(vinegar)
+  experiment = prepared(vinegar, steep_slope: 1.0)
   Stretch { low_ph, high_ph, .. } = experiment.steep_stretches()[0]
   expect experiment.verdicts([Dye { low_ph, high_ph }]) == [:recommended(0)]
   expect experiment.verdicts([Dye { low_ph: low_ph.nextafter(0.0), high_ph }]) == [:not_steep]
@@ -448,28 +452,28 @@ test "a dye may fill a stretch, but not overhang it at all" {
 }
 
 test "a dye's range may be a single pH" {
-  expect prepared(vinegar).judge(dye_from(9.0, 9.0)) == :recommended(0)
+  expect prepared(vinegar, steep_slope: 1.0).judge(dye_from(9.0, 9.0)) == :recommended(0)
 }
 
 test "a dye with an end in each of two stretches isn't recommended" {
-  experiment = prepared(phosphoric)
+  experiment = prepared(phosphoric, steep_slope: 1.0)
   shelf = [dye_from(4.5, 5.0), dye_from(9.5, 10.0), dye_from(4.5, 10.0)]
   expect experiment.verdicts(shelf) == [:recommended(0), :recommended(1), :not_steep]
 }
 
 test "a dye that changes at the first drop, far from the endpoint, isn't recommended" {
-  expect prepared(boric).verdicts([dye_from(5.2, 6.8)]) == [:no_endpoint(0)]
+  expect prepared(boric, steep_slope: 1.0).verdicts([dye_from(5.2, 6.8)]) == [:no_endpoint(0)]
 }
 
 test "a dye that fades through a steep buffer region isn't recommended" {
   // The endpoint allows 2.375 to 2.625 mL. The first two begin at 0.21 and 2.364 mL.
   shelf = [bromocresol_green, bromothymol_blue, phenolphthalein, thymolphthalein]
-  expect prepared(weak_vinegar, 0.5).verdicts(shelf)
+  expect prepared(weak_vinegar).verdicts(shelf)
     == [:off_endpoint(0), :off_endpoint(0), :recommended(0), :recommended(0)]
 }
 
 test "a dye may change from 95% to 105% of the endpoint, but no further" {
-  experiment = prepared(weak_vinegar, 0.5)
+  experiment = prepared(weak_vinegar)
   expect experiment.judge(dye_from(6.04, 10.65)) == :recommended(0)
   expect experiment.judge(dye_from(6.03, 10.65)) == :off_endpoint(0)
   expect experiment.judge(dye_from(6.04, 10.66)) == :off_endpoint(0)
@@ -480,7 +484,7 @@ test "a dye may change from 95% to 105% of the endpoint, but no further" {
 }
 
 test "any endpoint of a stretch will do, but both ends of the change must be near the same one" {
-  experiment = prepared(Flask { ..phosphoric, base: 1.0 }, 0.5)
+  experiment = prepared(Flask { ..phosphoric, base: 1.0 })
   expect experiment.all_endpoints().map(endpoint => endpoint.stretch) == [0, 0, none]
 
   shelf = [bromocresol_green, phenolphthalein, bromothymol_blue, dye_from(4.4, 10.0)]
@@ -490,24 +494,22 @@ test "any endpoint of a stretch will do, but both ends of the change must be nea
 
 test "an endpoint that can't be seen doesn't count, though it's in the dye's stretch" {
   // These acids are so alike that they react together.
-  experiment = prepared(
-    Flask { acids: [Reagent(0.005, [4.7]), Reagent(0.005, [4.71]), Reagent(0.002, [4.72])] },
-    0.1,
-  )
+  alike = free_acid(0.005, [4.7]).and_reagent(0.005, 4.71).and_reagent(0.002, 4.72)
+  experiment = prepared(alike, steep_slope: 0.1)
   [hidden, _, seen] = experiment.all_endpoints() else panic("expected three endpoints")
   expect hidden.stretch is none and seen.stretch == 0
   expect experiment.judge(dye_from(hidden.ph, hidden.ph)) == :off_endpoint(0)
 }
 
 test "an endpoint within the first drop doesn't get a dye recommended for the leap that follows" {
-  expect prepared(boric, 0.5).judge(bromothymol_blue) == :no_endpoint(0)
+  expect prepared(boric).judge(bromothymol_blue) == :no_endpoint(0)
 
   tainted = boric.and_reagent(1e-9, -7.0)
-  expect prepared(tainted, 0.5).judge(bromothymol_blue) == :off_endpoint(0)
+  expect prepared(tainted).judge(bromothymol_blue) == :off_endpoint(0)
 }
 
 test "a dye that changes within 5% of the endpoint must still lie within the stretch" {
-  strong = prepared(hydrochloric, 0.5)
+  strong = prepared(hydrochloric)
   shelf = [dye_from(2.65, 7.0), methyl_orange]
   expect strong.verdicts(shelf) == [:not_steep, :recommended(0)]
 }
@@ -561,26 +563,36 @@ test "a dye whose range is backward or not finite is refused" {
   expect prepared(vinegar).judge(bad) fails :bad_dye
 }
 
-// These tests give their numbers as a lecturer would read them, at a slope of 0.5.
+// Returns the pHs as a lecturer would read them, to four places.
 fn phs(flask: Flask, volumes_ml: [F64]) -> List<F64> {
-  prepared(flask, 0.5).points(volumes_ml).map(point => point.ph.round_to(4))
+  prepared(flask).points(volumes_ml).map(point => point.ph.round_to(4))
 }
 
-// Returns each endpoint's pKa, volume and pH, and the stretch that shows it.
-fn endpoints_of(flask: Flask) -> List<(F64, F64, F64, Size?)> {
-  prepared(flask, 0.5)
-    .all_endpoints()
-    .map(found => (found.pka, found.volume_ml.round_to(6), found.ph.round_to(4), found.stretch))
+// A flask's endpoints, with a list for each of their fields.
+data Listing { pkas: List<F64>, volumes_ml: List<F64>, phs: List<F64>, stretches: List<Size?> }
+
+// Rounds the volumes to six places, and the pHs to four.
+fn endpoints_of(flask: Flask, steep_slope: F64 = usual_slope) -> Listing {
+  experiment = prepared(flask, steep_slope)
+  found = experiment.all_endpoints()
+  Listing {
+    pkas: found.map(endpoint => endpoint.pka),
+    volumes_ml: found.map(endpoint => endpoint.volume_ml.round_to(6)),
+    phs: found.map(endpoint => endpoint.ph.round_to(4)),
+    stretches: found.map(endpoint => endpoint.stretch),
+  }
 }
 
 test "a salt only has the endpoints that it hasn't reached" {
   phthalate = salt(0.1, [2.95, 5.41], 1.0)
   expect phs(phthalate, [0.0]) == [4.1827]
-  expect endpoints_of(phthalate) == [(5.41, 25.0, 9.0545, 0)]
-  expect prepared(phthalate, 0.5).judge(phenolphthalein) == :recommended(0)
+  expect endpoints_of(phthalate)
+    == Listing { pkas: [5.41], volumes_ml: [25.0], phs: [9.0545], stretches: [0] }
+  expect prepared(phthalate).judge(phenolphthalein) == :recommended(0)
 
   expect phs(glycine, [0.0]) == [5.9796]
-  expect endpoints_of(glycine) == [(9.6, 25.0, 11.1434, none)]
+  expect endpoints_of(glycine)
+    == Listing { pkas: [9.6], volumes_ml: [25.0], phs: [11.1434], stretches: [none] }
 }
 
 const acetate_buffers = [
@@ -592,21 +604,22 @@ const acetate_buffers = [
 test "a buffer resists base, however it's described" {
   buffer = each(acetate_buffers)
   expect phs(buffer, [0.0, 5.0]) == [4.7603, 5.1282]
-  expect endpoints_of(buffer) == [(4.76, 12.5, 8.792, 0)]
+  expect endpoints_of(buffer)
+    == Listing { pkas: [4.76], volumes_ml: [12.5], phs: [8.792], stretches: [0] }
 }
 
 test "an endpoint isn't listed if it's short by at most a millionth of what's gone" {
   concentration = each(1e-30, 0.1, 10.0)
-  expect endpoints_of(salt(concentration, [4.76], 1.0 - 0.99e-6)).is_empty()
-  expect endpoints_of(salt(concentration, [4.76], 1.0 - 1.01e-6)).size == 1
+  expect endpoints_of(salt(concentration, [4.76], 1.0 - 0.99e-6)).pkas.is_empty()
+  expect endpoints_of(salt(concentration, [4.76], 1.0 - 1.01e-6)).pkas.size == 1
 }
 
 test "a salt that's more alkaline than the base is refused" {
   expect prepared(Flask { ..trisodium_phosphate, base: 0.01 }) fails :runs_backward
 
   expect phs(trisodium_phosphate, [0.0]) == [12.5732]
-  expect endpoints_of(trisodium_phosphate).is_empty()
-  expect prepared(trisodium_phosphate, 0.5).steep_stretches().is_empty()
+  expect endpoints_of(trisodium_phosphate).pkas.is_empty()
+  expect prepared(trisodium_phosphate).steep_stretches().is_empty()
 }
 
 test "removed protons that are out of range are refused, even in an acid that's absent" {
@@ -627,9 +640,10 @@ test "removed protons are an acid's last check, and come before the next acid's 
 test "strong base that matches every proton leaves no endpoint, though 3 × 0.1 rounds above 0.3" {
   flask = Flask { ..citric, strong_base: 0.3 }
   expect phs(flask, [0.0]) == [9.6999]
-  expect endpoints_of(flask).is_empty()
-  expect endpoints_of(Flask { ..flask, strong_base: 0.299 }).map(found => (found.0, found.1))
-    == [(6.4, 0.25)]
+  expect endpoints_of(flask).pkas.is_empty()
+
+  short = endpoints_of(Flask { ..flask, strong_base: 0.299 })
+  expect short.pkas == [6.4] and short.volumes_ml == [0.25]
 }
 
 test "strong base has no shares" {
@@ -639,7 +653,8 @@ test "strong base has no shares" {
 
 test "a flask at the base's own pH is accepted, and stays there" {
   expect phs(lye, [0.0, 25.0, 1e300]) == [13.0; 3]
-  expect endpoints_of(lye).is_empty() and prepared(lye, 1e-100).steep_stretches().is_empty()
+  expect endpoints_of(lye).pkas.is_empty()
+    and prepared(lye, steep_slope: 1e-100).steep_stretches().is_empty()
 }
 
 test "strong base that's negative, not finite or too much beside the acids is refused" {
@@ -660,7 +675,7 @@ test "strong base is checked after the acids" {
 
 // Returns each stretch's two volumes, and its low and high pH.
 fn stretches_of(flask: Flask) -> List<List<F64>> {
-  prepared(flask, 0.5)
+  prepared(flask)
     .steep_stretches()
     .map(
       steep => [steep.start_ml, steep.end_ml, steep.low_ph, steep.high_ph].map(n => n.round_to(3))
@@ -671,15 +686,20 @@ test "sodium carbonate shows two endpoints with acid" {
   flask = soda.with_acid()
   expect phs(flask, [0.0, 5.0, 12.5, 25.0, 30.0]) == [11.5003, 10.4927, 8.3386, 3.9769, 2.0413]
   expect stretches_of(flask) == [[11.598, 13.403, 7.45, 9.226], [24.067, 25.847, 2.776, 5.258]]
-  expect endpoints_of(flask) == [(10.33, 12.5, 8.3386, 0), (6.35, 25.0, 3.9769, 1)]
+  expect endpoints_of(flask) == Listing {
+    pkas: [10.33, 6.35],
+    volumes_ml: [12.5, 25.0],
+    phs: [8.3386, 3.9769],
+    stretches: [0, 1],
+  }
 
-  points = prepared(flask, 0.5).points([0.0, 12.5, 20.0, 25.0])
+  points = prepared(flask).points([0.0, 12.5, 20.0, 25.0])
   expect points[0].shares.map(share => share.round_to(4)) == [0.0, 0.0633, 0.9367]
   expect points.map(point => point.is_steep) == [false, true, false, true]
 }
 
 test "with acid, a dye may change from 95% at its high pH to 105% at its low one" {
-  experiment = prepared(soda.with_acid(), 0.5)
+  experiment = prepared(soda.with_acid())
   expect experiment.verdicts([methyl_orange, phenolphthalein]) == [:recommended(1), :not_steep]
 
   expect phs(soda.with_acid(), [11.875, 13.125]) == [9.0654, 7.6116]
@@ -692,69 +712,84 @@ test "ammonia is steep at the first drop of acid, and again at its endpoint" {
   flask = ammonia.with_acid()
   expect phs(flask, [0.0]) == [11.1221]
   expect stretches_of(flask)[0] == [0.0, 0.601, 10.761, 11.122]
-  expect endpoints_of(flask) == [(9.25, 25.0, 5.2755, 1)]
+  expect endpoints_of(flask)
+    == Listing { pkas: [9.25], volumes_ml: [25.0], phs: [5.2755], stretches: [1] }
 
   shelf = [dye_from(4.4, 6.2), dye_from(10.8, 11.1)]
-  expect prepared(flask, 0.5).verdicts(shelf) == [:recommended(1), :no_endpoint(0)]
+  expect prepared(flask).verdicts(shelf) == [:recommended(1), :no_endpoint(0)]
 }
 
 test "glycine has its other endpoint with acid" {
-  expect endpoints_of(glycine.with_acid()) == [(2.34, 25.0, 1.8859, none)]
+  expect endpoints_of(glycine.with_acid())
+    == Listing { pkas: [2.34], volumes_ml: [25.0], phs: [1.8859], stretches: [none] }
 }
 
 test "a buffer resists acid, however it's described" {
   buffer = each(acetate_buffers).with_acid()
   expect phs(buffer, [0.0, 5.0]) == [4.7603, 4.393]
-  expect endpoints_of(buffer) == [(4.76, 12.5, 2.9716, 0)]
+  expect endpoints_of(buffer)
+    == Listing { pkas: [4.76], volumes_ml: [12.5], phs: [2.9716], stretches: [0] }
 }
 
 test "with acid, the flask's strong base has an endpoint at pKa 14" {
   expect phs(lye.with_acid(), [0.0, 25.0]) == [13.0, 7.0]
-  expect endpoints_of(lye.with_acid()) == [(14.0, 25.0, 7.0, 0)]
+  expect endpoints_of(lye.with_acid())
+    == Listing { pkas: [14.0], volumes_ml: [25.0], phs: [7.0], stretches: [0] }
 
   mixed = Flask { ..salt(0.03, [6.35, 10.33], 2.0), strong_base: 0.04 }.with_acid()
-  expect endpoints_of(mixed)
-    == [(14.0, 10.0, 11.3088, none), (10.33, 17.5, 8.3373, 0), (6.35, 25.0, 4.0881, 1)]
+  expect endpoints_of(mixed) == Listing {
+    pkas: [14.0, 10.33, 6.35],
+    volumes_ml: [10.0, 17.5, 25.0],
+    phs: [11.3088, 8.3373, 4.0881],
+    stretches: [none, 0, 1],
+  }
 }
 
 test "strong base takes its place among the pKas with acid, and has none with base" {
   tied = Flask { ..salt(0.02, [14.0], 1.0), strong_base: 0.04 }
-  expect sightings(tied.with_acid()) == [(15.0, 0)]
+  shared = endpoints_of(tied.with_acid(), steep_slope: 1.0)
+  expect shared.volumes_ml == [15.0] and shared.stretches == [0]
 
   alkoxide = Flask { ..salt(0.02, [16.0], 1.0), strong_base: 0.04 }
-  expect sightings(alkoxide.with_acid()) == [(5.0, none), (15.0, 0)]
+  second = endpoints_of(alkoxide.with_acid(), steep_slope: 1.0)
+  expect second.volumes_ml == [5.0, 15.0] and second.stretches == [none, 0]
 
-  alcohol = Flask { acids: [Reagent(0.06, [16.0])], strong_base: 0.04 }
-  expect sightings(alcohol) == [(5.0, none)]
-  expect sightings(alcohol.with_acid()) == [(10.0, 0)]
+  alcohol = Flask { ..free_acid(0.06, [16.0]), strong_base: 0.04 }
+  by_base = endpoints_of(alcohol, steep_slope: 1.0)
+  by_acid = endpoints_of(alcohol.with_acid(), steep_slope: 1.0)
+  expect by_base.volumes_ml == [5.0] and by_base.stretches == [none]
+  expect by_acid.volumes_ml == [10.0] and by_acid.stretches == [0]
 }
 
 test "with acid, an endpoint isn't seen if the next base has already reacted there" {
   // Both lie in the one jump, but at the first the pH is about 10.7, which is past the next pKa.
   flask = lye.with_acid().and_reagent(1e-3, 12.0)
-  expect prepared(flask).points([25.0])[0].is_steep
-  expect sightings(flask) == [(25.0, none), (25.25, 0)]
+  expect prepared(flask, steep_slope: 1.0).points([25.0])[0].is_steep
+  found = endpoints_of(flask, steep_slope: 1.0)
+  expect found.volumes_ml == [25.0, 25.25] and found.stretches == [none, 0]
 
   // That doesn't count if the two are close.
-  expect sightings(lye.with_acid().and_reagent(1e-4, 12.0)) == [(25.0, 0), (25.025, 0)]
+  close = endpoints_of(lye.with_acid().and_reagent(1e-4, 12.0), steep_slope: 1.0)
+  expect close.volumes_ml == [25.0, 25.025] and close.stretches == [0, 0]
 }
 
 test "with acid, a pH that ties with a pKa is above it" {
   flask = Flask { ..salt(1e-20, [7.0], 1.0), strong_base: 0.05 }.with_acid()
   expect prepared(flask).all_endpoints().map(endpoint => endpoint.ph) == [7.0, 7.0]
-  expect sightings(flask) == [(12.5, 0), (12.5, none)]
+  found = endpoints_of(flask, steep_slope: 1.0)
+  expect found.volumes_ml == [12.5, 12.5] and found.stretches == [0, none]
 }
 
 test "with acid too, an endpoint isn't listed if it's short by at most a millionth of what's gone" {
-  expect endpoints_of(salt(0.1, [2.34, 9.6], 1.0 + 0.99e-6).with_acid()).size == 1
-  expect endpoints_of(salt(0.1, [2.34, 9.6], 1.0 + 1.01e-6).with_acid()).size == 2
+  expect endpoints_of(salt(0.1, [2.34, 9.6], 1.0 + 0.99e-6).with_acid()).pkas.size == 1
+  expect endpoints_of(salt(0.1, [2.34, 9.6], 1.0 + 1.01e-6).with_acid()).pkas.size == 2
 }
 
 test "a flask that's more acidic than the acid is refused" {
   expect prepared(vinegar.with_acid(0.001)) fails :runs_backward
 
   expect phs(vinegar.with_acid(), [0.0, 5.0]) == [2.8829, 1.7759]
-  expect endpoints_of(vinegar.with_acid()).is_empty()
+  expect endpoints_of(vinegar.with_acid()).pkas.is_empty()
 }
 
 test "a burette's acid is refused beside a base, or outside the base's limits" {
@@ -788,49 +823,63 @@ test "a strong salt that's all but neutral has no stretch whose volumes are only
     Flask { acids: [Reagent(24.0, [-0.500000004, 14.5])], strong_base: 24.0, base: 1e-16 },
   )
   flask = each(with_base, with_base.with_acid(1e-16))
-  expect prepared(flask, 1e-12).steep_stretches().all(steep => 0.0 <= steep.start_ml < steep.end_ml)
+  expect prepared(flask, steep_slope: 1e-12)
+    .steep_stretches()
+    .all(steep => 0.0 <= steep.start_ml < steep.end_ml)
 }
 
-// Returns the recommended dye's index, its two volumes and its error.
-fn picked(flask: Flask, endpoint: Int, shelf: [Dye], places: Int = 3) -> (Int, F64, F64, F64)? {
-  best = try prepared(flask, 0.5).recommend(endpoint, shelf)
-  (
-    best.dye,
-    best.start_ml.round_to(places),
-    best.end_ml.round_to(places),
-    best.error_ml.round_to(places),
-  )
+// Returns the recommendation for an endpoint, with its mL rounded.
+fn picked(flask: Flask, endpoint: Int, shelf: [Dye], places: Int = 3) -> Recommendation? {
+  best = try prepared(flask).recommend(endpoint, shelf)
+  Recommendation {
+    dye: best.dye,
+    start_ml: best.start_ml.round_to(places),
+    end_ml: best.end_ml.round_to(places),
+    error_ml: best.error_ml.round_to(places),
+  }
 }
 
 test "of the dyes that suit a strong acid, the one with the smallest error is picked" {
-  expect picked(hydrochloric, 0, full_shelf, places: 4) == (3, 24.9995, 25.0002, 0.0005)
-  expect picked(hydrochloric, 0, [methyl_orange]) == (0, 24.606, 24.98, 0.394)
-  expect picked(hydrochloric, 0, [methyl_orange, thymolphthalein]) == (1, 25.01, 25.159, 0.159)
+  expect picked(hydrochloric, 0, full_shelf, places: 4)
+    == Recommendation { dye: 3, start_ml: 24.9995, end_ml: 25.0002, error_ml: 0.0005 }
+  expect picked(hydrochloric, 0, [methyl_orange])
+    == Recommendation { dye: 0, start_ml: 24.606, end_ml: 24.98, error_ml: 0.394 }
+  expect picked(hydrochloric, 0, [methyl_orange, thymolphthalein])
+    == Recommendation { dye: 1, start_ml: 25.01, end_ml: 25.159, error_ml: 0.159 }
 }
 
 test "acetic acid gets phenolphthalein, wherever it is on the shelf" {
-  expect picked(vinegar, 0, full_shelf) == (4, 24.992, 25.05, 0.05)
-  expect picked(vinegar, 0, full_shelf.reversed()) == (1, 24.992, 25.05, 0.05)
+  expect picked(vinegar, 0, full_shelf)
+    == Recommendation { dye: 4, start_ml: 24.992, end_ml: 25.05, error_ml: 0.05 }
+  expect picked(vinegar, 0, full_shelf.reversed())
+    == Recommendation { dye: 1, start_ml: 24.992, end_ml: 25.05, error_ml: 0.05 }
 }
 
 test "a dye with a single pH begins and ends at one volume" {
-  expect picked(vinegar, 0, [dye_from(9.0, 9.0)], places: 4) == (0, 25.0036, 25.0036, 0.0036)
+  expect picked(vinegar, 0, [dye_from(9.0, 9.0)], places: 4)
+    == Recommendation { dye: 0, start_ml: 25.0036, end_ml: 25.0036, error_ml: 0.0036 }
 }
 
 test "each of phosphoric acid's jumps gets its own dye" {
-  expect picked(phosphoric, 0, full_shelf) == (1, 24.384, 25.374, 0.616)
-  expect picked(phosphoric, 1, full_shelf) == (5, 49.84, 50.575, 0.575)
+  expect picked(phosphoric, 0, full_shelf)
+    == Recommendation { dye: 1, start_ml: 24.384, end_ml: 25.374, error_ml: 0.616 }
+  expect picked(phosphoric, 1, full_shelf)
+    == Recommendation { dye: 5, start_ml: 49.84, end_ml: 50.575, error_ml: 0.575 }
 }
 
 test "with acid, the smaller volume is still first" {
-  expect picked(ammonia.with_acid(), 0, full_shelf) == (2, 24.978, 25.02, 0.022)
-  expect picked(soda.with_acid(), 1, full_shelf) == (0, 24.881, 25.393, 0.393)
+  expect picked(ammonia.with_acid(), 0, full_shelf)
+    == Recommendation { dye: 2, start_ml: 24.978, end_ml: 25.02, error_ml: 0.022 }
+  expect picked(soda.with_acid(), 1, full_shelf)
+    == Recommendation { dye: 0, start_ml: 24.881, end_ml: 25.393, error_ml: 0.393 }
 }
 
 test "of dyes with equal errors, the earlier is picked" {
   narrower = dye_from(8.5, 10.0)
-  expect picked(vinegar, 0, [phenolphthalein, narrower]) == (0, 24.992, 25.05, 0.05)
-  expect picked(vinegar, 0, [narrower, phenolphthalein]) == (0, 24.997, 25.05, 0.05)
+  expect picked(vinegar, 0, [phenolphthalein, narrower])
+    == Recommendation { dye: 0, start_ml: 24.992, end_ml: 25.05, error_ml: 0.05 }
+  expect picked(vinegar, 0, [narrower, phenolphthalein])
+    == Recommendation { dye: 0, start_ml: 24.997, end_ml: 25.05, error_ml: 0.05 }
 }
 
 test "an empty shelf gives none, and so do dyes whose range the curve doesn't go through" {
@@ -867,7 +916,7 @@ test "a dye that overhangs the stretch loses to one inside it, though its error 
   inside = dye_from(8.632, 9.6)
   expect phosphoric.ml_to_reach(overhanging.high_ph) - 50.0
     < 50.0 - phosphoric.ml_to_reach(inside.low_ph)
-  expect picked(phosphoric, 1, [overhanging, inside])?.0 == 1
+  expect picked(phosphoric, 1, [overhanging, inside])?.dye == 1
 }
 
 test "a dye that changes steeply isn't picked if it's more than 5% out" {
@@ -892,10 +941,8 @@ test "an endpoint that can't be seen gets no dye, though it's in the jump of one
 
 test "a dye at the edges of the 5% gets volumes within them, even for the merest trace of acid" {
   // The trace's endpoint comes before the pH has moved by a tick.
-  experiment = prepared(
-    each(weak_vinegar, Flask { acids: [Reagent(1e-20, [-7.0]), Reagent(0.1, [9.24])] }),
-    0.5,
-  )
+  tainted = free_acid(1e-20, [-7.0]).and_reagent(0.1, 9.24)
+  experiment = prepared(each(weak_vinegar, tainted))
   volume_ml = experiment.all_endpoints()[0].volume_ml
   edges = experiment.points([0.95 * volume_ml, 1.05 * volume_ml])
   best = experiment.recommend(0, [dye_from(edges[0].ph, edges[1].ph)]) else panic("expected a dye")
@@ -950,7 +997,7 @@ test "endpoints that crowd into one jump each get the model's best dye" (
   spots: [Spot; 4],
 ) {
   flask = crowd.flask()
-  expect_model_picks(flask, 0.5, full_shelf + shelf_near(flask, spots))
+  expect_model_picks(flask, usual_slope, full_shelf + shelf_near(flask, spots))
 }
 
 fn expect_model_picks(flask: Flask, steep_slope: F64, shelf: [Dye]) {
@@ -983,7 +1030,7 @@ test "reordering the shelf only changes the dye for an earlier one with the same
 ) {
   flask = recipe.flask()
   if flask.endpoint_pkas().is_empty() { return }
-  experiment = prepared(flask, 1e-3)
+  experiment = prepared(flask, steep_slope: 1e-3)
   shelf = shelf_near(flask, spots)
   var shuffled = copy shelf
   var rng = random.new(seed)
@@ -999,56 +1046,61 @@ test "reordering the shelf only changes the dye for an earlier one with the same
   }
 }
 
-// Returns each endpoint's volume, and whether it can be seen at a slope of 0.5.
-fn seen_in(flask: Flask) -> List<(F64, Bool)> {
-  endpoints_of(flask).map(found => (found.1, found.3 is not none))
-}
-
 fn vinegar_with_carbonic(concentration: F64) -> Flask {
   Flask { acids: [Reagent(0.1, [4.76]), Reagent(concentration, [6.35, 10.33])] }
 }
 
 test "a trace of carbon dioxide doesn't hide acetic acid's endpoint" {
   flask = vinegar_with_carbonic(1e-5)
-  expect seen_in(flask) == [(25.0, true), (25.0025, true), (25.005, false)]
-  expect picked(flask, 0, full_shelf) == (4, 24.994, 25.053, 0.053)
+  found = endpoints_of(flask)
+  expect found.volumes_ml == [25.0, 25.0025, 25.005] and found.stretches == [1, 1, none]
+  expect picked(flask, 0, full_shelf)
+    == Recommendation { dye: 4, start_ml: 24.994, end_ml: 25.053, error_ml: 0.053 }
 }
 
 test "carbon dioxide only hides an endpoint once its own is more than 0.5% away" {
   close = vinegar_with_carbonic(4e-4)
-  expect seen_in(close)[0] == (25.0, true) and seen_in(close)[1].0 == 25.1
-  expect picked(close, 0, full_shelf) is some((4, _, _, error_ml)) and error_ml == 0.182
+  seen = endpoints_of(close)
+  expect seen.volumes_ml[..2] == [25.0, 25.1] and seen.stretches[0] is not none
+  expect picked(close, 0, full_shelf) is some(best) and best.dye == 4 and best.error_ml == 0.182
 
   apart = vinegar_with_carbonic(6e-4)
-  expect seen_in(apart)[0] == (25.0, false) and seen_in(apart)[1].0 == 25.15
+  hidden = endpoints_of(apart)
+  expect hidden.volumes_ml[..2] == [25.0, 25.15] and hidden.stretches[0] is none
   expect picked(apart, 0, full_shelf) is none
 }
 
 test "a trace of carbonate doesn't hide strong base's endpoint" {
   flask = lye_with_soda(1e-5)
-  expect seen_in(flask) == [(25.0, true), (25.0025, true), (25.005, true)]
-  expect picked(flask, 0, full_shelf, places: 4) == (3, 25.0024, 25.0047, 0.0047)
-  expect [0, 1, 2].filter_map(at => picked(flask, at, [methyl_orange], places: 4)?.3)
+  found = endpoints_of(flask)
+  expect found.volumes_ml == [25.0, 25.0025, 25.005] and found.stretches == [0, 0, 0]
+  expect picked(flask, 0, full_shelf, places: 4)
+    == Recommendation { dye: 3, start_ml: 25.0024, end_ml: 25.0047, error_ml: 0.0047 }
+  expect [0, 1, 2].filter_map(at => picked(flask, at, [methyl_orange], places: 4)?.error_ml)
     == [0.4054, 0.4029, 0.4004]
 }
 
 test "a trace of a like acid doesn't hide acetic acid's endpoint" {
   flask = vinegar.and_reagent(1e-5, 4.87)
-  expect seen_in(flask)[0] == (25.0, true)
-  expect picked(flask, 0, full_shelf) is some((4, _, _, error_ml)) and error_ml == 0.052
+  found = endpoints_of(flask)
+  expect found.volumes_ml[0] == 25.0 and found.stretches[0] is not none
+  expect picked(flask, 0, full_shelf) is some(best) and best.dye == 4 and best.error_ml == 0.052
 }
 
 test "endpoints are close up to 0.5% of the larger volume, with either liquid" {
   // The second reagent is so strong that it hides the first endpoint, unless the two are close.
   (flask, pka) = each((hydrochloric, 2.0), (lye.with_acid(), 12.0))
   at_limit = 0.1 / 0.995 - 0.1
-  expect seen_in(flask.and_reagent(0.999999 * at_limit, pka))[0] == (25.0, true)
-  expect seen_in(flask.and_reagent(1.000001 * at_limit, pka))[0] == (25.0, false)
+  close = endpoints_of(flask.and_reagent(0.999999 * at_limit, pka))
+  apart = endpoints_of(flask.and_reagent(1.000001 * at_limit, pka))
+  expect close.volumes_ml[0] == 25.0 and close.stretches[0] is not none
+  expect apart.volumes_ml[0] == 25.0 and apart.stretches[0] is none
 }
 
 test "a trace doesn't shield an endpoint from a later acid that has already reacted" {
   flask = hydrochloric.and_reagent(1e-5, 1.0).and_reagent(1e-3, 2.0)
-  expect seen_in(flask) == [(25.0, false), (25.0025, false), (25.2525, true)]
+  found = endpoints_of(flask)
+  expect found.volumes_ml == [25.0, 25.0025, 25.2525] and found.stretches == [none, none, 0]
 }
 
 test "a trace that's too slight to move the curve never hides an endpoint, whatever its pKa" (
@@ -1066,38 +1118,45 @@ test "a trace that's too slight to move the curve never hides an endpoint, whate
 
 test "a dye isn't given for one endpoint of lye with soda if it marks another more closely" {
   flask = lye_with_soda(0.002)
-  expect seen_in(flask) == [(25.0, true), (25.5, true), (26.0, true)]
-  expect [0, 1, 2].filter_map(at => picked(flask, at, full_shelf)?.0) == [5, 4, 1]
+  found = endpoints_of(flask)
+  expect found.volumes_ml == [25.0, 25.5, 26.0] and found.stretches == [0, 0, 0]
+  expect [0, 1, 2].filter_map(at => picked(flask, at, full_shelf)?.dye) == [5, 4, 1]
 
   expect picked(flask, 0, [methyl_orange]) is none and picked(flask, 1, [methyl_orange]) is none
-  expect picked(flask, 2, [methyl_orange]) == (0, 26.015, 26.408, 0.408)
+  expect picked(flask, 2, [methyl_orange])
+    == Recommendation { dye: 0, start_ml: 26.015, end_ml: 26.408, error_ml: 0.408 }
 
   expect picked(flask, 0, [phenolphthalein]) is none and picked(flask, 2, [phenolphthalein]) is none
-  expect picked(flask, 1, [phenolphthalein]) == (0, 25.29, 25.502, 0.21)
+  expect picked(flask, 1, [phenolphthalein])
+    == Recommendation { dye: 0, start_ml: 25.29, end_ml: 25.502, error_ml: 0.21 }
 
-  expect prepared(flask, 0.5).verdicts([methyl_orange, phenolphthalein])
+  expect prepared(flask).verdicts([methyl_orange, phenolphthalein])
     == [:recommended(0), :recommended(0)]
 }
 
 test "with base too, a dye is only given for the endpoint that it marks most closely" {
   flask = beside_hcl(Reagent(0.002, [6.35, 10.33]))
-  expect seen_in(flask) == [(25.0, true), (25.5, true), (26.0, true)]
-  expect [0, 1, 2].map(at => picked(flask, at, [methyl_orange])?.3) == [0.394, none, none]
-  expect [0, 1, 2].map(at => picked(flask, at, [phenolphthalein])?.3) == [none, 0.21, none]
+  found = endpoints_of(flask)
+  expect found.volumes_ml == [25.0, 25.5, 26.0] and found.stretches == [0, 0, 0]
+  expect [0, 1, 2].map(at => picked(flask, at, [methyl_orange])?.error_ml) == [0.394, none, none]
+  expect [0, 1, 2].map(at => picked(flask, at, [phenolphthalein])?.error_ml) == [none, 0.21, none]
 }
 
 test "a dye that's passed over gives way to the next best, though its own error is smaller" {
   // The first turns from 25.29 to 25.325 mL, which is nearer the endpoint at 25.5.
   flask = lye_with_soda(0.002)
   shelf = [dye_from(9.9, 10.0), dye_from(10.9, 11.0)]
-  expect picked(flask, 1, shelf) == (0, 25.29, 25.325, 0.21)
-  expect picked(flask, 0, shelf) == (1, 24.592, 24.711, 0.408)
+  expect picked(flask, 1, shelf)
+    == Recommendation { dye: 0, start_ml: 25.29, end_ml: 25.325, error_ml: 0.21 }
+  expect picked(flask, 0, shelf)
+    == Recommendation { dye: 1, start_ml: 24.592, end_ml: 24.711, error_ml: 0.408 }
 }
 
 test "a dye isn't passed over for an endpoint that can't be seen" {
   flask = hydrochloric.and_reagent(1e-3, 2.0)
-  hidden = prepared(flask, 0.5).endpoints[0]
-  expect picked(flask, 1, [dye_from(hidden.ph, hidden.ph)]) == (0, 25.0, 25.0, 0.25)
+  hidden = prepared(flask).endpoints[0]
+  expect picked(flask, 1, [dye_from(hidden.ph, hidden.ph)])
+    == Recommendation { dye: 0, start_ml: 25.0, end_ml: 25.0, error_ml: 0.25 }
 }
 
 test "a recommended dye is given for some endpoint, and never also for a distant and worse one" (
@@ -1105,7 +1164,7 @@ test "a recommended dye is given for some endpoint, and never also for a distant
   spots: [Spot; 4],
 ) {
   flask = crowd.flask()
-  experiment = prepared(flask, 0.5)
+  experiment = prepared(flask)
   for dye in full_shelf + shelf_near(flask, spots) {
     var given = List<(Endpoint, F64)>()
     for at, endpoint in experiment.endpoints {
@@ -1127,11 +1186,11 @@ fn phosphoric_with_lye(concentration: F64) -> Flask {
 
 test "a concentration in single precision adds no endpoint, but a real shortfall does" {
   flask = phosphoric_with_lye(0.10000000149011612)
-  expect endpoints_of(flask).map(found => found.1.round_to(3)) == [25.0, 50.0]
-  expect picked(flask, 0, full_shelf)?.0 == 5
+  expect endpoints_of(flask).volumes_ml.map(ml => ml.round_to(3)) == [25.0, 50.0]
+  expect picked(flask, 0, full_shelf)?.dye == 5
 
   short = endpoints_of(phosphoric_with_lye(0.10001))
-  expect short.size == 3 and short[0].1 == 0.0025
+  expect short.volumes_ml.size == 3 and short.volumes_ml[0] == 0.0025
 }
 
 fn in_single_precision(number: F64) -> F64 { F64(F32(number)) }
@@ -1163,8 +1222,8 @@ test "a flask that's made up to an endpoint has reached it, though it's given in
 
 test "beside a strong salt, an acid that's under a millionth of it has no endpoint" {
   brine = salt(1.0, [-7.0], 1.0)
-  expect endpoints_of(brine.and_reagent(1e-7, 4.76)).is_empty()
-  expect endpoints_of(brine.and_reagent(1e-5, 4.76)).size == 1
+  expect endpoints_of(brine.and_reagent(1e-7, 4.76)).pkas.is_empty()
+  expect endpoints_of(brine.and_reagent(1e-5, 4.76)).pkas.size == 1
 }
 
 fn hcl_with_acetic_and(pka: F64) -> Flask {
@@ -1173,29 +1232,34 @@ fn hcl_with_acetic_and(pka: F64) -> Flask {
 
 test "the endpoint between two like acids can't be seen, and gets no dye" {
   flask = hcl_with_acetic_and(each(4.87, 5.66))
-  expect seen_in(flask) == [(25.0, true), (25.5, false), (26.0, true)]
-  expect [0, 1, 2].map(at => picked(flask, at, full_shelf)?.0) == [0, none, 4]
+  found = endpoints_of(flask)
+  expect found.volumes_ml == [25.0, 25.5, 26.0] and found.stretches == [0, none, 0]
+  expect [0, 1, 2].map(at => picked(flask, at, full_shelf)?.dye) == [0, none, 4]
 }
 
 test "the endpoint between two acids whose pKas are over 1 apart can be seen" {
   flask = hcl_with_acetic_and(5.86)
-  expect seen_in(flask)[1] == (25.5, true)
-  expect picked(flask, 1, full_shelf) is some((2, _, _, error_ml)) and error_ml == 0.351
+  found = endpoints_of(flask)
+  expect found.volumes_ml[1] == 25.5 and found.stretches[1] is not none
+  expect picked(flask, 1, full_shelf) is some(best) and best.dye == 2 and best.error_ml == 0.351
 }
 
 test "with acid, the endpoint between two like bases can't be seen" {
   flask = lye.with_acid().and_reagent(0.002, 9.25).and_reagent(0.002, 9.6)
-  expect seen_in(flask) == [(25.0, true), (25.5, false), (26.0, true)]
+  found = endpoints_of(flask)
+  expect found.volumes_ml == [25.0, 25.5, 26.0] and found.stretches == [0, none, 0]
 }
 
 test "an endpoint can be seen once the next pKa is 1 from its own, with either liquid" {
   flask = each(hydrochloric, lye.with_acid()).and_reagent(0.002, 7.0)
-  expect not seen_in(flask.and_reagent(0.002, 7.0 + flask.direction() * 0.999999))[1].1
-  expect seen_in(flask.and_reagent(0.002, 7.0 + flask.direction() * 1.000001))[1].1
+  alike = flask.and_reagent(0.002, 7.0 + flask.direction() * 0.999999)
+  apart = flask.and_reagent(0.002, 7.0 + flask.direction() * 1.000001)
+  expect endpoints_of(alike).stretches[1] is none
+  expect endpoints_of(apart).stretches[1] is not none
 }
 
 test "a dye that only marked the flat part between two like acids isn't recommended" {
-  experiment = prepared(Flask { acids: [Reagent(0.002, [4.76]), Reagent(0.002, [4.87])] }, 0.5)
+  experiment = prepared(Flask { acids: [Reagent(0.002, [4.76]), Reagent(0.002, [4.87])] })
   ph = experiment.endpoints[0].ph
   expect 4.76 < ph < 4.87 and experiment.judge(dye_from(ph, ph)) == :off_endpoint(0)
 }
