@@ -1,6 +1,9 @@
 import random
 import ./src/acid { Acid }
-import ./src/model { Crowd, Flask, PkaTenths, Reagent, Recipe, free_acid, salt }
+import ./src/model {
+  AnyPower, ClassroomPower, Crowd, Flask, LowPower, PkaTenths, Reagent, Recipe, free_acid, salt,
+  slope_from,
+}
 import ./test/classroom {
   ammonia, boric, bromocresol_green, bromothymol_blue, citric, dye_from, full_shelf, glycine,
   hydrochloric, lye, lye_with_soda, methyl_orange, methyl_red, phenolphthalein, phosphoric, soda,
@@ -11,7 +14,7 @@ import ./test/classroom {
 const promised = 1e-6
 
 // A value that's within this part of a limit on the endpoints may fall on either side.
-const rounding = 1e-8
+const limit_leeway = 1e-8
 
 // The slope that README.md suggests for 25 mL. Every test has this one, unless it gives another.
 const usual_slope = 0.5
@@ -299,9 +302,9 @@ fn Flask.in_turn(self, low_ph: F64, high_ph: F64) -> (F64, F64) {
   if @acid == 0.0 { (low_ph, high_ph) } else { (high_ph, low_ph) }
 }
 
-test "the stretches are where the model's curve is steep" (recipe: Recipe, power: u8) {
+test "the stretches are where the model's curve is steep" (recipe: Recipe, power: ClassroomPower) {
   flask = recipe.flask()
-  limit = 10.0.powi(Int(power % 5) - 2)
+  limit = slope_from(power)
   experiment = prepared(flask, limit)
   for stretch in experiment.steep_stretches() {
     (start_ph, end_ph) = flask.in_turn(stretch.low_ph, stretch.high_ph)
@@ -330,10 +333,10 @@ test "the stretches are where the model's curve is steep" (recipe: Recipe, power
 
 test "the stretches are apart in volume, and end where the model's slope meets the limit" (
   recipe: Recipe,
-  power: u8,
+  power: ClassroomPower,
 ) {
   flask = recipe.flask()
-  limit = 10.0.powi(Int(power % 5) - 2)
+  limit = slope_from(power)
   found = prepared(flask, limit).stretches
   for at, stretch in found {
     expect 0.0 <= stretch.start_ml < stretch.end_ml
@@ -399,8 +402,8 @@ test "a jump still shows an endpoint when its pH ties with a trace's pKa" {
   expect found.volumes_ml == [12.5, 12.5] and found.stretches == [0, 0]
 }
 
-test "the endpoints are where the model has them" (recipe: Recipe, power: u8) {
-  expect_model_endpoints(recipe.flask(), 10.0.powi(Int(power % 5) - 2))
+test "the endpoints are where the model has them" (recipe: Recipe, power: ClassroomPower) {
+  expect_model_endpoints(recipe.flask(), slope_from(power))
 }
 
 test "endpoints that crowd into one jump are seen just when the model sees them" (crowd: Crowd) {
@@ -411,8 +414,8 @@ fn expect_model_endpoints(flask: Flask, steep_slope: F64) {
   experiment = prepared(flask, steep_slope)
   found = experiment.all_endpoints()
   pkas = found.map(endpoint => endpoint.pka)
-  expect pkas == flask.endpoint_pkas(leeway: rounding)
-    or pkas == flask.endpoint_pkas(leeway: -rounding)
+  expect pkas == flask.endpoint_pkas(leeway: limit_leeway)
+    or pkas == flask.endpoint_pkas(leeway: -limit_leeway)
 
   for at, endpoint in found {
     // The model rounds what's gone before it subtracts that.
@@ -423,11 +426,11 @@ fn expect_model_endpoints(flask: Flask, steep_slope: F64) {
 
     is_steep = experiment.points([endpoint.volume_ml])[0].is_steep
     if endpoint.stretch is some(shown_by) {
-      expect is_steep and flask.stands_apart(endpoint.pka, endpoint.ph, leeway: rounding)
+      expect is_steep and flask.stands_apart(endpoint.pka, endpoint.ph, leeway: limit_leeway)
       stretch = experiment.steep_stretches()[shown_by]
       expect stretch.low_ph - promised <= endpoint.ph <= stretch.high_ph + promised
     } else {
-      expect not (is_steep and flask.stands_apart(endpoint.pka, endpoint.ph, leeway: -rounding))
+      expect not (is_steep and flask.stands_apart(endpoint.pka, endpoint.ph, leeway: -limit_leeway))
     }
   }
 }
@@ -525,12 +528,12 @@ fn Spot.volume_ml(self, flask: Flask) -> F64 {
 
 test "a dye is recommended just when the model has it change steeply, near a seen endpoint" (
   recipe: Recipe,
-  power: u8,
+  power: AnyPower,
   spots: [Spot; 6],
 ) {
   flask = recipe.flask()
   if flask.endpoint_pkas().is_empty() { return }
-  experiment = prepared(flask, 10.0.powi(Int(power % 9) - 6))
+  experiment = prepared(flask, slope_from(power))
   levels = spots.map(spot => flask.ph(spot.volume_ml(flask))).sorted_by(ph => ph)
   for at, low_ph in levels {
     for high_ph in levels[at..] {
@@ -974,7 +977,10 @@ fn Experiment.model_error(self, flask: Flask, endpoint: Int, dye: Dye, leeway: F
 fn Experiment.usable_error(self, flask: Flask, endpoint: Int, dye: Dye, favor: F64) -> F64? {
   error_ml = try @model_error(flask, endpoint, dye, leeway: favor * promised)
   for at, other in @endpoints {
-    if flask.are_close(@endpoints[endpoint].pka, other.pka, leeway: favor * rounding) { continue }
+    if flask.are_close(@endpoints[endpoint].pka, other.pka, leeway: favor * limit_leeway) {
+      continue
+    }
+
     other_ml = @model_error(flask, at, dye, leeway: -favor * promised) else continue
     if other_ml < error_ml { return none }
   }
@@ -984,12 +990,12 @@ fn Experiment.usable_error(self, flask: Flask, endpoint: Int, dye: Dye, favor: F
 
 test "the dye that's picked is the model's best, and the model has its pHs at its volumes" (
   recipe: Recipe,
-  power: u8,
+  power: AnyPower,
   spots: [Spot; 6],
 ) {
   flask = recipe.flask()
   if flask.endpoint_pkas().is_empty() { return }
-  expect_model_picks(flask, 10.0.powi(Int(power % 9) - 6), shelf_near(flask, spots))
+  expect_model_picks(flask, slope_from(power), shelf_near(flask, spots))
 }
 
 test "endpoints that crowd into one jump each get the model's best dye" (
@@ -1105,11 +1111,11 @@ test "a trace doesn't shield an endpoint from a later acid that has already reac
 
 test "a trace that's too slight to move the curve never hides an endpoint, whatever its pKa" (
   recipe: Recipe,
-  power: u8,
+  power: AnyPower,
   pka_tenths: PkaTenths,
 ) {
   flask = recipe.flask()
-  steep_slope = 10.0.powi(Int(power % 9) - 6)
+  steep_slope = slope_from(power)
   tainted = prepared(flask.and_reagent(1e-40, F64(pka_tenths) / 10.0), steep_slope)
   for pure in prepared(flask, steep_slope).endpoints {
     expect tainted.endpoints.any(same => same.pka == pure.pka and same.stretch == pure.stretch)
@@ -1174,7 +1180,8 @@ test "a recommended dye is given for some endpoint, and never also for a distant
     expect (experiment.judge(dye) is :recommended(_)) == (given.size > 0)
     for (one, error_ml) in given {
       for (other, other_error_ml) in given {
-        expect error_ml == other_error_ml or flask.are_close(one.pka, other.pka, leeway: rounding)
+        expect error_ml == other_error_ml
+          or flask.are_close(one.pka, other.pka, leeway: limit_leeway)
       }
     }
   }
@@ -1269,13 +1276,13 @@ type Hundredths = Int where 1 <= it <= 99
 test "no endpoint is seen in the buffer region that two reagents share, however low the slope" (
   crowd: Crowd,
   gap: Hundredths,
-  power: u8,
+  power: LowPower,
 ) {
   flask = crowd.flask()
   pka = F64(crowd.minors[0].pka_tenths) / 10.0
 
   // This reacts just after the crowd's first reagent, and takes 0.5 mL, which a class could read.
   shared = flask.and_reagent(0.002, pka + flask.direction() * F64(gap) / 100.0)
-  found = prepared(shared, 10.0.powi(Int(power % 7) - 6)).endpoints
+  found = prepared(shared, slope_from(power)).endpoints
   expect found.any(endpoint => endpoint.pka == pka and endpoint.stretch is none)
 }

@@ -221,3 +221,13 @@ pub fn Crowd.flask(self) -> Flask {
 
   flask
 }
+
+// A steep slope is generated as a power of ten, so that each order of size gets tried.
+pub fn slope_from(power: Int) -> F64 { 10.0.powi(power) }
+
+// From 0.01 to 100 pH for each mL, as a lecturer might choose.
+pub type ClassroomPower = Int where -2 <= it <= 2
+
+// These go down to a millionth, where buffer regions count as steep too.
+pub type AnyPower = Int where -6 <= it <= 2
+pub type LowPower = Int where -6 <= it <= 0
