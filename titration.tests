@@ -534,31 +534,16 @@ test "a dye is recommended just when the model has it change steeply, near a see
   flask = recipe.flask()
   if flask.endpoint_pkas().is_empty() { return }
   experiment = prepared(flask, slope_from(power))
-  levels = spots.map(spot => flask.ph(spot.volume_ml(flask))).sorted_by(ph => ph)
-  for at, low_ph in levels {
-    for high_ph in levels[at..] {
-      dye = Dye { low_ph, high_ph }
-      if experiment.judge(dye) is :recommended(_) {
-        expect experiment.suits(flask, dye, leeway: promised)
-      } else {
-        expect not experiment.suits(flask, dye, leeway: -promised)
-      }
+  listed = experiment.all_endpoints()
+  for dye in shelf_near(flask, spots) {
+    if experiment.judge(dye) is :recommended(_) {
+      expect listed.any(
+        endpoint => experiment.model_error(flask, endpoint, dye, promised) is not none
+      )
+    } else {
+      expect listed.all(endpoint => experiment.model_error(flask, endpoint, dye, -promised) is none)
     }
   }
-}
-
-// Whether a dye would work, if each end of its change may be `leeway` pH past the 5%.
-fn Experiment.suits(self, flask: Flask, dye: Dye, leeway: F64) -> Bool {
-  at = @stretches.find_where(
-    stretch => stretch.low_ph <= dye.low_ph and dye.high_ph <= stretch.high_ph
-  ) else return false
-  (begins_ph, ends_ph) = flask.in_turn(dye.low_ph + leeway, dye.high_ph - leeway)
-  begins_ml = flask.ml_to_reach(begins_ph)
-  ends_ml = flask.ml_to_reach(ends_ph)
-  @endpoints.any(endpoint => {
-    exact_ml = flask.equivalent_ml(endpoint.pka)
-    endpoint.stretch == at and begins_ml / exact_ml >= 0.95 and ends_ml / exact_ml <= 1.05
-  })
 }
 
 test "a dye whose range is backward or not finite is refused" {
@@ -959,12 +944,13 @@ fn shelf_near(flask: Flask, spots: [Spot]) -> List<Dye> {
   levels.flat_map(one => levels.map(other => dye_from(min(one, other), max(one, other))))
 }
 
-// Returns the model's error for a dye, if it would mark this endpoint with `leeway` as in `suits`.
-fn Experiment.model_error(self, flask: Flask, endpoint: Int, dye: Dye, leeway: F64) -> F64? {
-  stretch = @stretches[try @endpoints[endpoint].stretch]
+// Returns the model's error for a dye, or none if the dye doesn't suit this endpoint. Each end of
+// its change may be `leeway` pH past the 5%.
+fn Experiment.model_error(self, flask: Flask, endpoint: Endpoint, dye: Dye, leeway: F64) -> F64? {
+  stretch = @stretches[try endpoint.stretch]
   if dye.low_ph < stretch.low_ph or stretch.high_ph < dye.high_ph { return none }
 
-  exact_ml = flask.equivalent_ml(@endpoints[endpoint].pka)
+  exact_ml = flask.equivalent_ml(endpoint.pka)
   (begins_ph, ends_ph) = flask.in_turn(dye.low_ph + leeway, dye.high_ph - leeway)
   early_ml = exact_ml - flask.ml_to_reach(begins_ph)
   late_ml = flask.ml_to_reach(ends_ph) - exact_ml
@@ -974,14 +960,12 @@ fn Experiment.model_error(self, flask: Flask, endpoint: Int, dye: Dye, leeway: F
 
 // Returns `model_error`, unless the dye has a smaller one for another endpoint that isn't close. A
 // `favor` of 1 settles each doubt within the tolerance for this endpoint, and -1 against it.
-fn Experiment.usable_error(self, flask: Flask, endpoint: Int, dye: Dye, favor: F64) -> F64? {
+fn Experiment.usable_error(self, flask: Flask, endpoint: Endpoint, dye: Dye, favor: F64) -> F64? {
   error_ml = try @model_error(flask, endpoint, dye, leeway: favor * promised)
-  for at, other in @endpoints {
-    if flask.are_close(@endpoints[endpoint].pka, other.pka, leeway: favor * limit_leeway) {
-      continue
-    }
+  for other in @endpoints {
+    if flask.are_close(endpoint.pka, other.pka, leeway: favor * limit_leeway) { continue }
 
-    other_ml = @model_error(flask, at, dye, leeway: -favor * promised) else continue
+    other_ml = @model_error(flask, other, dye, leeway: -favor * promised) else continue
     if other_ml < error_ml { return none }
   }
 
@@ -1010,14 +994,14 @@ fn expect_model_picks(flask: Flask, steep_slope: F64, shelf: [Dye]) {
   experiment = prepared(flask, steep_slope)
   for at, endpoint in experiment.all_endpoints() {
     // Each rival is taken at its worst within the tolerance, and the chosen dye at its best.
-    rivals = shelf.filter_map(dye => experiment.usable_error(flask, at, dye, favor: -1.0))
+    rivals = shelf.filter_map(dye => experiment.usable_error(flask, endpoint, dye, favor: -1.0))
     best = experiment.recommend(at, shelf) else {
       expect rivals.is_empty()
       continue
     }
 
     dye = shelf[best.dye]
-    expect experiment.usable_error(flask, at, dye, favor: 1.0) is some(least_ml)
+    expect experiment.usable_error(flask, endpoint, dye, favor: 1.0) is some(least_ml)
       and least_ml <= best.error_ml
     expect rivals.all(error_ml => best.error_ml <= error_ml)
 
