@@ -1,52 +1,16 @@
 import random
-import ./src/acid { Acid }
 import ./src/model {
   AnyPower, ClassroomPower, Crowd, Flask, LowPower, PkaTenths, Reagent, Recipe, free_acid, salt,
   slope_from,
 }
 import ./test/classroom {
-  ammonia, boric, bromocresol_green, bromothymol_blue, citric, dye_from, full_shelf, glycine,
-  hydrochloric, lye, lye_with_soda, methyl_orange, methyl_red, phenolphthalein, phosphoric, soda,
-  thymolphthalein, trisodium_phosphate, vinegar, water, weak_vinegar,
+  ammonia, beside_hcl, boric, bromocresol_green, bromothymol_blue, citric, dye_from, full_shelf,
+  glycine, hydrochloric, lye, lye_with_soda, methyl_orange, methyl_red, phenolphthalein, phosphoric,
+  soda, thymolphthalein, trisodium_phosphate, vinegar, water, weak_vinegar,
 }
-
-// The tolerance that README.md states. It's written out, so that it can't drift with the library's.
-const promised = 1e-6
-
-// A value that's within this part of a limit on the endpoints may fall on either side.
-const limit_leeway = 1e-8
-
-// The slope that README.md suggests for 25 mL. Every test has this one, unless it gives another.
-const usual_slope = 0.5
-
-fn prepared(flask: Flask, steep_slope: F64 = usual_slope) -> Experiment {
-  Experiment(Setup {
-    acids: flask.acids.map(acid => Acid {
-      concentration: acid.concentration,
-      pkas: acid.pkas,
-      protons_removed: acid.removed,
-    }),
-    sample_ml: flask.sample_ml,
-    base_concentration: flask.base,
-    steep_slope,
-    flask_base: flask.strong_base,
-    burette_acid: flask.acid,
-  })
-}
-
-data Point { ph: F64, shares: List<F64>, is_steep: Bool }
-
-fn Experiment.points(self, volumes_ml: [F64]) -> List<Point> {
-  width = @form_count()
-  var ph = List.filled(volumes_ml.size, F64.nan())
-  var shares = List.filled(volumes_ml.size * width, F64.nan())
-  var is_steep = List.filled(volumes_ml.size, true)
-  @fill(volumes_ml, edit ph, edit shares, edit is_steep)
-  List.filled_by(ph.size, at => Point {
-    ph: ph[at],
-    shares: shares[at * width..][..width],
-    is_steep: is_steep[at],
-  })
+import ./test/readings {
+  Listing, endpoints_of, limit_leeway, phs, picked, points_at, prepared, promised, usual_slope,
+  verdicts,
 }
 
 fn in_ml(drops: [u16]) -> List<F64> { drops.map(count => F64(count) / 20.0) }
@@ -56,7 +20,7 @@ test "the library states the tolerance that was promised" { expect tolerance == 
 test "the pH and the shares match the textbook model" (recipe: Recipe, drops: [u16; 3]) {
   flask = recipe.flask()
   volumes_ml = in_ml(drops)
-  for at, point in prepared(flask).points(volumes_ml) {
+  for at, point in points_at(prepared(flask), volumes_ml) {
     ph = flask.ph(volumes_ml[at])
     expect point.ph.is_near(ph, promised)
 
@@ -71,7 +35,7 @@ test "adding base never lowers the pH, and adding acid never raises it" (
   drops: [u16; 6],
 ) {
   flask = recipe.flask()
-  points = prepared(flask).points(in_ml(drops.sorted()))
+  points = points_at(prepared(flask), in_ml(drops.sorted()))
   for at in 1..points.size {
     expect flask.direction() * (points[at].ph - points[at - 1].ph) >= 0.0
   }
@@ -87,8 +51,8 @@ test "removed protons and strong base give the same pHs" (recipe: Recipe, drops:
   }
 
   volumes_ml = in_ml(drops) + [0.0] + flask.endpoint_pkas().map(pka => flask.equivalent_ml(pka))
-  points = prepared(flask).points(volumes_ml)
-  for at, point in prepared(plain).points(volumes_ml) {
+  points = points_at(prepared(flask), volumes_ml)
+  for at, point in points_at(prepared(plain), volumes_ml) {
     expect point.ph.is_near(points[at].ph, promised)
   }
 }
@@ -110,8 +74,7 @@ test "a flask is accepted at the burette's own pH, and refused just past the tol
     Flask { ..water, strong_base: strength, base: strength },
     free_acid(strength, [-30.0]).with_acid(strength),
   )
-  expect prepared(flask)
-    .points([0.0, 25.0])
+  expect points_at(prepared(flask), [0.0, 25.0])
     .all(point => point.ph.is_near(flask.ph(1e30), promised))
 
   dilution = 10.0.pow(-1.01 * promised)
@@ -132,11 +95,11 @@ test "reordering the volumes only reorders the results" (
   rng.shuffle(edit order)
 
   experiment = prepared(recipe.flask())
-  points = experiment.points(in_ml(drops))
-  expect experiment.points(in_ml(order.map(at => drops[at]))) == order.map(at => points[at])
+  points = points_at(experiment, in_ml(drops))
+  expect points_at(experiment, in_ml(order.map(at => drops[at]))) == order.map(at => points[at])
 }
 
-test "no volumes give no results" { expect prepared(vinegar).points([]).is_empty() }
+test "no volumes give no results" { expect points_at(prepared(vinegar), []).is_empty() }
 
 test "the most extreme numbers that are accepted still give a pH and shares" {
   flask = Flask {
@@ -145,7 +108,7 @@ test "the most extreme numbers that are accepted still give a pH and shares" {
     base: each(1e-100, 100.0),
   }
 
-  for point in prepared(flask).points([0.0, 5e-324, flask.sample_ml, F64.max_value()]) {
+  for point in points_at(prepared(flask), [0.0, 5e-324, flask.sample_ml, F64.max_value()]) {
     expect -2.0 - promised <= point.ph <= 16.0 + promised
     expect point.shares.sum().is_near(1.0, promised)
   }
@@ -160,7 +123,7 @@ test "the most extreme salts still give a pH and shares, with either liquid" {
   }
 
   flask = each(with_base, with_base.with_acid(100.0))
-  for point in prepared(flask).points([0.0, 5e-324, flask.sample_ml, F64.max_value()]) {
+  for point in points_at(prepared(flask), [0.0, 5e-324, flask.sample_ml, F64.max_value()]) {
     expect -2.0 - promised <= point.ph <= 16.0 + promised
     expect point.shares.sum().is_near(1.0, promised)
   }
@@ -175,7 +138,7 @@ test "a number that's negative or not finite is refused" {
   }) fails :bad_acid_concentration(1)
 
   expect prepared(vinegar, bad) fails :bad_steep_slope
-  expect prepared(vinegar).points([1.0, 2.0, bad]) fails :bad_volume(2)
+  expect points_at(prepared(vinegar), [1.0, 2.0, bad]) fails :bad_volume(2)
 }
 
 test "an empty flask, a burette of water and an impossible strength are refused" {
@@ -215,8 +178,6 @@ test "constants that are missing, not finite or falling are refused" {
 test "acetic acid's Ka isn't taken for a pKa" {
   expect prepared(free_acid(0.1, [1.8e-5])) fails :looks_like_ka(0)
 }
-
-fn beside_hcl(reagent: Reagent) -> Flask { Flask { acids: hydrochloric.acids + [reagent] } }
 
 test "an acid with any constant that looks like a Ka is named, even if it's absent or they fall" {
   cases: List<List<F64>> = [
@@ -286,7 +247,7 @@ test "a strong acid is steep within 1 / ln 10 mL of its endpoint" {
   expect jump.start_ml.is_near(24.56, 0.01) and jump.end_ml.is_near(25.43, 0.01)
   expect jump.low_ph.is_near(3.05, 0.01) and jump.high_ph.is_near(10.93, 0.01)
 
-  points = experiment.points([24.5, jump.start_ml, 25.0, jump.end_ml, 25.5])
+  points = points_at(experiment, [24.5, jump.start_ml, 25.0, jump.end_ml, 25.5])
   expect points.map(point => point.is_steep) == [false, true, true, true, false]
 }
 
@@ -294,12 +255,7 @@ test "a very weak acid is steep only at the first drop" {
   experiment = prepared(boric, steep_slope: 1.0)
   [leap] = experiment.steep_stretches() else panic("expected one stretch")
   expect leap.start_ml == 0.0 and leap.end_ml < 0.5
-  expect experiment.points([0.0, 25.0]).map(point => point.is_steep) == [true, false]
-}
-
-// Returns a low and a high pH in the order that the curve passes them.
-fn Flask.in_turn(self, low_ph: F64, high_ph: F64) -> (F64, F64) {
-  if @acid == 0.0 { (low_ph, high_ph) } else { (high_ph, low_ph) }
+  expect points_at(experiment, [0.0, 25.0]).map(point => point.is_steep) == [true, false]
 }
 
 test "the stretches are where the model's curve is steep" (recipe: Recipe, power: ClassroomPower) {
@@ -337,7 +293,7 @@ test "the stretches are apart in volume, and end where the model's slope meets t
 ) {
   flask = recipe.flask()
   limit = slope_from(power)
-  found = prepared(flask, limit).stretches
+  found = prepared(flask, limit).steep_stretches()
   for at, stretch in found {
     expect 0.0 <= stretch.start_ml < stretch.end_ml
     expect at == 0 or found[at - 1].end_ml < stretch.start_ml
@@ -385,7 +341,7 @@ test "a trace of acid doesn't borrow another's jump" {
 test "an endpoint isn't seen if the next acid has already reacted there" {
   // Both lie in the one jump, but at the first the pH is about 3.3, which is past the next pKa.
   flask = hydrochloric.and_reagent(1e-3, 2.0)
-  expect prepared(flask, steep_slope: 1.0).points([25.0])[0].is_steep
+  expect points_at(prepared(flask, steep_slope: 1.0), [25.0])[0].is_steep
   found = endpoints_of(flask, steep_slope: 1.0)
   expect found.volumes_ml == [25.0, 25.25] and found.stretches == [none, 0]
 
@@ -424,7 +380,7 @@ fn expect_model_endpoints(flask: Flask, steep_slope: F64) {
     expect endpoint.ph.is_near(flask.ph(endpoint.volume_ml), promised)
     expect at == 0 or found[at - 1].volume_ml <= endpoint.volume_ml
 
-    is_steep = experiment.points([endpoint.volume_ml])[0].is_steep
+    is_steep = points_at(experiment, [endpoint.volume_ml])[0].is_steep
     if endpoint.stretch is some(shown_by) {
       expect is_steep and flask.stands_apart(endpoint.pka, endpoint.ph, leeway: limit_leeway)
       stretch = experiment.steep_stretches()[shown_by]
@@ -435,23 +391,21 @@ fn expect_model_endpoints(flask: Flask, steep_slope: F64) {
   }
 }
 
-fn Experiment.verdicts(self, dyes: [Dye]) -> List<Verdict> { dyes.map(dye => @judge(dye)) }
-
 test "the dyes are the ones that textbooks give" {
   shelf = [methyl_orange, bromothymol_blue, phenolphthalein]
-  expect prepared(vinegar, steep_slope: 1.0).verdicts(shelf)
+  expect verdicts(prepared(vinegar, steep_slope: 1.0), shelf)
     == [:not_steep, :not_steep, :recommended(0)]
 
   strong = prepared(hydrochloric, steep_slope: 1.0)
-  expect strong.verdicts(shelf) == [:recommended(0), :recommended(0), :recommended(0)]
+  expect verdicts(strong, shelf) == [:recommended(0), :recommended(0), :recommended(0)]
 }
 
 test "a dye may fill a stretch, but not overhang it at all" {
   experiment = prepared(vinegar, steep_slope: 1.0)
   Stretch { low_ph, high_ph, .. } = experiment.steep_stretches()[0]
-  expect experiment.verdicts([Dye { low_ph, high_ph }]) == [:recommended(0)]
-  expect experiment.verdicts([Dye { low_ph: low_ph.nextafter(0.0), high_ph }]) == [:not_steep]
-  expect experiment.verdicts([Dye { low_ph, high_ph: high_ph.nextafter(14.0) }]) == [:not_steep]
+  expect verdicts(experiment, [Dye { low_ph, high_ph }]) == [:recommended(0)]
+  expect verdicts(experiment, [Dye { low_ph: low_ph.nextafter(0.0), high_ph }]) == [:not_steep]
+  expect verdicts(experiment, [Dye { low_ph, high_ph: high_ph.nextafter(14.0) }]) == [:not_steep]
 }
 
 test "a dye's range may be a single pH" {
@@ -461,17 +415,17 @@ test "a dye's range may be a single pH" {
 test "a dye with an end in each of two stretches isn't recommended" {
   experiment = prepared(phosphoric, steep_slope: 1.0)
   shelf = [dye_from(4.5, 5.0), dye_from(9.5, 10.0), dye_from(4.5, 10.0)]
-  expect experiment.verdicts(shelf) == [:recommended(0), :recommended(1), :not_steep]
+  expect verdicts(experiment, shelf) == [:recommended(0), :recommended(1), :not_steep]
 }
 
 test "a dye that changes at the first drop, far from the endpoint, isn't recommended" {
-  expect prepared(boric, steep_slope: 1.0).verdicts([dye_from(5.2, 6.8)]) == [:no_endpoint(0)]
+  expect verdicts(prepared(boric, steep_slope: 1.0), [dye_from(5.2, 6.8)]) == [:no_endpoint(0)]
 }
 
 test "a dye that fades through a steep buffer region isn't recommended" {
   // The endpoint allows 2.375 to 2.625 mL. The first two begin at 0.21 and 2.364 mL.
   shelf = [bromocresol_green, bromothymol_blue, phenolphthalein, thymolphthalein]
-  expect prepared(weak_vinegar).verdicts(shelf)
+  expect verdicts(prepared(weak_vinegar), shelf)
     == [:off_endpoint(0), :off_endpoint(0), :recommended(0), :recommended(0)]
 }
 
@@ -482,7 +436,7 @@ test "a dye may change from 95% to 105% of the endpoint, but no further" {
   expect experiment.judge(dye_from(6.04, 10.66)) == :off_endpoint(0)
   expect experiment.judge(dye_from(10.1, 12.0)) == :not_steep
 
-  limits = experiment.points([2.375, 2.625])
+  limits = points_at(experiment, [2.375, 2.625])
   expect experiment.judge(dye_from(limits[0].ph, limits[1].ph)) == :recommended(0)
 }
 
@@ -491,7 +445,7 @@ test "any endpoint of a stretch will do, but both ends of the change must be nea
   expect experiment.all_endpoints().map(endpoint => endpoint.stretch) == [0, 0, none]
 
   shelf = [bromocresol_green, phenolphthalein, bromothymol_blue, dye_from(4.4, 10.0)]
-  expect experiment.verdicts(shelf)
+  expect verdicts(experiment, shelf)
     == [:recommended(0), :recommended(0), :off_endpoint(0), :off_endpoint(0)]
 }
 
@@ -514,7 +468,7 @@ test "an endpoint within the first drop doesn't get a dye recommended for the le
 test "a dye that changes within 5% of the endpoint must still lie within the stretch" {
   strong = prepared(hydrochloric)
   shelf = [dye_from(2.65, 7.0), methyl_orange]
-  expect strong.verdicts(shelf) == [:not_steep, :recommended(0)]
+  expect verdicts(strong, shelf) == [:not_steep, :recommended(0)]
 }
 
 // A volume within 10% of one of a flask's endpoints.
@@ -538,10 +492,12 @@ test "a dye is recommended just when the model has it change steeply, near a see
   for dye in shelf_near(flask, spots) {
     if experiment.judge(dye) is :recommended(_) {
       expect listed.any(
-        endpoint => experiment.model_error(flask, endpoint, dye, promised) is not none
+        endpoint => model_error(experiment, flask, endpoint, dye, promised) is not none
       )
     } else {
-      expect listed.all(endpoint => experiment.model_error(flask, endpoint, dye, -promised) is none)
+      expect listed.all(
+        endpoint => model_error(experiment, flask, endpoint, dye, -promised) is none
+      )
     }
   }
 }
@@ -549,26 +505,6 @@ test "a dye is recommended just when the model has it change steeply, near a see
 test "a dye whose range is backward or not finite is refused" {
   bad = dye_from(9.0, each(8.0, F64.nan(), F64.infinity()))
   expect prepared(vinegar).judge(bad) fails :bad_dye
-}
-
-// Returns the pHs as a lecturer would read them, to four places.
-fn phs(flask: Flask, volumes_ml: [F64]) -> List<F64> {
-  prepared(flask).points(volumes_ml).map(point => point.ph.round_to(4))
-}
-
-// A flask's endpoints, with a list for each of their fields.
-data Listing { pkas: List<F64>, volumes_ml: List<F64>, phs: List<F64>, stretches: List<Size?> }
-
-// Rounds the volumes to six places, and the pHs to four.
-fn endpoints_of(flask: Flask, steep_slope: F64 = usual_slope) -> Listing {
-  experiment = prepared(flask, steep_slope)
-  found = experiment.all_endpoints()
-  Listing {
-    pkas: found.map(endpoint => endpoint.pka),
-    volumes_ml: found.map(endpoint => endpoint.volume_ml.round_to(6)),
-    phs: found.map(endpoint => endpoint.ph.round_to(4)),
-    stretches: found.map(endpoint => endpoint.stretch),
-  }
 }
 
 test "a salt only has the endpoints that it hasn't reached" {
@@ -681,14 +617,14 @@ test "sodium carbonate shows two endpoints with acid" {
     stretches: [0, 1],
   }
 
-  points = prepared(flask).points([0.0, 12.5, 20.0, 25.0])
+  points = points_at(prepared(flask), [0.0, 12.5, 20.0, 25.0])
   expect points[0].shares.map(share => share.round_to(4)) == [0.0, 0.0633, 0.9367]
   expect points.map(point => point.is_steep) == [false, true, false, true]
 }
 
 test "with acid, a dye may change from 95% at its high pH to 105% at its low one" {
   experiment = prepared(soda.with_acid())
-  expect experiment.verdicts([methyl_orange, phenolphthalein]) == [:recommended(1), :not_steep]
+  expect verdicts(experiment, [methyl_orange, phenolphthalein]) == [:recommended(1), :not_steep]
 
   expect phs(soda.with_acid(), [11.875, 13.125]) == [9.0654, 7.6116]
   expect experiment.judge(dye_from(7.62, 9.06)) == :recommended(0)
@@ -704,7 +640,7 @@ test "ammonia is steep at the first drop of acid, and again at its endpoint" {
     == Listing { pkas: [9.25], volumes_ml: [25.0], phs: [5.2755], stretches: [1] }
 
   shelf = [dye_from(4.4, 6.2), dye_from(10.8, 11.1)]
-  expect prepared(flask).verdicts(shelf) == [:recommended(1), :no_endpoint(0)]
+  expect verdicts(prepared(flask), shelf) == [:recommended(1), :no_endpoint(0)]
 }
 
 test "glycine has its other endpoint with acid" {
@@ -752,7 +688,7 @@ test "strong base takes its place among the pKas with acid, and has none with ba
 test "with acid, an endpoint isn't seen if the next base has already reacted there" {
   // Both lie in the one jump, but at the first the pH is about 10.7, which is past the next pKa.
   flask = lye.with_acid().and_reagent(1e-3, 12.0)
-  expect prepared(flask, steep_slope: 1.0).points([25.0])[0].is_steep
+  expect points_at(prepared(flask, steep_slope: 1.0), [25.0])[0].is_steep
   found = endpoints_of(flask, steep_slope: 1.0)
   expect found.volumes_ml == [25.0, 25.25] and found.stretches == [none, 0]
 
@@ -814,17 +750,6 @@ test "a strong salt that's all but neutral has no stretch whose volumes are only
   expect prepared(flask, steep_slope: 1e-12)
     .steep_stretches()
     .all(steep => 0.0 <= steep.start_ml < steep.end_ml)
-}
-
-// Returns the recommendation for an endpoint, with its mL rounded.
-fn picked(flask: Flask, endpoint: Int, shelf: [Dye], places: Int = 3) -> Recommendation? {
-  best = try prepared(flask).recommend(endpoint, shelf)
-  Recommendation {
-    dye: best.dye,
-    start_ml: best.start_ml.round_to(places),
-    end_ml: best.end_ml.round_to(places),
-    error_ml: best.error_ml.round_to(places),
-  }
 }
 
 test "of the dyes that suit a strong acid, the one with the smallest error is picked" {
@@ -932,10 +857,10 @@ test "a dye at the edges of the 5% gets volumes within them, even for the merest
   tainted = free_acid(1e-20, [-7.0]).and_reagent(0.1, 9.24)
   experiment = prepared(each(weak_vinegar, tainted))
   volume_ml = experiment.all_endpoints()[0].volume_ml
-  edges = experiment.points([0.95 * volume_ml, 1.05 * volume_ml])
+  edges = points_at(experiment, [0.95 * volume_ml, 1.05 * volume_ml])
   best = experiment.recommend(0, [dye_from(edges[0].ph, edges[1].ph)]) else panic("expected a dye")
   expect 0.95 * volume_ml <= best.start_ml <= best.end_ml <= 1.05 * volume_ml
-  expect experiment.points([best.start_ml, best.end_ml]) == edges
+  expect points_at(experiment, [best.start_ml, best.end_ml]) == edges
 }
 
 // Returns a dye from each spot's pH to each other's, in a drawn order.
@@ -946,8 +871,14 @@ fn shelf_near(flask: Flask, spots: [Spot]) -> List<Dye> {
 
 // Returns the model's error for a dye, or none if the dye doesn't suit this endpoint. Each end of
 // its change may be `leeway` pH past the 5%.
-fn Experiment.model_error(self, flask: Flask, endpoint: Endpoint, dye: Dye, leeway: F64) -> F64? {
-  stretch = @stretches[try endpoint.stretch]
+fn model_error(
+  experiment: Experiment,
+  flask: Flask,
+  endpoint: Endpoint,
+  dye: Dye,
+  leeway: F64,
+) -> F64? {
+  stretch = experiment.steep_stretches()[try endpoint.stretch]
   if dye.low_ph < stretch.low_ph or stretch.high_ph < dye.high_ph { return none }
 
   exact_ml = flask.equivalent_ml(endpoint.pka)
@@ -960,12 +891,17 @@ fn Experiment.model_error(self, flask: Flask, endpoint: Endpoint, dye: Dye, leew
 
 // Returns `model_error`, unless the dye has a smaller one for another endpoint that isn't close. A
 // `favor` of 1 settles each doubt within the tolerance for this endpoint, and -1 against it.
-fn Experiment.usable_error(self, flask: Flask, endpoint: Endpoint, dye: Dye, favor: F64) -> F64? {
-  error_ml = try @model_error(flask, endpoint, dye, leeway: favor * promised)
-  for other in @endpoints {
+fn usable_error(
+  experiment: Experiment,
+  flask: Flask,
+  endpoint: Endpoint,
+  dye: Dye,
+  favor: F64,
+) -> F64? {
+  error_ml = try model_error(experiment, flask, endpoint, dye, leeway: favor * promised)
+  for other in experiment.all_endpoints() {
     if flask.are_close(endpoint.pka, other.pka, leeway: favor * limit_leeway) { continue }
-
-    other_ml = @model_error(flask, other, dye, leeway: -favor * promised) else continue
+    other_ml = model_error(experiment, flask, other, dye, leeway: -favor * promised) else continue
     if other_ml < error_ml { return none }
   }
 
@@ -994,14 +930,14 @@ fn expect_model_picks(flask: Flask, steep_slope: F64, shelf: [Dye]) {
   experiment = prepared(flask, steep_slope)
   for at, endpoint in experiment.all_endpoints() {
     // Each rival is taken at its worst within the tolerance, and the chosen dye at its best.
-    rivals = shelf.filter_map(dye => experiment.usable_error(flask, endpoint, dye, favor: -1.0))
+    rivals = shelf.filter_map(dye => usable_error(experiment, flask, endpoint, dye, favor: -1.0))
     best = experiment.recommend(at, shelf) else {
       expect rivals.is_empty()
       continue
     }
 
     dye = shelf[best.dye]
-    expect experiment.usable_error(flask, endpoint, dye, favor: 1.0) is some(least_ml)
+    expect usable_error(experiment, flask, endpoint, dye, favor: 1.0) is some(least_ml)
       and least_ml <= best.error_ml
     expect rivals.all(error_ml => best.error_ml <= error_ml)
 
@@ -1101,8 +1037,9 @@ test "a trace that's too slight to move the curve never hides an endpoint, whate
   flask = recipe.flask()
   steep_slope = slope_from(power)
   tainted = prepared(flask.and_reagent(1e-40, F64(pka_tenths) / 10.0), steep_slope)
-  for pure in prepared(flask, steep_slope).endpoints {
-    expect tainted.endpoints.any(same => same.pka == pure.pka and same.stretch == pure.stretch)
+  for pure in prepared(flask, steep_slope).all_endpoints() {
+    expect tainted.all_endpoints()
+      .any(same => same.pka == pure.pka and same.stretch == pure.stretch)
   }
 }
 
@@ -1120,7 +1057,7 @@ test "a dye isn't given for one endpoint of lye with soda if it marks another mo
   expect picked(flask, 1, [phenolphthalein])
     == Recommendation { dye: 0, start_ml: 25.29, end_ml: 25.502, error_ml: 0.21 }
 
-  expect prepared(flask).verdicts([methyl_orange, phenolphthalein])
+  expect verdicts(prepared(flask), [methyl_orange, phenolphthalein])
     == [:recommended(0), :recommended(0)]
 }
 
@@ -1144,7 +1081,7 @@ test "a dye that's passed over gives way to the next best, though its own error 
 
 test "a dye isn't passed over for an endpoint that can't be seen" {
   flask = hydrochloric.and_reagent(1e-3, 2.0)
-  hidden = prepared(flask).endpoints[0]
+  hidden = prepared(flask).all_endpoints()[0]
   expect picked(flask, 1, [dye_from(hidden.ph, hidden.ph)])
     == Recommendation { dye: 0, start_ml: 25.0, end_ml: 25.0, error_ml: 0.25 }
 }
@@ -1157,7 +1094,7 @@ test "a recommended dye is given for some endpoint, and never also for a distant
   experiment = prepared(flask)
   for dye in full_shelf + shelf_near(flask, spots) {
     var given = List<(Endpoint, F64)>()
-    for at, endpoint in experiment.endpoints {
+    for at, endpoint in experiment.all_endpoints() {
       if experiment.recommend(at, [dye]) is some(alone) { given.push((endpoint, alone.error_ml)) }
     }
 
@@ -1207,7 +1144,7 @@ test "a flask that's made up to an endpoint has reached it, though it's given in
     strong_base: in_single_precision(removed.sum(other => other.concentration)),
   }
 
-  found = prepared(if has_acid { flask.with_acid(10.0) } else { flask }).endpoints
+  found = prepared(if has_acid { flask.with_acid(10.0) } else { flask }).all_endpoints()
   expect found.all(endpoint => endpoint.pka != pka)
 }
 
@@ -1251,7 +1188,7 @@ test "an endpoint can be seen once the next pKa is 1 from its own, with either l
 
 test "a dye that only marked the flat part between two like acids isn't recommended" {
   experiment = prepared(Flask { acids: [Reagent(0.002, [4.76]), Reagent(0.002, [4.87])] })
-  ph = experiment.endpoints[0].ph
+  ph = experiment.all_endpoints()[0].ph
   expect 4.76 < ph < 4.87 and experiment.judge(dye_from(ph, ph)) == :off_endpoint(0)
 }
 
@@ -1267,6 +1204,6 @@ test "no endpoint is seen in the buffer region that two reagents share, however 
 
   // This reacts just after the crowd's first reagent, and takes 0.5 mL, which a class could read.
   shared = flask.and_reagent(0.002, pka + flask.direction() * F64(gap) / 100.0)
-  found = prepared(shared, slope_from(power)).endpoints
+  found = prepared(shared, slope_from(power)).all_endpoints()
   expect found.any(endpoint => endpoint.pka == pka and endpoint.stretch is none)
 }

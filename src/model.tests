@@ -68,6 +68,11 @@ pub fn Flask.direction(self) -> F64 {
   if @acid == 0.0 { 1.0 } else { -1.0 }
 }
 
+// Returns a low and a high pH in the order that the curve passes them.
+pub fn Flask.in_turn(self, low_ph: F64, high_ph: F64) -> (F64, F64) {
+  if @acid == 0.0 { (low_ph, high_ph) } else { (high_ph, low_ph) }
+}
+
 // Returns how far the flask begins beyond the pH of the burette's liquid alone.
 pub fn Flask.ph_beyond_burette(self) -> F64 { @direction() * (@ph(0.0) - @ph(1e30)) }
 

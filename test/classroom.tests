@@ -17,6 +17,8 @@ pub const ammonia = salt(0.1, [9.25], removed: 1.0)
 pub const glycine = salt(0.1, [2.34, 9.6], removed: 1.0)
 pub const trisodium_phosphate = salt(0.1, [2.15, 7.2, 12.35], removed: 3.0)
 
+pub fn beside_hcl(reagent: Reagent) -> Flask { Flask { acids: hydrochloric.acids + [reagent] } }
+
 // Returns lye that has taken up carbon dioxide, against acid.
 pub fn lye_with_soda(concentration: F64) -> Flask {
   Flask { ..lye, acids: [Reagent(concentration, [6.35, 10.33], removed: 2.0)] }.with_acid()
