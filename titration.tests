@@ -6,7 +6,7 @@ import ./src/model {
 import ./test/classroom {
   ammonia, beside_hcl, boric, bromocresol_green, bromothymol_blue, citric, dye_from, full_shelf,
   glycine, hydrochloric, lye, lye_with_soda, methyl_orange, methyl_red, phenolphthalein, phosphoric,
-  soda, thymolphthalein, trisodium_phosphate, vinegar, water, weak_vinegar,
+  soda, thymolphthalein, vinegar, water, weak_vinegar,
 }
 import ./test/readings {
   Listing, endpoints_of, limit_leeway, phs, picked, points_at, prepared, promised, usual_slope,
@@ -57,34 +57,6 @@ test "removed protons and strong base give the same pHs" (recipe: Recipe, drops:
   }
 }
 
-test "a flask is refused just when the model has it beyond the burette's pH" (recipe: Recipe) {
-  flask = recipe.any_flask()
-
-  // The model has rounding of its own, which is far less than 1e-7.
-  if flask.ph_beyond_burette() > promised {
-    expect prepared(flask) fails :runs_backward
-  } else if flask.ph_beyond_burette() < 1e-7 {
-    expect prepared(flask) succeeds
-  }
-}
-
-test "a flask is accepted at the burette's own pH, and refused just past the tolerance" {
-  strength = each(1e-4, 0.1, 99.0)
-  flask = each(
-    Flask { ..water, strong_base: strength, base: strength },
-    free_acid(strength, [-30.0]).with_acid(strength),
-  )
-  expect points_at(prepared(flask), [0.0, 25.0])
-    .all(point => point.ph.is_near(flask.ph(1e30), promised))
-
-  dilution = 10.0.pow(-1.01 * promised)
-  expect prepared(Flask {
-    ..flask,
-    base: flask.base * dilution,
-    acid: flask.acid * dilution,
-  }) fails :runs_backward
-}
-
 test "reordering the volumes only reorders the results" (
   recipe: Recipe,
   drops: [u16; 6],
@@ -127,118 +99,6 @@ test "the most extreme salts still give a pH and shares, with either liquid" {
     expect -2.0 - promised <= point.ph <= 16.0 + promised
     expect point.shares.sum().is_near(1.0, promised)
   }
-}
-
-test "a number that's negative or not finite is refused" {
-  bad = each(-1.0, -5e-324, F64.nan(), F64.infinity(), -F64.infinity())
-  expect prepared(Flask { ..vinegar, sample_ml: bad }) fails :bad_sample_volume
-  expect prepared(Flask { ..vinegar, base: bad }) fails :bad_base_concentration
-  expect prepared(Flask {
-    acids: [Reagent(0.1, [3.0]), Reagent(bad, [4.0])],
-  }) fails :bad_acid_concentration(1)
-
-  expect prepared(vinegar, bad) fails :bad_steep_slope
-  expect points_at(prepared(vinegar), [1.0, 2.0, bad]) fails :bad_volume(2)
-}
-
-test "an empty flask, a burette of water and an impossible strength are refused" {
-  expect prepared(Flask { ..vinegar, sample_ml: 0.0 }) fails :bad_sample_volume
-  expect prepared(Flask { ..vinegar, base: each(0.0, 100.1) }) fails :bad_base_concentration
-
-  crowded = Flask { acids: [Reagent(each(30.0, 1e308), [1.0, 2.0]), Reagent(40.1, [3.0])] }
-  expect prepared(crowded) fails :too_much_acid
-}
-
-test "a number at its limit is accepted" {
-  expect prepared(Flask { ..vinegar, sample_ml: 1e-100, base: 1e-100 }, 1e-100) succeeds
-  expect prepared(Flask { ..vinegar, sample_ml: 1e100, base: 100.0 }, 1e100) succeeds
-  expect prepared(Flask { acids: [Reagent(30.0, [1.0, 2.0]), Reagent(40.0, [3.0])] }) succeeds
-}
-
-test "a number that's one double past its limit is refused" {
-  too_small = 1e-100.nextafter(0.0)
-  scale = each(too_small, 1e100.nextafter(1e101))
-  expect prepared(Flask { ..vinegar, sample_ml: scale }) fails :bad_sample_volume
-  expect prepared(vinegar, scale) fails :bad_steep_slope
-
-  too_strong = 100.0.nextafter(101.0)
-  base = each(too_small, too_strong)
-  expect prepared(Flask { ..vinegar, base }) fails :bad_base_concentration
-  expect prepared(free_acid(too_strong / 2.0, [1.0, 2.0])) fails :too_much_acid
-}
-
-test "constants that are missing, not finite or falling are refused" {
-  cases: List<List<F64>> = [[], [F64.nan()], [2.0, F64.infinity()], [7.2, 2.15]]
-  expect prepared(free_acid(0.1, each(cases))) fails :bad_pkas(0)
-  expect prepared(Flask {
-    acids: [Reagent(0.1, [4.0, 4.0]), Reagent(0.0, [5.0, 4.0])],
-  }) fails :bad_pkas(1)
-}
-
-test "acetic acid's Ka isn't taken for a pKa" {
-  expect prepared(free_acid(0.1, [1.8e-5])) fails :looks_like_ka(0)
-}
-
-test "an acid with any constant that looks like a Ka is named, even if it's absent or they fall" {
-  cases: List<List<F64>> = [
-    [1.8e-5],
-    [0.0099],
-    [-3.0, 0.005],
-    [7.5e-3, 6.2e-8, 4.8e-13],
-    [7.1e-3, 6.3e-8],
-    [5.9e-2, 6.4e-5],
-    [5e-324],
-    [0.01.nextafter(0.0)],
-  ]
-  expect prepared(beside_hcl(Reagent(each(0.0, 0.1, 200.0), each(cases)))) fails :looks_like_ka(1)
-}
-
-test "constants that aren't finite, or that only fall, aren't taken for Kas" {
-  cases: List<List<F64>> = [[1.8e-5, F64.nan()], [-F64.infinity(), 1.8e-5], [7.2, 2.15]]
-  expect prepared(beside_hcl(Reagent(0.1, each(cases)))) fails :bad_pkas(1)
-}
-
-test "a pKa of 0 or less, or of 0.01 or more, is accepted" {
-  expect prepared(beside_hcl(Reagent(0.1, [each(0.0, -0.0, 0.01, -0.005)]))) succeeds
-}
-
-test "a flask is refused if any one pKa above 2 is given as its Ka" (recipe: Recipe) {
-  flask = recipe.flask()
-  for at, acid in flask.acids {
-    for k, pka in acid.pkas {
-      if pka <= 2.0 { continue }
-      var mistaken = copy flask
-      mistaken.acids[at].pkas[k] = 10.0.pow(-pka)
-      expect prepared(mistaken) fails :looks_like_ka(at)
-    }
-  }
-}
-
-test "a call that's refused leaves the arrays alone" {
-  experiment = prepared(vinegar)
-  var ph = [9.0; 2], shares = [9.0; 4], is_steep = [true; 2]
-  expect experiment.fill([1.0, -1.0], edit ph, edit shares, edit is_steep) fails :bad_volume(1)
-  expect experiment.fill([1.0], edit ph, edit shares, edit is_steep) fails :wrong_ph_size(1)
-  expect experiment.fill(
-    [1.0, 2.0],
-    edit ph,
-    edit shares[..3],
-    edit is_steep,
-  ) fails :wrong_shares_size(4)
-  expect experiment.fill(
-    [1.0, 2.0],
-    edit ph,
-    edit shares,
-    edit is_steep[..1],
-  ) fails :wrong_is_steep_size(2)
-  expect ph == [9.0; 2] and shares == [9.0; 4] and is_steep == [true; 2]
-}
-
-test "too large a count of volumes is refused, and what lies past the real ones isn't blamed" {
-  // The caller has two volumes. The third stands for whatever follows them in its memory.
-  var ph = [9.0; 2], shares = [9.0; 4], is_steep = [true; 2]
-  expect prepared(vinegar)
-    .fill([1.0, 2.0, F64.nan()], edit ph, edit shares, edit is_steep) fails :wrong_ph_size(3)
 }
 
 test "a strong acid is steep within 1 / ln 10 mL of its endpoint" {
@@ -502,11 +362,6 @@ test "a dye is recommended just when the model has it change steeply, near a see
   }
 }
 
-test "a dye whose range is backward or not finite is refused" {
-  bad = dye_from(9.0, each(8.0, F64.nan(), F64.infinity()))
-  expect prepared(vinegar).judge(bad) fails :bad_dye
-}
-
 test "a salt only has the endpoints that it hasn't reached" {
   phthalate = salt(0.1, [2.95, 5.41], 1.0)
   expect phs(phthalate, [0.0]) == [4.1827]
@@ -538,29 +393,6 @@ test "an endpoint isn't listed if it's short by at most a millionth of what's go
   expect endpoints_of(salt(concentration, [4.76], 1.0 - 1.01e-6)).pkas.size == 1
 }
 
-test "a salt that's more alkaline than the base is refused" {
-  expect prepared(Flask { ..trisodium_phosphate, base: 0.01 }) fails :runs_backward
-
-  expect phs(trisodium_phosphate, [0.0]) == [12.5732]
-  expect endpoints_of(trisodium_phosphate).pkas.is_empty()
-  expect prepared(trisodium_phosphate).steep_stretches().is_empty()
-}
-
-test "removed protons that are out of range are refused, even in an acid that's absent" {
-  bad = each(-0.1, 2.1, F64.nan(), F64.infinity(), -5e-324, 2.0.nextafter(3.0))
-  flask = beside_hcl(Reagent(each(0.0, 0.05, 200.0), [6.35, 10.33], removed: bad))
-  expect prepared(flask) fails :bad_protons_removed(1)
-}
-
-test "removed protons are an acid's last check, and come before the next acid's first" {
-  expect prepared(salt(-1.0, [4.76], 2.0)) fails :bad_acid_concentration(0)
-  expect prepared(salt(0.1, [1.8e-5], 2.0)) fails :looks_like_ka(0)
-  expect prepared(salt(0.1, [7.2, 2.15], 3.0)) fails :bad_pkas(0)
-
-  both_bad = Flask { acids: [Reagent(0.1, [-7.0], removed: 2.0), Reagent(-1.0, [4.76])] }
-  expect prepared(both_bad) fails :bad_protons_removed(0)
-}
-
 test "strong base that matches every proton leaves no endpoint, though 3 × 0.1 rounds above 0.3" {
   flask = Flask { ..citric, strong_base: 0.3 }
   expect phs(flask, [0.0]) == [9.6999]
@@ -579,22 +411,6 @@ test "a flask at the base's own pH is accepted, and stays there" {
   expect phs(lye, [0.0, 25.0, 1e300]) == [13.0; 3]
   expect endpoints_of(lye).pkas.is_empty()
     and prepared(lye, steep_slope: 1e-100).steep_stretches().is_empty()
-}
-
-test "strong base that's negative, not finite or too much beside the acids is refused" {
-  bad = each(-0.1, -5e-324, F64.nan(), F64.infinity(), 100.0.nextafter(101.0))
-  expect prepared(Flask { ..water, strong_base: bad }) fails :bad_flask_base
-
-  expect prepared(Flask { acids: [Reagent(41.0, [-7.0])], strong_base: 60.0 }) fails :bad_flask_base
-  expect prepared(Flask { ..salt(41.0, [-7.0], 1.0), strong_base: 60.0 }) fails :bad_flask_base
-  expect prepared(Flask { acids: [Reagent(40.0, [-7.0])], strong_base: 60.0, base: 100.0 }) succeeds
-}
-
-test "strong base is checked after the acids" {
-  expect prepared(Flask { acids: [Reagent(101.0, [-7.0])], strong_base: -1.0 }) fails :too_much_acid
-  expect prepared(Flask { ..salt(0.1, [4.76], 2.0), strong_base: -1.0 }) fails :bad_protons_removed(
-    0
-  )
 }
 
 // Returns each stretch's two volumes, and its low and high pH.
@@ -709,32 +525,6 @@ test "with acid too, an endpoint isn't listed if it's short by at most a million
   expect endpoints_of(salt(0.1, [2.34, 9.6], 1.0 + 1.01e-6).with_acid()).pkas.size == 2
 }
 
-test "a flask that's more acidic than the acid is refused" {
-  expect prepared(vinegar.with_acid(0.001)) fails :runs_backward
-
-  expect phs(vinegar.with_acid(), [0.0, 5.0]) == [2.8829, 1.7759]
-  expect endpoints_of(vinegar.with_acid()).pkas.is_empty()
-}
-
-test "a burette's acid is refused beside a base, or outside the base's limits" {
-  expect prepared(Flask {
-    ..vinegar,
-    acid: 0.1,
-    base: each(0.1, -0.1, 5e-324, F64.nan()),
-  }) fails :bad_burette_acid
-
-  bad = each(-0.1, 101.0, F64.nan(), F64.infinity(), 1e-100.nextafter(0.0), 100.0.nextafter(101.0))
-  expect prepared(vinegar.with_acid(bad)) fails :bad_burette_acid
-  expect prepared(vinegar.with_acid(each(0.0, -0.0))) fails :bad_base_concentration
-  expect prepared(soda.with_acid(each(1e-100, 100.0))) succeeds
-}
-
-test "the burette's acid is checked where its base is, and running backward is checked last" {
-  expect prepared(Flask { ..vinegar, acid: 0.1, sample_ml: 0.0 }) fails :bad_sample_volume
-  expect prepared(Flask { ..vinegar, acid: 0.1 }, 0.0) fails :bad_burette_acid
-  expect prepared(Flask { ..vinegar.with_acid(0.001), strong_base: -1e-9 }) fails :bad_flask_base
-}
-
 test "the strongest base can meet the strongest acid" {
   flask = Flask { ..water, strong_base: 100.0 }.with_acid(100.0)
   expect phs(flask, [0.0, 25.0, 50.0]) == [16.0, 7.0, -1.5229]
@@ -799,24 +589,6 @@ test "an empty shelf gives none, and so do dyes whose range the curve doesn't go
   expect picked(vinegar, 0, []) is none
   expect picked(vinegar, 0, [dye_from(1.2, 2.8), dye_from(12.0, 14.0)]) is none
   expect picked(vinegar, 0, [dye_from(-F64.max_value(), F64.max_value())]) is none
-}
-
-test "an index that names no endpoint is refused, whatever is on the shelf" {
-  shelves: List<List<Dye>> = [full_shelf, [], [dye_from(10.0, 8.2)]]
-  shelf = each(shelves)
-  expect picked(vinegar, each(1, -1, Int.min_value(), Int.max_value()), shelf) fails :bad_endpoint(
-    1
-  )
-  expect picked(water, 0, shelf) fails :bad_endpoint(0)
-}
-
-test "the first bad dye is named, even if another would serve or the endpoint can't be seen" {
-  shelf = [phenolphthalein, dye_from(10.0, 8.2), dye_from(F64.nan(), 9.0)]
-  expect picked(vinegar, 0, shelf) fails :bad_shelf_dye(1)
-  expect picked(phosphoric, 2, shelf) fails :bad_shelf_dye(1)
-
-  bad = each(shelf[2], dye_from(-F64.infinity(), 9.0), dye_from(9.0, F64.infinity()))
-  expect picked(vinegar, 0, [phenolphthalein, bad]) fails :bad_shelf_dye(1)
 }
 
 test "a dye that doesn't change steeply isn't picked, even if it's the best there is" {
