@@ -1,10 +1,11 @@
 import random
 import ./src/model { AnyPower, Crowd, Flask, Reagent, Recipe, free_acid, salt, slope_from }
 import ./test/classroom {
-  ammonia, beside_hcl, boric, bromocresol_green, bromothymol_blue, dye_from, full_shelf, glycine,
+  ammonia, beside_hcl, bromocresol_green, bromothymol_blue, dye_from, full_shelf, glycine,
   hydrochloric, lye, lye_with_soda, methyl_orange, methyl_red, phenolphthalein, phosphoric, soda,
   thymolphthalein, vinegar, water, weak_vinegar,
 }
+import ./test/dye_model { Spot, model_error, shelf_near }
 import ./test/readings {
   Listing, endpoints_of, limit_leeway, phs, picked, points_at, prepared, promised, usual_slope,
   verdicts,
@@ -98,117 +99,6 @@ test "the most extreme salts still give a pH and shares, with either liquid" {
   }
 }
 
-test "the dyes are the ones that textbooks give" {
-  shelf = [methyl_orange, bromothymol_blue, phenolphthalein]
-  expect verdicts(prepared(vinegar, steep_slope: 1.0), shelf)
-    == [:not_steep, :not_steep, :recommended(0)]
-
-  strong = prepared(hydrochloric, steep_slope: 1.0)
-  expect verdicts(strong, shelf) == [:recommended(0), :recommended(0), :recommended(0)]
-}
-
-test "a dye may fill a stretch, but not overhang it at all" {
-  experiment = prepared(vinegar, steep_slope: 1.0)
-  Stretch { low_ph, high_ph, .. } = experiment.steep_stretches()[0]
-  expect verdicts(experiment, [Dye { low_ph, high_ph }]) == [:recommended(0)]
-  expect verdicts(experiment, [Dye { low_ph: low_ph.nextafter(0.0), high_ph }]) == [:not_steep]
-  expect verdicts(experiment, [Dye { low_ph, high_ph: high_ph.nextafter(14.0) }]) == [:not_steep]
-}
-
-test "a dye's range may be a single pH" {
-  expect prepared(vinegar, steep_slope: 1.0).judge(dye_from(9.0, 9.0)) == :recommended(0)
-}
-
-test "a dye with an end in each of two stretches isn't recommended" {
-  experiment = prepared(phosphoric, steep_slope: 1.0)
-  shelf = [dye_from(4.5, 5.0), dye_from(9.5, 10.0), dye_from(4.5, 10.0)]
-  expect verdicts(experiment, shelf) == [:recommended(0), :recommended(1), :not_steep]
-}
-
-test "a dye that changes at the first drop, far from the endpoint, isn't recommended" {
-  expect verdicts(prepared(boric, steep_slope: 1.0), [dye_from(5.2, 6.8)]) == [:no_endpoint(0)]
-}
-
-test "a dye that fades through a steep buffer region isn't recommended" {
-  // The endpoint allows 2.375 to 2.625 mL. The first two begin at 0.21 and 2.364 mL.
-  shelf = [bromocresol_green, bromothymol_blue, phenolphthalein, thymolphthalein]
-  expect verdicts(prepared(weak_vinegar), shelf)
-    == [:off_endpoint(0), :off_endpoint(0), :recommended(0), :recommended(0)]
-}
-
-test "a dye may change from 95% to 105% of the endpoint, but no further" {
-  experiment = prepared(weak_vinegar)
-  expect experiment.judge(dye_from(6.04, 10.65)) == :recommended(0)
-  expect experiment.judge(dye_from(6.03, 10.65)) == :off_endpoint(0)
-  expect experiment.judge(dye_from(6.04, 10.66)) == :off_endpoint(0)
-  expect experiment.judge(dye_from(10.1, 12.0)) == :not_steep
-
-  limits = points_at(experiment, [2.375, 2.625])
-  expect experiment.judge(dye_from(limits[0].ph, limits[1].ph)) == :recommended(0)
-}
-
-test "any endpoint of a stretch will do, but both ends of the change must be near the same one" {
-  experiment = prepared(Flask { ..phosphoric, base: 1.0 })
-  expect experiment.all_endpoints().map(endpoint => endpoint.stretch) == [0, 0, none]
-
-  shelf = [bromocresol_green, phenolphthalein, bromothymol_blue, dye_from(4.4, 10.0)]
-  expect verdicts(experiment, shelf)
-    == [:recommended(0), :recommended(0), :off_endpoint(0), :off_endpoint(0)]
-}
-
-test "an endpoint that can't be seen doesn't count, though it's in the dye's stretch" {
-  // These acids are so alike that they react together.
-  alike = free_acid(0.005, [4.7]).and_reagent(0.005, 4.71).and_reagent(0.002, 4.72)
-  experiment = prepared(alike, steep_slope: 0.1)
-  [hidden, _, seen] = experiment.all_endpoints() else panic("expected three endpoints")
-  expect hidden.stretch is none and seen.stretch == 0
-  expect experiment.judge(dye_from(hidden.ph, hidden.ph)) == :off_endpoint(0)
-}
-
-test "an endpoint within the first drop doesn't get a dye recommended for the leap that follows" {
-  expect prepared(boric).judge(bromothymol_blue) == :no_endpoint(0)
-
-  tainted = boric.and_reagent(1e-9, -7.0)
-  expect prepared(tainted).judge(bromothymol_blue) == :off_endpoint(0)
-}
-
-test "a dye that changes within 5% of the endpoint must still lie within the stretch" {
-  strong = prepared(hydrochloric)
-  shelf = [dye_from(2.65, 7.0), methyl_orange]
-  expect verdicts(strong, shelf) == [:not_steep, :recommended(0)]
-}
-
-// A volume within 10% of one of a flask's endpoints.
-data Spot { endpoint: u8, percent_past: PercentPast }
-type PercentPast = Int where -10 <= it <= 10
-
-fn Spot.volume_ml(self, flask: Flask) -> F64 {
-  pkas = flask.endpoint_pkas()
-  flask.equivalent_ml(pkas[@endpoint % pkas.size]) * (1.0 + F64(@percent_past) / 100.0)
-}
-
-test "a dye is recommended just when the model has it change steeply, near a seen endpoint" (
-  recipe: Recipe,
-  power: AnyPower,
-  spots: [Spot; 6],
-) {
-  flask = recipe.flask()
-  if flask.endpoint_pkas().is_empty() { return }
-  experiment = prepared(flask, slope_from(power))
-  listed = experiment.all_endpoints()
-  for dye in shelf_near(flask, spots) {
-    if experiment.judge(dye) is :recommended(_) {
-      expect listed.any(
-        endpoint => model_error(experiment, flask, endpoint, dye, promised) is not none
-      )
-    } else {
-      expect listed.all(
-        endpoint => model_error(experiment, flask, endpoint, dye, -promised) is none
-      )
-    }
-  }
-}
-
 const acetate_buffers = [
   salt(0.1, [4.76], 0.5),
   Flask { acids: [Reagent(0.05, [4.76]), Reagent(0.05, [4.76], removed: 1.0)] },
@@ -256,16 +146,6 @@ test "sodium carbonate shows two endpoints with acid" {
   points = points_at(prepared(flask), [0.0, 12.5, 20.0, 25.0])
   expect points[0].shares.map(share => share.round_to(4)) == [0.0, 0.0633, 0.9367]
   expect points.map(point => point.is_steep) == [false, true, false, true]
-}
-
-test "with acid, a dye may change from 95% at its high pH to 105% at its low one" {
-  experiment = prepared(soda.with_acid())
-  expect verdicts(experiment, [methyl_orange, phenolphthalein]) == [:recommended(1), :not_steep]
-
-  expect phs(soda.with_acid(), [11.875, 13.125]) == [9.0654, 7.6116]
-  expect experiment.judge(dye_from(7.62, 9.06)) == :recommended(0)
-  expect experiment.judge(dye_from(7.61, 9.06)) == :off_endpoint(0)
-  expect experiment.judge(dye_from(7.62, 9.07)) == :off_endpoint(0)
 }
 
 test "ammonia is steep at the first drop of acid, and again at its endpoint" {
@@ -387,32 +267,6 @@ test "a dye at the edges of the 5% gets volumes within them, even for the merest
   best = experiment.recommend(0, [dye_from(edges[0].ph, edges[1].ph)]) else panic("expected a dye")
   expect 0.95 * volume_ml <= best.start_ml <= best.end_ml <= 1.05 * volume_ml
   expect points_at(experiment, [best.start_ml, best.end_ml]) == edges
-}
-
-// Returns a dye from each spot's pH to each other's, in a drawn order.
-fn shelf_near(flask: Flask, spots: [Spot]) -> List<Dye> {
-  levels = spots.map(spot => flask.ph(spot.volume_ml(flask)))
-  levels.flat_map(one => levels.map(other => dye_from(min(one, other), max(one, other))))
-}
-
-// Returns the model's error for a dye, or none if the dye doesn't suit this endpoint. Each end of
-// its change may be `leeway` pH past the 5%.
-fn model_error(
-  experiment: Experiment,
-  flask: Flask,
-  endpoint: Endpoint,
-  dye: Dye,
-  leeway: F64,
-) -> F64? {
-  stretch = experiment.steep_stretches()[try endpoint.stretch]
-  if dye.low_ph < stretch.low_ph or stretch.high_ph < dye.high_ph { return none }
-
-  exact_ml = flask.equivalent_ml(endpoint.pka)
-  (begins_ph, ends_ph) = flask.in_turn(dye.low_ph + leeway, dye.high_ph - leeway)
-  early_ml = exact_ml - flask.ml_to_reach(begins_ph)
-  late_ml = flask.ml_to_reach(ends_ph) - exact_ml
-  error_ml = max(early_ml, late_ml)
-  if error_ml <= 0.05 * exact_ml { error_ml } else { none }
 }
 
 // Returns `model_error`, unless the dye has a smaller one for another endpoint that isn't close. A
@@ -561,10 +415,4 @@ test "a recommended dye is given for some endpoint, and never also for a distant
       }
     }
   }
-}
-
-test "a dye that only marked the flat part between two like acids isn't recommended" {
-  experiment = prepared(Flask { acids: [Reagent(0.002, [4.76]), Reagent(0.002, [4.87])] })
-  ph = experiment.all_endpoints()[0].ph
-  expect 4.76 < ph < 4.87 and experiment.judge(dye_from(ph, ph)) == :off_endpoint(0)
 }
