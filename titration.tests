@@ -2,9 +2,14 @@
 // verdicts, picks and refusals each have a file in test/.
 
 import random
-import ./src/model { Flask, Reagent, Recipe, salt }
-import ./test/classroom { ammonia, dye_from, glycine, lye, soda, vinegar, water }
-import ./test/readings { Listing, endpoints_of, phs, points_at, prepared, promised, verdicts }
+import ./src/model { Flask, Reagent, Recipe, free_acid, salt }
+import ./test/classroom {
+  ammonia, bromothymol_blue, dye_from, full_shelf, glycine, lye, soda, vinegar, water,
+}
+import ./test/readings {
+  Listing, endpoints_of, phs, picked, points_at, prepared, promised, shares_of, stretches_of,
+  verdicts,
+}
 
 // ---- The pHs and the shares ----
 
@@ -73,6 +78,14 @@ test "strong base has no shares" {
   expect prepared(Flask { ..water, strong_base: 0.05 }).form_count() == 0
 }
 
+test "an acid that's absent still has its shares" {
+  flask = Flask { acids: vinegar.acids + [Reagent(0.0, [6.35, 10.33])] }
+  expect prepared(flask).form_count() == 5
+  expect phs(flask, [25.0]) == [8.7295]
+  expect shares_of(flask, 25.0) == [0.0001, 0.9999, 0.0041, 0.9716, 0.0244]
+  expect endpoints_of(flask).pkas == [4.76]
+}
+
 test "a flask at the base's own pH is accepted, and stays there" {
   expect phs(lye, [0.0, 25.0, 1e300]) == [13.0; 3]
   expect endpoints_of(lye).pkas.is_empty()
@@ -114,6 +127,35 @@ test "the most extreme salts still give a pH and shares, with either liquid" {
 
 // ---- Whole titrations, as a lecturer would read them ----
 
+test "table vinegar gets phenolphthalein" {
+  flask = Flask { ..free_acid(0.83, [4.76]), sample_ml: 10.0, base: 0.5 }
+  expect phs(flask, [0.0]) == [2.4215]
+  expect endpoints_of(flask)
+    == Listing { pkas: [4.76], volumes_ml: [16.6], phs: [9.1271], stretches: [1] }
+
+  jump = stretches_of(flask, places: 4)[1]
+  expect jump.start_ml == 15.6805 and jump.end_ml == 17.4419
+
+  expect picked(flask, 0, full_shelf, places: 4)
+    == Recommendation { dye: 4, start_ml: 16.5941, end_ml: 16.6052, error_ml: 0.0059 }
+  expect prepared(flask).judge(bromothymol_blue) == :off_endpoint(1)
+}
+
+test "sulfuric acid shows only its second endpoint" {
+  flask = free_acid(0.05, [-3.0, 1.99])
+  expect phs(flask, [0.0]) == [1.24]
+  expect shares_of(flask, 0.0) == [0.0, 0.849, 0.151]
+
+  found = endpoints_of(flask)
+  expect found.volumes_ml == [12.5, 25.0] and found.stretches == [none, 0]
+  expect picked(flask, 0, full_shelf) is none
+  expect picked(flask, 1, full_shelf, places: 4) is some(best)
+    and (best.dye, best.start_ml, best.end_ml) == (3, 24.9983, 25.0002)
+
+  judged = verdicts(prepared(flask), full_shelf)
+  expect judged[0] == :not_steep and judged[1..].all(verdict => verdict == :recommended(0))
+}
+
 const acetate_buffers = [
   salt(0.1, [4.76], 0.5),
   Flask { acids: [Reagent(0.05, [4.76]), Reagent(0.05, [4.76], removed: 1.0)] },
@@ -134,19 +176,14 @@ test "a buffer resists acid, however it's described" {
     == Listing { pkas: [4.76], volumes_ml: [12.5], phs: [2.9716], stretches: [0] }
 }
 
-// Returns each stretch's two volumes, and its low and high pH.
-fn stretches_of(flask: Flask) -> List<List<F64>> {
-  prepared(flask)
-    .steep_stretches()
-    .map(
-      steep => [steep.start_ml, steep.end_ml, steep.low_ph, steep.high_ph].map(n => n.round_to(3))
-    )
-}
-
 test "sodium carbonate shows two endpoints with acid" {
   flask = soda.with_acid()
   expect phs(flask, [0.0, 5.0, 12.5, 25.0, 30.0]) == [11.5003, 10.4927, 8.3386, 3.9769, 2.0413]
-  expect stretches_of(flask) == [[11.598, 13.403, 7.45, 9.226], [24.067, 25.847, 2.776, 5.258]]
+  expect shares_of(flask, 0.0) == [0.0, 0.0633, 0.9367]
+  expect stretches_of(flask) == [
+    Stretch { start_ml: 11.598, end_ml: 13.403, low_ph: 7.45, high_ph: 9.226 },
+    Stretch { start_ml: 24.067, end_ml: 25.847, low_ph: 2.776, high_ph: 5.258 },
+  ]
   expect endpoints_of(flask) == Listing {
     pkas: [10.33, 6.35],
     volumes_ml: [12.5, 25.0],
@@ -155,14 +192,14 @@ test "sodium carbonate shows two endpoints with acid" {
   }
 
   points = points_at(prepared(flask), [0.0, 12.5, 20.0, 25.0])
-  expect points[0].shares.map(share => share.round_to(4)) == [0.0, 0.0633, 0.9367]
   expect points.map(point => point.is_steep) == [false, true, false, true]
 }
 
 test "ammonia is steep at the first drop of acid, and again at its endpoint" {
   flask = ammonia.with_acid()
   expect phs(flask, [0.0]) == [11.1221]
-  expect stretches_of(flask)[0] == [0.0, 0.601, 10.761, 11.122]
+  expect stretches_of(flask)[0]
+    == Stretch { start_ml: 0.0, end_ml: 0.601, low_ph: 10.761, high_ph: 11.122 }
   expect endpoints_of(flask)
     == Listing { pkas: [9.25], volumes_ml: [25.0], phs: [5.2755], stretches: [1] }
 
@@ -173,4 +210,32 @@ test "ammonia is steep at the first drop of acid, and again at its endpoint" {
 test "glycine has its other endpoint with acid" {
   expect endpoints_of(glycine.with_acid())
     == Listing { pkas: [2.34], volumes_ml: [25.0], phs: [1.8859], stretches: [none] }
+}
+
+test "trisodium phosphate shows two of its three endpoints with acid" {
+  flask = salt(0.05, [2.15, 7.2, 12.35], removed: 3.0).with_acid()
+  expect phs(flask, [0.0]) == [12.3818]
+
+  found = endpoints_of(flask)
+  expect found.volumes_ml == [12.5, 25.0, 37.5] and found.pkas == [12.35, 7.2, 2.15]
+  expect found.stretches == [0, 1, none]
+
+  best = [0, 1, 2].map(at => picked(flask, at, full_shelf, places: 4))
+  expect best.map(pick => pick?.dye) == [5, 1, none]
+  expect best.map(pick => pick?.error_ml) == [0.2855, 0.3485, none]
+}
+
+test "pure water is steep at the first drop of acid, and has no endpoint" {
+  flask = water.with_acid()
+  volumes_ml = [0.0, -0.0, 25.0, 25.0]
+  expect phs(flask, volumes_ml) == [7.0, 7.0, 1.301, 1.301]
+
+  experiment = prepared(flask)
+  expect points_at(experiment, volumes_ml).map(point => point.is_steep)
+    == [true, true, false, false]
+  expect experiment.form_count() == 0 and experiment.all_endpoints().is_empty()
+  expect stretches_of(flask, places: 4) is [leap] and leap.start_ml == 0.0 and leap.end_ml == 0.8403
+
+  expect verdicts(experiment, full_shelf)
+    == [:no_endpoint(0), :no_endpoint(0), :no_endpoint(0), :not_steep, :not_steep, :not_steep]
 }

@@ -253,6 +253,17 @@ test "endpoints are close up to 0.5% of the larger volume, with either liquid" {
   expect apart.volumes_ml[0] == 25.0 and apart.stretches[0] is none
 }
 
+test "closeness doesn't pass along a chain" {
+  // The middle endpoint is close to both of the others, but they aren't close to each other.
+  flask = hydrochloric.and_reagent(3e-4, 2.0).and_reagent(3e-4, 2.5)
+  found = endpoints_of(flask)
+  expect found.volumes_ml == [25.0, 25.075, 25.15] and found.stretches == [none, 0, 0]
+
+  best = [0, 1, 2].map(at => picked(flask, at, full_shelf, places: 4))
+  expect best.map(pick => pick?.dye) == [none, 1, 3]
+  expect best.map(pick => pick?.error_ml) == [none, 0.0729, 0.0005]
+}
+
 test "a trace doesn't shield an endpoint from a later acid that has already reacted" {
   flask = hydrochloric.and_reagent(1e-5, 1.0).and_reagent(1e-3, 2.0)
   found = endpoints_of(flask)

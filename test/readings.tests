@@ -5,6 +5,7 @@ import /src/acid { Acid }
 import /src/dyes { Dye, Recommendation, Verdict }
 import /src/model { Flask }
 import /src/setup { Setup }
+import /src/stretches { Stretch }
 import /titration { Experiment }
 
 // The tolerance that README.md states. It's written out, so that it can't drift with the library's.
@@ -49,6 +50,20 @@ pub fn points_at(experiment: Experiment, volumes_ml: [F64]) -> List<Point> {
 // Returns the pHs as a lecturer would read them, to four places.
 pub fn phs(flask: Flask, volumes_ml: [F64]) -> List<F64> {
   points_at(prepared(flask), volumes_ml).map(point => point.ph.round_to(4))
+}
+
+// Returns the row of shares at one volume, to four places.
+pub fn shares_of(flask: Flask, volume_ml: F64) -> List<F64> {
+  points_at(prepared(flask), [volume_ml])[0].shares.map(share => share.round_to(4))
+}
+
+pub fn stretches_of(flask: Flask, places: Int = 3) -> List<Stretch> {
+  prepared(flask).steep_stretches().map(steep => Stretch {
+    start_ml: steep.start_ml.round_to(places),
+    end_ml: steep.end_ml.round_to(places),
+    low_ph: steep.low_ph.round_to(places),
+    high_ph: steep.high_ph.round_to(places),
+  })
 }
 
 // A flask's endpoints, with a list for each of their fields.

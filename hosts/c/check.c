@@ -365,6 +365,25 @@ static void test_empty_arrays_may_be_null(void) {
   titration_drop_Experiment(&experiment);
 }
 
+static void test_an_experiment_keeps_no_pointer_into_its_setup(void) {
+  double pka = acetic_pka;
+  titration_Acid acid = {.concentration = 0.1, .pkas = {&pka, 1}};
+  titration_Setup setup = vinegar;
+  setup.acids.data = &acid;
+  titration_Experiment experiment = prepare(&setup);
+  memset(&setup, 0xff, sizeof setup);
+  memset(&acid, 0xff, sizeof acid);
+  memset(&pka, 0xff, sizeof pka);
+
+  Results results = fill(&experiment, &(double){12.5}, 1);
+  EXPECT(fabs(results.ph[0] - 4.7605) < 5e-5);
+  free_results(results);
+
+  titration_EndpointSlice endpoints = titration_Experiment_all_endpoints(&experiment);
+  EXPECT(endpoints.size == 1 && endpoints.data[0].volume_ml == 25 && endpoints.data[0].pka == 4.76);
+  titration_drop_Experiment(&experiment);
+}
+
 enum { SHELF = 1000000, BEST = 765432 };
 
 // All of these dyes suit acetic acid, and the best is the one that's nearest to pH 8.73.
@@ -644,6 +663,7 @@ int main(void) {
   test_on_threads(fill_both_ways);
   test_on_threads(pick_from_a_huge_shelf);
   test_empty_arrays_may_be_null();
+  test_an_experiment_keeps_no_pointer_into_its_setup();
   test_every_refusal_prints_its_own_words();
   test_a_refusal_prints_with_the_right_number();
   test_a_refusal_names_the_acid();
