@@ -5,7 +5,8 @@
 must only panic explicitly
 must terminate
 
-import ./src/curve { Curve }
+import ./src/chart { Chart }
+import ./src/curve
 import ./src/dyes { Dye, Recommendation, Verdict, Window }
 import ./src/endpoints { Endpoint }
 import ./src/problem { Problem }
@@ -17,28 +18,25 @@ import ./src/stretches { Stretch }
 export const tolerance = 1e-6
 
 // A flask and a burette whose numbers have been checked. It never changes once it's made.
-pub type Experiment {
-  curve: Curve,
-  stretches: List<Stretch>,
-  endpoints: List<Endpoint>,
-  windows: List<Window>,
-}
-  claim stretches.are_in_order(@stretches, @curve.titrant)
-  claim every endpoint in @endpoints { endpoint.is_in_its_stretch(@stretches) }
-  claim dyes.are_windows_of(@windows, @endpoints, @curve)
+pub type Experiment { chart: Chart, windows: List<Window> }
+  claim stretches.are_in_order(@chart.stretches, @chart.curve.titrant)
+  claim every endpoint in @chart.endpoints { endpoint.is_in_its_stretch(@chart.stretches) }
+  claim dyes.are_windows_of(@windows, @chart)
 
 // Prepares an experiment. It keeps no pointer into `setup`.
 export fn Experiment.new(setup: Setup) -> Experiment fails Problem {
   claim never panics
   claim terminates
   claim succeeds == setup.is_allowed()
-  claim if succeeds { setup.is_described_by(result.curve) }
+  claim if succeeds { setup.is_described_by(result.chart.curve) }
   claim if succeeds {
-    stretches.are_all_listed(result.steep_stretches(), result.curve, setup.steep_slope)
+    stretches.are_all_listed(result.steep_stretches(), result.chart.curve, setup.steep_slope)
   }
 
   claim if succeeds {
-    every stretch in result.steep_stretches() { stretch.is_steep(result.curve, setup.steep_slope) }
+    every stretch in result.steep_stretches() {
+      stretch.is_steep(result.chart.curve, setup.steep_slope)
+    }
   }
 
   claim if succeeds { endpoints.are_all_listed(result.all_endpoints(), setup) }
@@ -52,22 +50,19 @@ export fn Experiment.new(setup: Setup) -> Experiment fails Problem {
   whole = setup.curve()
   steep = stretches.find(whole, setup.steep_slope)
   found = endpoints.find(setup, whole, steep)
-  Experiment {
-    curve: whole,
-    stretches: steep,
-    endpoints: found,
-    windows: dyes.find_windows(found, whole),
-  }
+  chart = Chart { curve: whole, stretches: steep, endpoints: found }
+  windows = dyes.find_windows(chart)
+  Experiment { chart, windows }
 }
 
 // Returns the steep stretches of the whole curve, in order of volume.
-export fn Experiment.steep_stretches(self) -> [Stretch] { @stretches }
+export fn Experiment.steep_stretches(self) -> [Stretch] { @chart.stretches }
 
 // Returns the endpoints, whether or not they can be seen, in order of volume.
-export fn Experiment.all_endpoints(self) -> [Endpoint] { @endpoints }
+export fn Experiment.all_endpoints(self) -> [Endpoint] { @chart.endpoints }
 
 // Returns how many shares there are for each volume. An acid has one more form than it has pKas.
-export fn Experiment.form_count(self) -> Int { @curve.form_count() }
+export fn Experiment.form_count(self) -> Int { @chart.curve.form_count() }
 
 // Works out the mixture for each added volume, in any order. `ph` and `is_steep` get one item for
 // each volume, and `shares` gets a row of `form_count` items. A row has each acid's forms in turn,
@@ -102,12 +97,12 @@ export fn Experiment.fill(
 
   // Each result depends on its own volume alone, so reordering the volumes only reorders them.
   claim if succeeds {
-    every at, volume in volumes_ml { identical(ph[at], @curve.ph_at(volume)) }
+    every at, volume in volumes_ml { identical(ph[at], @chart.curve.ph_at(volume)) }
   }
 
   claim if succeeds {
     every at, level in ph {
-      identical(row(shares, at, @form_count()), @curve.shares_at(level))
+      identical(row(shares, at, @form_count()), @chart.curve.shares_at(level))
     }
   }
 
@@ -122,9 +117,9 @@ export fn Experiment.fill(
 
   width = @form_count()
   for at, volume_ml in volumes_ml {
-    ph[at] = @curve.ph_at(volume_ml)
-    shares[at * width..(at + 1) * width].copy_from(@curve.shares_at(ph[at]))
-    is_steep[at] = @stretches.any(stretch => stretch.has_volume(volume_ml))
+    ph[at] = @chart.curve.ph_at(volume_ml)
+    shares[at * width..(at + 1) * width].copy_from(@chart.curve.shares_at(ph[at]))
+    is_steep[at] = @chart.stretches.any(stretch => stretch.has_volume(volume_ml))
   }
 }
 
@@ -185,7 +180,7 @@ export fn Experiment.judge(self, dye: Dye) -> Verdict fails Problem {
   }
 
   if not dye.is_valid() { fail :bad_dye }
-  dye.verdict(@stretches, @windows)
+  dye.verdict(@chart.stretches, @windows)
 }
 
 // A lecturer is never sent a dye that fades slowly or marks nothing, nor denied one that would
@@ -214,14 +209,14 @@ spec fn Experiment.marks_endpoint(self, dye: Dye, at: Int) -> Bool {
   any endpoint in @all_endpoints() {
     endpoint.stretch is some(shown_by)
       and shown_by == at
-      and @curve.ph_at(0.95 * endpoint.volume_ml) returns _
-      and @curve.ph_at(1.05 * endpoint.volume_ml) returns _
-      and if @curve.titrant == :base {
-        @curve.ph_at(0.95 * endpoint.volume_ml) <= dye.low_ph
-          and dye.high_ph <= @curve.ph_at(1.05 * endpoint.volume_ml)
+      and @chart.curve.ph_at(0.95 * endpoint.volume_ml) returns _
+      and @chart.curve.ph_at(1.05 * endpoint.volume_ml) returns _
+      and if @chart.curve.titrant == :base {
+        @chart.curve.ph_at(0.95 * endpoint.volume_ml) <= dye.low_ph
+          and dye.high_ph <= @chart.curve.ph_at(1.05 * endpoint.volume_ml)
       } else {
-        @curve.ph_at(0.95 * endpoint.volume_ml) >= dye.high_ph
-          and dye.low_ph >= @curve.ph_at(1.05 * endpoint.volume_ml)
+        @chart.curve.ph_at(0.95 * endpoint.volume_ml) >= dye.high_ph
+          and dye.low_ph >= @chart.curve.ph_at(1.05 * endpoint.volume_ml)
       }
   }
 }
@@ -229,7 +224,7 @@ spec fn Experiment.marks_endpoint(self, dye: Dye, at: Int) -> Bool {
 // A class that stops anywhere in a recommended dye's change is never more than 5% out.
 pub proof fn recommended_dye_finds_an_endpoint(experiment: Experiment, dye: Dye, stop_ml: F64) {
   claim if experiment.judge(dye) returns :recommended(at)
-      and experiment.curve.ph_at(stop_ml) returns ph
+      and experiment.chart.curve.ph_at(stop_ml) returns ph
       and dye.low_ph < ph < dye.high_ph {
     any endpoint in experiment.all_endpoints() {
       endpoint.stretch == at
@@ -240,24 +235,24 @@ pub proof fn recommended_dye_finds_an_endpoint(experiment: Experiment, dye: Dye,
 
   prove every endpoint in experiment.all_endpoints() {
     if stop_ml <= 0.95 * endpoint.volume_ml
-        and experiment.curve.ph_at(stop_ml) returns ph
-        and experiment.curve.ph_at(0.95 * endpoint.volume_ml) returns limit {
-      experiment.curve.titrant.is_no_later(ph, limit)
+        and experiment.chart.curve.ph_at(stop_ml) returns ph
+        and experiment.chart.curve.ph_at(0.95 * endpoint.volume_ml) returns limit {
+      experiment.chart.curve.titrant.is_no_later(ph, limit)
     }
   } by {
     // Up to 95%, the dye hasn't begun to change.
-    curve.ph_never_turns_back(experiment.curve, stop_ml, 0.95 * endpoint.volume_ml)
+    curve.ph_never_turns_back(experiment.chart.curve, stop_ml, 0.95 * endpoint.volume_ml)
   }
 
   prove every endpoint in experiment.all_endpoints() {
     if 1.05 * endpoint.volume_ml <= stop_ml
-        and experiment.curve.ph_at(stop_ml) returns ph
-        and experiment.curve.ph_at(1.05 * endpoint.volume_ml) returns limit {
-      experiment.curve.titrant.is_no_later(limit, ph)
+        and experiment.chart.curve.ph_at(stop_ml) returns ph
+        and experiment.chart.curve.ph_at(1.05 * endpoint.volume_ml) returns limit {
+      experiment.chart.curve.titrant.is_no_later(limit, ph)
     }
   } by {
     // From 105% on, it has finished.
-    curve.ph_never_turns_back(experiment.curve, 1.05 * endpoint.volume_ml, stop_ml)
+    curve.ph_never_turns_back(experiment.chart.curve, 1.05 * endpoint.volume_ml, stop_ml)
   }
 }
 
@@ -284,19 +279,12 @@ export fn Experiment.recommend(self, endpoint: Int, shelf: [Dye]) -> Recommendat
   }
 
   claim if succeeds {
-    dyes.is_best_for(
-      result,
-      @all_endpoints()[endpoint],
-      @all_endpoints(),
-      shelf,
-      @curve,
-      @steep_stretches(),
-    )
+    dyes.is_best_for(result, @all_endpoints()[endpoint], shelf, @chart)
   }
 
-  target = @endpoints.get(endpoint) else fail :bad_endpoint(@endpoints.size)
+  target = @chart.endpoints.get(endpoint) else fail :bad_endpoint(@chart.endpoints.size)
   if shelf.find_where(dye => not dye.is_valid()) is some(at) { fail :bad_shelf_dye(at) }
-  dyes.best_for(target, shelf, @curve, @stretches, @windows, @endpoints)
+  dyes.best_for(@chart, @windows, target, shelf)
 }
 
 spec fn is_range(dye: Dye) -> Bool { -F64.infinity() < dye.low_ph <= dye.high_ph < F64.infinity() }
@@ -311,15 +299,8 @@ pub proof fn picked_dye_is_judged_fit(experiment: Experiment, endpoint: Int, she
 
 // A class is never sent to find one endpoint with a dye that would show it another.
 pub proof fn picked_dye_marks_no_other(experiment: Experiment, endpoint: Int, shelf: [Dye]) {
-  spec listed = experiment.all_endpoints()
-
   claim if experiment.recommend(endpoint, shelf) returns some(best) {
-    not shelf[best.dye].marks_another(
-      listed[endpoint],
-      listed,
-      experiment.curve,
-      experiment.stretches,
-    )
+    not shelf[best.dye].marks_another(experiment.all_endpoints()[endpoint], experiment.chart)
   }
 }
 
@@ -333,7 +314,7 @@ pub proof fn recommended_dye_is_picked_somewhere(experiment: Experiment, dye: Dy
 
   claim any at in 0..count { experiment.recommend(at, [dye]) returns some(_) }
 
-  dyes.serves_somewhere(dye, experiment.endpoints, experiment.curve, experiment.stretches)
+  dyes.serves_somewhere(dye, experiment.chart)
 }
 
 // Reordering a shelf never turns a dye into none, nor into one with a smaller or a larger error. So

@@ -1,5 +1,6 @@
 // Decides whether an indicator dye suits a titration.
 
+import ./chart { Chart }
 import ./curve { Curve }
 import ./endpoints { Endpoint }
 import ./stretches { Stretch }
@@ -23,12 +24,12 @@ pub type Verdict =
 pub data Window { endpoint_ml: F64, low_ph: F64, high_ph: F64, stretch: Size }
 
 // Returns a window for each endpoint that can be seen. A dye must change within one to mark it.
-pub fn find_windows(endpoints: [Endpoint], curve: Curve) -> List<Window> {
-  claim are_windows_of(result, endpoints, curve)
+pub fn find_windows(chart: Chart) -> List<Window> {
+  claim are_windows_of(result, chart)
 
   var windows = List<Window>()
-  for endpoint in endpoints {
-    if window_around(endpoint, curve) is some(window) { windows.push(window) }
+  for endpoint in chart.endpoints {
+    if window_around(endpoint, chart.curve) is some(window) { windows.push(window) }
   }
 
   windows
@@ -44,12 +45,12 @@ fn window_around(endpoint: Endpoint, curve: Curve) -> Window? {
 
 fn volumes_around(endpoint_ml: F64) -> (F64, F64) { (0.95 * endpoint_ml, 1.05 * endpoint_ml) }
 
-pub spec fn are_windows_of(windows: [Window], endpoints: [Endpoint], curve: Curve) -> Bool {
+pub spec fn are_windows_of(windows: [Window], chart: Chart) -> Bool {
   (every window in windows {
-    any endpoint in endpoints { window.is_around(endpoint, curve) }
+    any endpoint in chart.endpoints { window.is_around(endpoint, chart.curve) }
   })
-    and every endpoint in endpoints {
-      endpoint.stretch is none or any window in windows { window.is_around(endpoint, curve) }
+    and every endpoint in chart.endpoints {
+      endpoint.stretch is none or any window in windows { window.is_around(endpoint, chart.curve) }
     }
 }
 
@@ -99,41 +100,38 @@ pub data Recommendation {
 }
 
 // Returns the first dye with the smallest error, of those that suit the endpoint and mark no other.
-// A small error isn't enough, since the best dye on a shelf may still be useless. `listed` is all
-// the endpoints, which `windows` were made from.
+// A small error isn't enough, since the best dye on a shelf may still be useless.
 pub fn best_for(
+  chart: Chart,
+  windows: [Window],
   endpoint: Endpoint,
   shelf: [Dye],
-  curve: Curve,
-  stretches: [Stretch],
-  windows: [Window],
-  listed: [Endpoint],
 ) -> Recommendation? {
-  proved require endpoint.is_in_its_stretch(stretches)
-  proved require every other in listed { other.is_in_its_stretch(stretches) }
-  proved require are_windows_of(windows, listed, curve)
+  proved require endpoint.is_in_its_stretch(chart.stretches)
+  proved require every other in chart.endpoints { other.is_in_its_stretch(chart.stretches) }
+  proved require are_windows_of(windows, chart)
 
-  claim is_best_for(result, endpoint, listed, shelf, curve, stretches)
+  claim is_best_for(result, endpoint, shelf, chart)
 
-  window = try window_around(endpoint, curve)
+  window = try window_around(endpoint, chart.curve)
   var best: Recommendation? = none
   for at, dye in shelf {
-    invariant is_best_for(best, endpoint, listed, shelf[..at], curve, stretches)
+    invariant is_best_for(best, endpoint, shelf[..at], chart)
 
-    if not dye.fits(window, stretches) { continue }
+    if not dye.fits(window, chart.stretches) { continue }
 
-    prove dye.suits(endpoint, curve, stretches)
-    change = dye.change(curve)
+    prove dye.suits(endpoint, chart)
+    change = dye.change(chart.curve)
     error_ml = change.error_near(endpoint.volume_ml)
     if best is some(earlier) and not error_ml < earlier.error_ml { continue }
 
     marks_another = windows.any(
-      other => dye.fits(other, stretches)
+      other => dye.fits(other, chart.stretches)
         and not endpoints.are_close(endpoint.volume_ml, other.endpoint_ml)
         and change.error_near(other.endpoint_ml) < error_ml
     )
-    prove if marks_another { dye.marks_another(endpoint, listed, curve, stretches) }
-    prove if dye.marks_another(endpoint, listed, curve, stretches) { marks_another }
+    prove if marks_another { dye.marks_another(endpoint, chart) }
+    prove if dye.marks_another(endpoint, chart) { marks_another }
     if marks_another { continue }
 
     (start_ml, end_ml) = change.near(endpoint.volume_ml)
@@ -178,73 +176,58 @@ fn Change.error_near(self, endpoint_ml: F64) -> F64 {
 pub spec fn is_best_for(
   answer: Recommendation?,
   endpoint: Endpoint,
-  listed: [Endpoint],
   shelf: [Dye],
-  curve: Curve,
-  stretches: [Stretch],
+  chart: Chart,
 ) -> Bool {
-  best = answer
-    else return every dye in shelf { not dye.serves(endpoint, listed, curve, stretches) }
+  best = answer else return every dye in shelf { not dye.serves(endpoint, chart) }
   best.dye < shelf.size
-    and shelf[best.dye].serves(endpoint, listed, curve, stretches)
-    and best.describes(shelf[best.dye], endpoint, curve)
+    and shelf[best.dye].serves(endpoint, chart)
+    and best.describes(shelf[best.dye], endpoint, chart)
     and every at, dye in shelf {
-      if dye.serves(endpoint, listed, curve, stretches) {
-        dye.change(curve) returns _
-          and not error_of(dye.change(curve), endpoint) < best.error_ml
-          and (at >= best.dye or error_of(dye.change(curve), endpoint) != best.error_ml)
+      if dye.serves(endpoint, chart) {
+        dye.change(chart.curve) returns _
+          and not error_of(dye.change(chart.curve), endpoint) < best.error_ml
+          and (at >= best.dye or error_of(dye.change(chart.curve), endpoint) != best.error_ml)
       }
     }
 }
 
-spec fn Dye.serves(
-  self,
-  endpoint: Endpoint,
-  listed: [Endpoint],
-  curve: Curve,
-  stretches: [Stretch],
-) -> Bool {
-  @suits(endpoint, curve, stretches) and not @marks_another(endpoint, listed, curve, stretches)
+spec fn Dye.serves(self, endpoint: Endpoint, chart: Chart) -> Bool {
+  @suits(endpoint, chart) and not @marks_another(endpoint, chart)
 }
 
 // Whether a dye changes within the stretch that shows this endpoint, and from 95% to 105% of it.
-spec fn Dye.suits(self, endpoint: Endpoint, curve: Curve, stretches: [Stretch]) -> Bool {
+spec fn Dye.suits(self, endpoint: Endpoint, chart: Chart) -> Bool {
   endpoint.stretch is some(at)
-    and stretches.get(at) is some(stretch)
+    and chart.stretches.get(at) is some(stretch)
     and stretch.low_ph <= @low_ph
     and @high_ph <= stretch.high_ph
-    and curve.ph_at(0.95 * endpoint.volume_ml) returns _
-    and curve.ph_at(1.05 * endpoint.volume_ml) returns _
-    and if curve.titrant == :base {
-      curve.ph_at(0.95 * endpoint.volume_ml) <= @low_ph
-        and @high_ph <= curve.ph_at(1.05 * endpoint.volume_ml)
+    and chart.curve.ph_at(0.95 * endpoint.volume_ml) returns _
+    and chart.curve.ph_at(1.05 * endpoint.volume_ml) returns _
+    and if chart.curve.titrant == :base {
+      chart.curve.ph_at(0.95 * endpoint.volume_ml) <= @low_ph
+        and @high_ph <= chart.curve.ph_at(1.05 * endpoint.volume_ml)
     } else {
-      curve.ph_at(0.95 * endpoint.volume_ml) >= @high_ph
-        and @low_ph >= curve.ph_at(1.05 * endpoint.volume_ml)
+      chart.curve.ph_at(0.95 * endpoint.volume_ml) >= @high_ph
+        and @low_ph >= chart.curve.ph_at(1.05 * endpoint.volume_ml)
     }
 }
 
 // Whether a dye has a smaller error for another endpoint that it suits, and that isn't close.
-pub spec fn Dye.marks_another(
-  self,
-  endpoint: Endpoint,
-  listed: [Endpoint],
-  curve: Curve,
-  stretches: [Stretch],
-) -> Bool {
-  any other in listed {
-    @suits(other, curve, stretches)
+pub spec fn Dye.marks_another(self, endpoint: Endpoint, chart: Chart) -> Bool {
+  any other in chart.endpoints {
+    @suits(other, chart)
       and not endpoint.is_close_to(other)
-      and @change(curve) returns _
-      and error_of(@change(curve), other) < error_of(@change(curve), endpoint)
+      and @change(chart.curve) returns _
+      and error_of(@change(chart.curve), other) < error_of(@change(chart.curve), endpoint)
   }
 }
 
-spec fn Recommendation.describes(self, dye: Dye, endpoint: Endpoint, curve: Curve) -> Bool {
-  dye.change(curve) returns _
-    and identical((@start_ml, @end_ml), dye.change(curve).near(endpoint.volume_ml))
+spec fn Recommendation.describes(self, dye: Dye, endpoint: Endpoint, chart: Chart) -> Bool {
+  dye.change(chart.curve) returns _
+    and identical((@start_ml, @end_ml), dye.change(chart.curve).near(endpoint.volume_ml))
     and not @end_ml < @start_ml
-    and identical(@error_ml, error_of(dye.change(curve), endpoint))
+    and identical(@error_ml, error_of(dye.change(chart.curve), endpoint))
 }
 
 spec fn error_of(change: Change, endpoint: Endpoint) -> F64 {
@@ -253,42 +236,41 @@ spec fn error_of(change: Change, endpoint: Endpoint) -> F64 {
 }
 
 // Of the endpoints that a dye suits, the one where its error is smallest can't lose it to another.
-pub proof fn serves_somewhere(dye: Dye, listed: [Endpoint], curve: Curve, stretches: [Stretch]) {
-  require any endpoint in listed { dye.suits(endpoint, curve, stretches) }
-  require dye.change(curve) returns _
+pub proof fn serves_somewhere(dye: Dye, chart: Chart) {
+  require any endpoint in chart.endpoints { dye.suits(endpoint, chart) }
+  require dye.change(chart.curve) returns _
 
-  claim any endpoint in listed { dye.serves(endpoint, listed, curve, stretches) }
+  claim any endpoint in chart.endpoints { dye.serves(endpoint, chart) }
 
-  if best_suited(dye, listed, listed.size, curve, stretches) is some(at) {
-    prove dye.serves(listed[at], listed, curve, stretches)
+  if best_suited(dye, chart.endpoints.size, chart) is some(at) {
+    prove dye.serves(chart.endpoints[at], chart)
   }
 }
 
 // Looks among the first `count` endpoints.
-spec fn best_suited(
-  dye: Dye,
-  listed: [Endpoint],
-  count: Int,
-  curve: Curve,
-  stretches: [Stretch],
-) -> Int? {
-  require 0 <= count <= listed.size
-  require dye.change(curve) returns _
+spec fn best_suited(dye: Dye, count: Int, chart: Chart) -> Int? {
+  require 0 <= count <= chart.endpoints.size
+  require dye.change(chart.curve) returns _
   decreases count
 
-  claim if result is some(at) { 0 <= at < count and dye.suits(listed[at], curve, stretches) }
+  claim if result is some(at) { 0 <= at < count and dye.suits(chart.endpoints[at], chart) }
   claim every k in 0..count {
-    if dye.suits(listed[k], curve, stretches) {
+    if dye.suits(chart.endpoints[k], chart) {
       result is some(at)
-        and not error_of(dye.change(curve), listed[k]) < error_of(dye.change(curve), listed[at])
+        and not error_of(dye.change(chart.curve), chart.endpoints[k])
+          < error_of(dye.change(chart.curve), chart.endpoints[at])
     }
   }
 
   if count == 0 { return none }
   last = count - 1
-  earlier = best_suited(dye, listed, last, curve, stretches)
-  if not dye.suits(listed[last], curve, stretches) { return earlier }
+  earlier = best_suited(dye, last, chart)
+  if not dye.suits(chart.endpoints[last], chart) { return earlier }
   at = earlier else return last
-  change = dye.change(curve)
-  if error_of(change, listed[last]) < error_of(change, listed[at]) { last } else { at }
+  change = dye.change(chart.curve)
+  if error_of(change, chart.endpoints[last]) < error_of(change, chart.endpoints[at]) {
+    last
+  } else {
+    at
+  }
 }
