@@ -7,11 +7,14 @@ must terminate
 
 import ./src/chart { Chart }
 import ./src/curve
-import ./src/dyes { Dye, Recommendation, Verdict, Window }
+import ./src/dye_rules
+import ./src/dyes { Dye, Window }
 import ./src/endpoints { Endpoint }
+import ./src/picks { Recommendation }
 import ./src/problem { Problem }
 import ./src/setup { Setup, is_amount }
 import ./src/stretches { Stretch }
+import ./src/verdicts { Verdict }
 
 // Each pH is within this of the one at which the charges balance, and each acid's shares sum to
 // within this of one.
@@ -21,7 +24,7 @@ export const tolerance = 1e-6
 pub type Experiment { chart: Chart, windows: List<Window> }
   claim stretches.are_in_order(@chart.stretches, @chart.curve.titrant)
   claim every endpoint in @chart.endpoints { endpoint.is_in_its_stretch(@chart.stretches) }
-  claim dyes.are_windows_of(@windows, @chart)
+  claim dye_rules.are_windows_of(@windows, @chart)
 
 // Prepares an experiment. It keeps no pointer into `setup`.
 export fn Experiment.new(setup: Setup) -> Experiment fails Problem {
@@ -180,7 +183,7 @@ export fn Experiment.judge(self, dye: Dye) -> Verdict fails Problem {
   }
 
   if not dye.is_valid() { fail :bad_dye }
-  dye.verdict(@chart.stretches, @windows)
+  verdicts.judge(dye, @chart.stretches, @windows)
 }
 
 // A lecturer is never sent a dye that fades slowly or marks nothing, nor denied one that would
@@ -279,12 +282,12 @@ export fn Experiment.recommend(self, endpoint: Int, shelf: [Dye]) -> Recommendat
   }
 
   claim if succeeds {
-    dyes.is_best_for(result, @all_endpoints()[endpoint], shelf, @chart)
+    dye_rules.is_best_for(result, @all_endpoints()[endpoint], shelf, @chart)
   }
 
   target = @chart.endpoints.get(endpoint) else fail :bad_endpoint(@chart.endpoints.size)
   if shelf.find_where(dye => not dye.is_valid()) is some(at) { fail :bad_shelf_dye(at) }
-  dyes.best_for(@chart, @windows, target, shelf)
+  picks.best_for(@chart, @windows, target, shelf)
 }
 
 spec fn is_range(dye: Dye) -> Bool { -F64.infinity() < dye.low_ph <= dye.high_ph < F64.infinity() }
@@ -300,7 +303,11 @@ pub proof fn picked_dye_is_judged_fit(experiment: Experiment, endpoint: Int, she
 // A class is never sent to find one endpoint with a dye that would show it another.
 pub proof fn picked_dye_marks_no_other(experiment: Experiment, endpoint: Int, shelf: [Dye]) {
   claim if experiment.recommend(endpoint, shelf) returns some(best) {
-    not shelf[best.dye].marks_another(experiment.all_endpoints()[endpoint], experiment.chart)
+    not dye_rules.is_passed_over(
+      shelf[best.dye],
+      experiment.all_endpoints()[endpoint],
+      experiment.chart,
+    )
   }
 }
 
@@ -314,7 +321,7 @@ pub proof fn recommended_dye_is_picked_somewhere(experiment: Experiment, dye: Dy
 
   claim any at in 0..count { experiment.recommend(at, [dye]) returns some(_) }
 
-  dyes.serves_somewhere(dye, experiment.chart)
+  dye_rules.is_a_candidate_somewhere(dye, experiment.chart)
 }
 
 // Reordering a shelf never turns a dye into none, nor into one with a smaller or a larger error. So

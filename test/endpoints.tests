@@ -1,10 +1,10 @@
 // Which endpoints are listed, where they are, and which can be seen.
 
-import /src/dyes { Recommendation }
 import /src/model {
   AnyPower, ClassroomPower, Crowd, Flask, LowPower, PkaTenths, Reagent, Recipe, free_acid, salt,
   slope_from,
 }
+import /src/picks { Recommendation }
 import ./classroom {
   citric, full_shelf, glycine, hydrochloric, lye, lye_with_soda, methyl_orange, phenolphthalein,
   phosphoric, vinegar, water,

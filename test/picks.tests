@@ -1,9 +1,10 @@
 // Which dye `recommend` picks from a shelf for one endpoint.
 
 import random
-import /src/dyes { Dye, Recommendation }
+import /src/dyes { Dye }
 import /src/endpoints { Endpoint }
 import /src/model { AnyPower, Crowd, Flask, Reagent, Recipe, free_acid, slope_from }
+import /src/picks { Recommendation }
 import /titration { Experiment }
 import ./classroom {
   ammonia, beside_hcl, bromocresol_green, bromothymol_blue, dye_from, full_shelf, hydrochloric,

@@ -2,10 +2,12 @@
 // compare.
 
 import /src/acid { Acid }
-import /src/dyes { Dye, Recommendation, Verdict }
+import /src/dyes { Dye }
 import /src/model { Flask }
+import /src/picks { Recommendation }
 import /src/setup { Setup }
 import /src/stretches { Stretch }
+import /src/verdicts { Verdict }
 import /titration { Experiment }
 
 // The tolerance that README.md states. It's written out, so that it can't drift with the library's.

@@ -1,0 +1,149 @@
+// The rules for dyes, as the claims state them. Nothing here is built into the library.
+//
+// They're kept apart from dyes.stet, verdicts.stet and picks.stet on purpose, and write out their
+// own numbers, so that one slip can't change both the code and what checks it. Where a rule and a
+// function of the code have the same name, they answer the same question. Only a dye's two volumes
+// are taken from the code, so those are just tested.
+
+import ./chart { Chart }
+import ./curve { Curve }
+import ./dyes { Dye, Window }
+import ./endpoints { Endpoint }
+import ./picks { Change, Recommendation }
+
+// Whether a dye changes within the stretch that shows this endpoint, and from 95% to 105% of it.
+pub spec fn suits(dye: Dye, endpoint: Endpoint, chart: Chart) -> Bool {
+  curve = chart.curve
+  early_ml = 0.95 * endpoint.volume_ml
+  late_ml = 1.05 * endpoint.volume_ml
+  endpoint.stretch is some(at)
+    and chart.stretches.get(at) is some(stretch)
+    and stretch.low_ph <= dye.low_ph
+    and dye.high_ph <= stretch.high_ph
+    and curve.ph_at(early_ml) returns _
+    and curve.ph_at(late_ml) returns _
+    and if curve.titrant == :base {
+      curve.ph_at(early_ml) <= dye.low_ph and dye.high_ph <= curve.ph_at(late_ml)
+    } else {
+      curve.ph_at(early_ml) >= dye.high_ph and dye.low_ph >= curve.ph_at(late_ml)
+    }
+}
+
+pub spec fn are_windows_of(windows: [Window], chart: Chart) -> Bool {
+  (every window in windows {
+    any endpoint in chart.endpoints { is_around(window, endpoint, chart.curve) }
+  })
+    and every endpoint in chart.endpoints {
+      endpoint.stretch is none or any window in windows { is_around(window, endpoint, chart.curve) }
+    }
+}
+
+spec fn is_around(window: Window, endpoint: Endpoint, curve: Curve) -> Bool {
+  (begins_ph, ends_ph) = if curve.titrant == :base {
+    (window.low_ph, window.high_ph)
+  } else {
+    (window.high_ph, window.low_ph)
+  }
+
+  endpoint.stretch == window.stretch
+    and identical(window.endpoint_ml, endpoint.volume_ml)
+    and curve.ph_at(0.95 * endpoint.volume_ml) returns _
+    and curve.ph_at(1.05 * endpoint.volume_ml) returns _
+    and identical(begins_ph, curve.ph_at(0.95 * endpoint.volume_ml))
+    and identical(ends_ph, curve.ph_at(1.05 * endpoint.volume_ml))
+}
+
+// ---- Picks ----
+
+// Whether a dye has a smaller error for another endpoint that it suits, and that isn't close.
+pub spec fn is_passed_over(dye: Dye, endpoint: Endpoint, chart: Chart) -> Bool {
+  any other in chart.endpoints {
+    suits(dye, other, chart)
+      and not endpoint.is_close_to(other)
+      and Change(dye, chart.curve) returns _
+      and error_of(dye, other, chart) < error_of(dye, endpoint, chart)
+  }
+}
+
+spec fn is_candidate(dye: Dye, endpoint: Endpoint, chart: Chart) -> Bool {
+  suits(dye, endpoint, chart) and not is_passed_over(dye, endpoint, chart)
+}
+
+// Whether this is the first candidate with the smallest error, or is none because no dye on the
+// shelf is a candidate.
+pub spec fn is_best_for(
+  answer: Recommendation?,
+  endpoint: Endpoint,
+  shelf: [Dye],
+  chart: Chart,
+) -> Bool {
+  best = answer else return every dye in shelf { not is_candidate(dye, endpoint, chart) }
+  best.dye < shelf.size
+    and is_candidate(shelf[best.dye], endpoint, chart)
+    and describes(best, shelf[best.dye], endpoint, chart)
+    and every at, dye in shelf {
+      if is_candidate(dye, endpoint, chart) {
+        Change(dye, chart.curve) returns _
+          and not error_of(dye, endpoint, chart) < best.error_ml
+          and (at >= best.dye or error_of(dye, endpoint, chart) != best.error_ml)
+      }
+    }
+}
+
+// Whether a recommendation has this dye's two volumes, in order, and its error.
+spec fn describes(best: Recommendation, dye: Dye, endpoint: Endpoint, chart: Chart) -> Bool {
+  Change(dye, chart.curve) returns _
+    and identical((best.start_ml, best.end_ml), Change(dye, chart.curve).near(endpoint.volume_ml))
+    and not best.end_ml < best.start_ml
+    and identical(best.error_ml, error_of(dye, endpoint, chart))
+}
+
+// The distance from an endpoint to the further of a dye's two volumes.
+spec fn error_of(dye: Dye, endpoint: Endpoint, chart: Chart) -> F64 {
+  require Change(dye, chart.curve) returns _
+
+  (start_ml, end_ml) = Change(dye, chart.curve).near(endpoint.volume_ml)
+  max((start_ml - endpoint.volume_ml).abs(), (end_ml - endpoint.volume_ml).abs())
+}
+
+// ---- A lemma ----
+
+// Of the endpoints that a dye suits, the one where its error is smallest can't lose it to another.
+pub proof fn is_a_candidate_somewhere(dye: Dye, chart: Chart) {
+  require any endpoint in chart.endpoints { suits(dye, endpoint, chart) }
+  require Change(dye, chart.curve) returns _
+
+  claim any endpoint in chart.endpoints { is_candidate(dye, endpoint, chart) }
+
+  if best_suited(dye, chart.endpoints.size, chart) is some(at) {
+    prove is_candidate(dye, chart.endpoints[at], chart)
+  }
+}
+
+// Returns the index of that endpoint, looking among the first `count`.
+spec fn best_suited(dye: Dye, count: Int, chart: Chart) -> Int? {
+  spec listed = chart.endpoints
+
+  require 0 <= count <= listed.size
+  require Change(dye, chart.curve) returns _
+  decreases count
+
+  claim if result is some(at) { 0 <= at < count and suits(dye, listed[at], chart) }
+  claim every k in 0..count {
+    if suits(dye, listed[k], chart) {
+      result is some(at) and not error_of(dye, listed[k], chart) < error_of(dye, listed[at], chart)
+    }
+  }
+
+  if count == 0 { return none }
+  endpoints = chart.endpoints
+  last = count - 1
+  earlier = best_suited(dye, last, chart)
+  if not suits(dye, endpoints[last], chart) { return earlier }
+  at = earlier else return last
+  if error_of(dye, endpoints[last], chart) < error_of(dye, endpoints[at], chart) {
+    last
+  } else {
+    at
+  }
+}

@@ -1,0 +1,82 @@
+// Picks the best dye on a shelf for one endpoint.
+
+import ./chart { Chart }
+import ./curve { Curve }
+import ./dye_rules as rules
+import ./dyes { Dye, Window }
+import ./endpoints { Endpoint }
+
+// The dye that marks an endpoint most closely.
+pub data Recommendation {
+  // Its index in the caller's array.
+  dye: Size,
+  // Where its change begins and ends. The smaller volume is first, with either liquid.
+  start_ml: F64,
+  end_ml: F64,
+  // How far the further of those is from the endpoint's volume.
+  error_ml: F64,
+}
+
+// Returns the first dye with the smallest error, of those that suit the endpoint and mark no other.
+// A small error isn't enough, since the best dye on a shelf may still be useless.
+pub fn best_for(
+  chart: Chart,
+  windows: [Window],
+  endpoint: Endpoint,
+  shelf: [Dye],
+) -> Recommendation? {
+  proved require endpoint.is_in_its_stretch(chart.stretches)
+  proved require every other in chart.endpoints { other.is_in_its_stretch(chart.stretches) }
+  proved require rules.are_windows_of(windows, chart)
+
+  claim rules.is_best_for(result, endpoint, shelf, chart)
+
+  window = try dyes.window_around(endpoint, chart.curve)
+  var best: Recommendation? = none
+  for at, dye in shelf {
+    invariant rules.is_best_for(best, endpoint, shelf[..at], chart)
+
+    if not dye.fits(window, chart.stretches) { continue }
+
+    prove rules.suits(dye, endpoint, chart)
+    change = Change(dye, chart.curve)
+    error_ml = change.error_near(endpoint.volume_ml)
+    if best is some(earlier) and not error_ml < earlier.error_ml { continue }
+
+    marks_another = windows.any(
+      other => dye.fits(other, chart.stretches)
+        and not endpoints.are_close(endpoint.volume_ml, other.endpoint_ml)
+        and change.error_near(other.endpoint_ml) < error_ml
+    )
+    prove if marks_another { rules.is_passed_over(dye, endpoint, chart) }
+    prove if rules.is_passed_over(dye, endpoint, chart) { marks_another }
+    if marks_another { continue }
+
+    (start_ml, end_ml) = change.near(endpoint.volume_ml)
+    best = Recommendation { dye: at, start_ml, end_ml, error_ml }
+  }
+
+  best
+}
+
+// The volumes at which the curve reaches a dye's low pH and its high one.
+pub data Change { at_low_ml: F64, at_high_ml: F64 }
+
+pub fn Change.new(dye: Dye, curve: Curve) -> Change {
+  Change { at_low_ml: curve.volume_at_ph(dye.low_ph), at_high_ml: curve.volume_at_ph(dye.high_ph) }
+}
+
+// Returns the smaller and the larger volume of a change that's within this endpoint's window.
+pub fn Change.near(self, endpoint_ml: F64) -> (F64, F64) {
+  // A tick begins a hair before the volumes that give it, so a dye at the window's edge could get
+  // one outside it, or even below 0. The curve has the same pH at the edge itself.
+  (from_ml, to_ml) = dyes.volumes_around(endpoint_ml)
+  one = @at_low_ml.clamp(from_ml, to_ml)
+  other = @at_high_ml.clamp(from_ml, to_ml)
+  (min(one, other), max(one, other))
+}
+
+fn Change.error_near(self, endpoint_ml: F64) -> F64 {
+  (start_ml, end_ml) = @near(endpoint_ml)
+  max((start_ml - endpoint_ml).abs(), (end_ml - endpoint_ml).abs())
+}
