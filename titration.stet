@@ -285,9 +285,9 @@ export fn Experiment.recommend(self, endpoint: Int, shelf: [Dye]) -> Recommendat
     dye_rules.is_best_for(result, @all_endpoints()[endpoint], shelf, @chart)
   }
 
-  target = @chart.endpoints.get(endpoint) else fail :bad_endpoint(@chart.endpoints.size)
+  if not 0 <= endpoint < @chart.endpoints.size { fail :bad_endpoint(@chart.endpoints.size) }
   if shelf.find_where(dye => not dye.is_valid()) is some(at) { fail :bad_shelf_dye(at) }
-  picks.best_for(@chart, @windows, target, shelf)
+  picks.best_for(@chart, @windows, endpoint, shelf)
 }
 
 spec fn is_range(dye: Dye) -> Bool { -F64.infinity() < dye.low_ph <= dye.high_ph < F64.infinity() }

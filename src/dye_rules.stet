@@ -6,7 +6,6 @@
 // are taken from the code, so those are just tested.
 
 import ./chart { Chart }
-import ./curve { Curve }
 import ./dyes { Dye, Window }
 import ./endpoints { Endpoint }
 import ./picks { Change, Recommendation }
@@ -29,28 +28,19 @@ pub spec fn suits(dye: Dye, endpoint: Endpoint, chart: Chart) -> Bool {
     }
 }
 
+// Whether each endpoint that can be seen has a window, and each window is right.
 pub spec fn are_windows_of(windows: [Window], chart: Chart) -> Bool {
-  (every window in windows {
-    any endpoint in chart.endpoints { is_around(window, endpoint, chart.curve) }
-  })
-    and every endpoint in chart.endpoints {
-      endpoint.stretch is none or any window in windows { is_around(window, endpoint, chart.curve) }
-    }
+  (every window in windows { is_right(window, chart) }) and every at, endpoint in chart.endpoints {
+    endpoint.stretch is none or any window in windows { window.endpoint == at }
+  }
 }
 
-spec fn is_around(window: Window, endpoint: Endpoint, curve: Curve) -> Bool {
-  (begins_ph, ends_ph) = if curve.titrant == :base {
-    (window.low_ph, window.high_ph)
-  } else {
-    (window.high_ph, window.low_ph)
-  }
-
-  endpoint.stretch == window.stretch
+// A window is right if it holds just the dyes that suit its endpoint.
+spec fn is_right(window: Window, chart: Chart) -> Bool {
+  chart.endpoints.get(window.endpoint) is some(endpoint)
+    and endpoint.stretch == window.stretch
     and identical(window.endpoint_ml, endpoint.volume_ml)
-    and curve.ph_at(0.95 * endpoint.volume_ml) returns _
-    and curve.ph_at(1.05 * endpoint.volume_ml) returns _
-    and identical(begins_ph, curve.ph_at(0.95 * endpoint.volume_ml))
-    and identical(ends_ph, curve.ph_at(1.05 * endpoint.volume_ml))
+    and every dye: Dye { dye.suits(window) == suits(dye, endpoint, chart) }
 }
 
 // ---- Picks ----

@@ -4,7 +4,7 @@ import ./chart { Chart }
 import ./curve { Curve }
 import ./dye_rules as rules
 import ./dyes { Dye, Window }
-import ./endpoints { Endpoint }
+import ./endpoints
 
 // The dye that marks an endpoint most closely.
 pub data Recommendation {
@@ -17,46 +17,45 @@ pub data Recommendation {
   error_ml: F64,
 }
 
-// Returns the first dye with the smallest error, of those that suit the endpoint and mark no other.
-// A small error isn't enough, since the best dye on a shelf may still be useless.
-pub fn best_for(
-  chart: Chart,
-  windows: [Window],
-  endpoint: Endpoint,
-  shelf: [Dye],
-) -> Recommendation? {
-  proved require endpoint.is_in_its_stretch(chart.stretches)
-  proved require every other in chart.endpoints { other.is_in_its_stretch(chart.stretches) }
+// Returns the first dye with the smallest error, of those that suit the endpoint at this index and
+// aren't passed over. A small error isn't enough, since the best dye on a shelf may still be
+// useless.
+pub fn best_for(chart: Chart, windows: [Window], endpoint: Size, shelf: [Dye]) -> Recommendation? {
+  proved require endpoint < chart.endpoints.size
   proved require rules.are_windows_of(windows, chart)
 
-  claim rules.is_best_for(result, endpoint, shelf, chart)
+  claim rules.is_best_for(result, chart.endpoints[endpoint], shelf, chart)
 
-  window = try dyes.window_around(endpoint, chart.curve)
+  // An endpoint that can't be seen has no window to search for.
+  if chart.endpoints[endpoint].stretch is none { return none }
+  window = try windows.first_where(own => own.endpoint == endpoint)
+
   var best: Recommendation? = none
   for at, dye in shelf {
-    invariant rules.is_best_for(best, endpoint, shelf[..at], chart)
+    invariant rules.is_best_for(best, chart.endpoints[endpoint], shelf[..at], chart)
 
-    if not dye.fits(window, chart.stretches) { continue }
+    if not dye.suits(window) { continue }
 
-    prove rules.suits(dye, endpoint, chart)
     change = Change(dye, chart.curve)
-    error_ml = change.error_near(endpoint.volume_ml)
+    error_ml = change.error_near(window.endpoint_ml)
     if best is some(earlier) and not error_ml < earlier.error_ml { continue }
+    if is_passed_over(dye, change, window, windows) { continue }
 
-    marks_another = windows.any(
-      other => dye.fits(other, chart.stretches)
-        and not endpoints.are_close(endpoint.volume_ml, other.endpoint_ml)
-        and change.error_near(other.endpoint_ml) < error_ml
-    )
-    prove if marks_another { rules.is_passed_over(dye, endpoint, chart) }
-    prove if rules.is_passed_over(dye, endpoint, chart) { marks_another }
-    if marks_another { continue }
-
-    (start_ml, end_ml) = change.near(endpoint.volume_ml)
+    (start_ml, end_ml) = change.near(window.endpoint_ml)
     best = Recommendation { dye: at, start_ml, end_ml, error_ml }
   }
 
   best
+}
+
+// Whether a dye has a smaller error for another endpoint that it suits, and that isn't close.
+fn is_passed_over(dye: Dye, change: Change, own: Window, windows: [Window]) -> Bool {
+  error_ml = change.error_near(own.endpoint_ml)
+  windows.any(
+    other => dye.suits(other)
+      and not endpoints.are_close(own.endpoint_ml, other.endpoint_ml)
+      and change.error_near(other.endpoint_ml) < error_ml
+  )
 }
 
 // The volumes at which the curve reaches a dye's low pH and its high one.

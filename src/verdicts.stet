@@ -16,9 +16,10 @@ pub type Verdict =
   | off_endpoint(Size)
 
 pub fn judge(dye: Dye, stretches: [Stretch], windows: [Window]) -> Verdict {
-  at = stretches.find_where(steep => dye.is_within(steep.low_ph, steep.high_ph))
-    else return :not_steep
-  if windows.any(window => window.stretch == at and dye.is_within(window.low_ph, window.high_ph)) {
+  at = stretches.find_where(steep => dye.changes_within(steep)) else return :not_steep
+
+  // Stretches don't overlap, so an endpoint that the dye suits can only be in that one.
+  if windows.any(window => dye.suits(window)) {
     :recommended(at)
   } else if windows.any(window => window.stretch == at) {
     :off_endpoint(at)
