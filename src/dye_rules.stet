@@ -9,6 +9,18 @@ import ./chart { Chart }
 import ./dyes { Dye, Window }
 import ./endpoints { Endpoint }
 import ./picks { Change, Recommendation }
+import ./verdicts { Verdict }
+
+pub spec fn is_valid(dye: Dye) -> Bool {
+  -F64.infinity() < dye.low_ph <= dye.high_ph < F64.infinity()
+}
+
+// Whether a dye's whole range lies within the stretch at this index.
+spec fn changes_within(dye: Dye, at: Int, chart: Chart) -> Bool {
+  chart.stretches.get(at) is some(stretch)
+    and stretch.low_ph <= dye.low_ph
+    and dye.high_ph <= stretch.high_ph
+}
 
 // Whether a dye changes within the stretch that shows this endpoint, and from 95% to 105% of it.
 pub spec fn suits(dye: Dye, endpoint: Endpoint, chart: Chart) -> Bool {
@@ -16,9 +28,7 @@ pub spec fn suits(dye: Dye, endpoint: Endpoint, chart: Chart) -> Bool {
   early_ml = 0.95 * endpoint.volume_ml
   late_ml = 1.05 * endpoint.volume_ml
   endpoint.stretch is some(at)
-    and chart.stretches.get(at) is some(stretch)
-    and stretch.low_ph <= dye.low_ph
-    and dye.high_ph <= stretch.high_ph
+    and changes_within(dye, at, chart)
     and curve.ph_at(early_ml) returns _
     and curve.ph_at(late_ml) returns _
     and if curve.titrant == :base {
@@ -27,6 +37,8 @@ pub spec fn suits(dye: Dye, endpoint: Endpoint, chart: Chart) -> Bool {
       curve.ph_at(early_ml) >= dye.high_ph and dye.low_ph >= curve.ph_at(late_ml)
     }
 }
+
+// ---- Windows ----
 
 // Whether each endpoint that can be seen has a window, and each window is right.
 pub spec fn are_windows_of(windows: [Window], chart: Chart) -> Bool {
@@ -41,6 +53,30 @@ spec fn is_right(window: Window, chart: Chart) -> Bool {
     and endpoint.stretch == window.stretch
     and identical(window.endpoint_ml, endpoint.volume_ml)
     and every dye: Dye { dye.suits(window) == suits(dye, endpoint, chart) }
+}
+
+// ---- Verdicts ----
+
+// A lecturer is never sent a dye that fades slowly or marks nothing, nor denied one that would
+// work.
+pub spec fn is_fair(verdict: Verdict, dye: Dye, chart: Chart) -> Bool {
+  match verdict {
+    :recommended(at) => suits_one_in(dye, at, chart)
+    :off_endpoint(at) => changes_within(dye, at, chart)
+      and shows_endpoint(at, chart)
+      and not suits_one_in(dye, at, chart)
+    :no_endpoint(at) => changes_within(dye, at, chart) and not shows_endpoint(at, chart)
+    :not_steep => every at in 0..chart.stretches.size { not changes_within(dye, at, chart) }
+  }
+}
+
+spec fn shows_endpoint(at: Size, chart: Chart) -> Bool {
+  any endpoint in chart.endpoints { endpoint.stretch == at }
+}
+
+// Whether a dye suits an endpoint that the stretch at this index shows.
+spec fn suits_one_in(dye: Dye, at: Size, chart: Chart) -> Bool {
+  any endpoint in chart.endpoints { endpoint.stretch == at and suits(dye, endpoint, chart) }
 }
 
 // ---- Picks ----

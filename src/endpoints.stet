@@ -203,9 +203,9 @@ pub spec fn Endpoint.is_seen_rightly(
   self,
   endpoints: [Endpoint],
   titrant: Titrant,
-  stretches: [Stretch],
+  steep: [Stretch],
 ) -> Bool {
-  is_steep = any stretch in stretches { stretch.start_ml <= @volume_ml <= stretch.end_ml }
+  is_steep = stretches.is_in_any(steep, @volume_ml)
   (@stretch is not none)
     == (is_steep and @has_reacted(titrant) and @stands_apart(endpoints, titrant))
 }

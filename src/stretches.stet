@@ -58,6 +58,11 @@ spec fn Stretch.end_ph(self, liquid: Titrant) -> F64 {
   if liquid == :base { @high_ph } else { @low_ph }
 }
 
+// Whether a volume lies in one of the stretches, each of which includes both of its ends.
+pub spec fn is_in_any(stretches: [Stretch], volume_ml: F64) -> Bool {
+  any stretch in stretches { stretch.start_ml <= volume_ml <= stretch.end_ml }
+}
+
 // Whether each stretch spans some pH, and ends at a pH that comes before any later one starts.
 pub spec fn are_in_order(stretches: [Stretch], liquid: Titrant) -> Bool {
   every at, stretch in stretches {
