@@ -1,9 +1,9 @@
 // Titration curves for acids, salts and bases against a strong base or acid, for a C program to
 // display.
 //
-// The library's calls come first, each with its claims. The rules that those name are stated once,
-// in src/dye_rules.stet, beside the code in src/, or at the end of this file. src/laws.stet has the
-// claims that compare several calls.
+// The library's calls come first, each with its claims. Each rule that those name is stated once:
+// in src/endpoint_rules.stet, in src/dye_rules.stet, beside the code that it checks, or at the end
+// of this file. src/laws.stet has the claims that compare several calls.
 
 // A panic would abort the lecture, and an endless loop would hang it.
 must only panic explicitly
@@ -13,6 +13,7 @@ import ./src/chart { Chart }
 import ./src/curve
 import ./src/dye_rules
 import ./src/dyes { Dye, Window }
+import ./src/endpoint_rules
 import ./src/endpoints { Endpoint }
 import ./src/picks { Recommendation }
 import ./src/problem { Problem }
@@ -29,7 +30,9 @@ export const tolerance = 1e-6
 // A flask and a burette whose numbers have been checked. It never changes once it's made.
 pub type Experiment { chart: Chart, windows: List<Window> }
   claim stretches.are_in_order(@chart.stretches, @chart.curve.titrant)
-  claim every endpoint in @chart.endpoints { endpoint.is_in_its_stretch(@chart.stretches) }
+  claim every endpoint in @chart.endpoints {
+    endpoint_rules.is_in_its_stretch(endpoint, @chart.stretches)
+  }
   claim dye_rules.are_windows_of(@windows, @chart)
 
 // Prepares an experiment. It keeps no pointer into `setup`.
@@ -48,11 +51,16 @@ export fn Experiment.new(setup: Setup) -> Experiment fails Problem {
     }
   }
 
-  claim if succeeds { endpoints.are_all_listed(result.all_endpoints(), setup) }
+  claim if succeeds { endpoint_rules.are_all_listed(result.all_endpoints(), setup) }
 
   claim if succeeds {
     every endpoint in result.all_endpoints() {
-      endpoint.is_seen_rightly(result.all_endpoints(), setup.titrant(), result.steep_stretches())
+      endpoint_rules.is_seen_rightly(
+        endpoint,
+        result.all_endpoints(),
+        setup.titrant(),
+        result.steep_stretches(),
+      )
     }
   }
 

@@ -7,6 +7,7 @@
 
 import ./chart { Chart }
 import ./dyes { Dye, Window }
+import ./endpoint_rules
 import ./endpoints { Endpoint }
 import ./picks { Change, Recommendation }
 import ./verdicts { Verdict }
@@ -85,7 +86,7 @@ spec fn suits_one_in(dye: Dye, at: Size, chart: Chart) -> Bool {
 pub spec fn is_passed_over(dye: Dye, endpoint: Endpoint, chart: Chart) -> Bool {
   any other in chart.endpoints {
     suits(dye, other, chart)
-      and not endpoint.is_close_to(other)
+      and not endpoint_rules.are_close(endpoint.volume_ml, other.volume_ml)
       and Change(dye, chart.curve) returns _
       and error_of(dye, other, chart) < error_of(dye, endpoint, chart)
   }

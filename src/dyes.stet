@@ -2,6 +2,7 @@
 
 import ./chart { Chart }
 import ./dye_rules as rules
+import ./endpoint_rules
 import ./stretches { Stretch }
 
 // The range of pH over which a dye changes color.
@@ -33,7 +34,9 @@ pub data Window {
 // Returns a window for each endpoint that can be seen.
 pub fn find_windows(chart: Chart) -> List<Window> {
   proved require stretches.are_in_order(chart.stretches, chart.curve.titrant)
-  proved require every endpoint in chart.endpoints { endpoint.is_in_its_stretch(chart.stretches) }
+  proved require every endpoint in chart.endpoints {
+    endpoint_rules.is_in_its_stretch(endpoint, chart.stretches)
+  }
 
   claim rules.are_windows_of(result, chart)
 

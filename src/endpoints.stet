@@ -1,7 +1,10 @@
 // Lists a mixture's endpoints, and decides which of them can be seen.
+//
+// This is the code. Its claims check it against endpoint_rules.stet, which is separate on purpose.
 
 import math
 import ./curve { Curve }
+import ./endpoint_rules as rules
 import ./setup { Setup }
 import ./stretches { Stretch }
 import ./titrant { Titrant }
@@ -19,7 +22,7 @@ pub data Endpoint {
 
 // An endpoint that's short by at most this part of what's gone is only rounding. That allows for a
 // caller whose numbers were floats, which are good to about 1e-7.
-const rounding = 1e-6
+const shortfall_allowance = 1e-6
 
 // Two endpoints are close if their volumes differ by at most this part of the larger.
 const closeness = 0.005
@@ -34,15 +37,17 @@ const water_pka = 14.0
 pub fn find(setup: Setup, curve: Curve, stretches: [Stretch]) -> List<Endpoint> {
   proved require every acid in setup.acids { acid.pkas.all(pka => pka.is_finite()) }
 
-  claim are_all_listed(result, setup)
+  claim rules.are_all_listed(result, setup)
   claim every endpoint in result { identical(endpoint.ph, curve.ph_at(endpoint.volume_ml)) }
-  claim every endpoint in result { endpoint.is_in_its_stretch(stretches) }
-  claim every endpoint in result { endpoint.is_seen_rightly(result, setup.titrant(), stretches) }
+  claim every endpoint in result { rules.is_in_its_stretch(endpoint, stretches) }
+  claim every endpoint in result {
+    rules.is_seen_rightly(endpoint, result, setup.titrant(), stretches)
+  }
 
   ahead = still_ahead(setup, curve)
   found = ahead.map(endpoint => Endpoint {
     ..endpoint,
-    stretch: if endpoint.is_distinct(ahead, setup.titrant()) {
+    stretch: if endpoint.stands_apart(ahead, setup.titrant()) {
       stretches.find_where(steep => steep.has_volume(endpoint.volume_ml))
     } else {
       none
@@ -50,7 +55,8 @@ pub fn find(setup: Setup, curve: Curve, stretches: [Stretch]) -> List<Endpoint> 
   })
 
   prove every at, endpoint in ahead {
-    found[at].stands_apart(found, setup.titrant()) == endpoint.stands_apart(ahead, setup.titrant())
+    rules.stands_apart(found[at], found, setup.titrant())
+      == rules.stands_apart(endpoint, ahead, setup.titrant())
   } by {
     prove every k in 0..ahead.size {
       identical(found[k].pka, ahead[k].pka)
@@ -65,10 +71,10 @@ pub fn find(setup: Setup, curve: Curve, stretches: [Stretch]) -> List<Endpoint> 
 // A trace of acid can have its endpoint inside another acid's jump without reacting there. So most
 // of these protons must have reacted, and most of the next must not, nor be much like them. A trace
 // can't spoil a jump either, so the next are those of the first later endpoint that isn't close.
-fn Endpoint.is_distinct(self, endpoints: [Endpoint], titrant: Titrant) -> Bool {
-  proved require are_in_order(endpoints, titrant)
+fn Endpoint.stands_apart(self, endpoints: [Endpoint], titrant: Titrant) -> Bool {
+  proved require rules.are_in_order(endpoints, titrant)
 
-  claim result == (@has_reacted(titrant) and @stands_apart(endpoints, titrant))
+  claim result == rules.stands_apart(self, endpoints, titrant)
 
   if not titrant.has_passed(@ph, @pka) { return false }
   next = endpoints.first_where(
@@ -88,7 +94,7 @@ pub fn are_close(one_ml: F64, other_ml: F64) -> Bool {
 fn still_ahead(setup: Setup, curve: Curve) -> List<Endpoint> {
   proved require every acid in setup.acids { acid.pkas.all(pka => pka.is_finite()) }
 
-  claim are_all_listed(result, setup)
+  claim rules.are_all_listed(result, setup)
   claim every endpoint in result { identical(endpoint.ph, curve.ph_at(endpoint.volume_ml)) }
 
   titrant = setup.titrant()
@@ -96,24 +102,24 @@ fn still_ahead(setup: Setup, curve: Curve) -> List<Endpoint> {
   var endpoints = List<Endpoint>()
   for at, pka in pkas {
     invariant every endpoint in endpoints {
-      has_pka(setup, endpoint.pka) and is_ahead(setup, endpoint.pka)
+      rules.has_pka(setup, endpoint.pka) and rules.is_ahead(setup, endpoint.pka)
     }
 
-    invariant are_in_order(endpoints, titrant)
+    invariant rules.are_in_order(endpoints, titrant)
     invariant if at < pkas.size {
       every endpoint in endpoints { titrant.is_before(endpoint.pka, pkas[at]) }
     }
 
     invariant every k in 0..at {
       (at < pkas.size and pkas[k] == pkas[at])
-        or is_reached(setup, pkas[k])
-        or has_endpoint(endpoints, pkas[k])
+        or rules.is_reached(setup, pkas[k])
+        or rules.is_listed(endpoints, pkas[k])
     }
 
     if pkas.get(at + 1) == pka { continue }
 
     needed = shortfall(setup, pka)
-    if not needed > rounding * gone(setup).value() { continue }
+    if not needed > shortfall_allowance * gone(setup).value() { continue }
 
     volume_ml = curve.sample_ml * needed / curve.titrant_concentration
     endpoints.push(Endpoint { pka, volume_ml, ph: curve.ph_at(volume_ml), stretch: none })
@@ -124,7 +130,7 @@ fn still_ahead(setup: Setup, curve: Curve) -> List<Endpoint> {
 
 // Returns the moles that a liter of the sample needs from the burette to reach this pKa's endpoint.
 // That's negative if it's already past it.
-fn shortfall(setup: Setup, pka: F64) -> F64 {
+pub fn shortfall(setup: Setup, pka: F64) -> F64 {
   titrant = setup.titrant()
   var surplus = gone(setup)
   for acid in setup.acids {
@@ -133,116 +139,32 @@ fn shortfall(setup: Setup, pka: F64) -> F64 {
     }
   }
 
-  if has_water_pka(setup) and water_pka < pka { surplus.add(-setup.flask_base) }
+  if counts_strong_base(setup) and water_pka < pka { surplus.add(-setup.flask_base) }
   titrant.forward(-surplus.value())
 }
 
 // Returns the mol/L of protons that are gone at the start.
-fn gone(setup: Setup) -> math.ExactSum {
+pub fn gone(setup: Setup) -> math.ExactSum {
   var sum = math.ExactSum.new()
   sum.add(setup.flask_base)
   for acid in setup.acids { sum.add_product(acid.concentration, acid.protons_removed) }
   sum
 }
 
-fn has_water_pka(setup: Setup) -> Bool { setup.titrant() == :acid and setup.flask_base != 0.0 }
-
-spec fn is_ahead(setup: Setup, pka: F64) -> Bool {
-  shortfall(setup, pka) > 1e-6 * gone(setup).value()
-}
-
-// The opposite of `is_ahead`, for a pKa of 0 with either sign, since 0.0 and -0.0 share an
-// endpoint.
-spec fn is_reached(setup: Setup, pka: F64) -> Bool {
-  any same: F64 { same == pka and not is_ahead(setup, same) }
-}
-
-// Whether there's one endpoint for each different pKa that's still ahead, from the lowest up with
-// base, and from the highest down with acid.
-pub spec fn are_all_listed(endpoints: [Endpoint], setup: Setup) -> Bool {
-  (every endpoint in endpoints {
-    has_pka(setup, endpoint.pka) and is_ahead(setup, endpoint.pka)
-  })
-    and are_in_order(endpoints, setup.titrant())
-    and (if counts_strong_base(setup) { is_reached(setup, 14.0) or has_endpoint(endpoints, 14.0) })
-    and every acid in setup.acids {
-      acid.concentration == 0.0
-        or every pka in acid.pkas { is_reached(setup, pka) or has_endpoint(endpoints, pka) }
-    }
-}
-
-spec fn are_in_order(endpoints: [Endpoint], titrant: Titrant) -> Bool {
-  every later in 0..endpoints.size {
-    every k in 0..later { titrant.is_before(endpoints[k].pka, endpoints[later].pka) }
-  }
-}
-
-spec fn counts_strong_base(setup: Setup) -> Bool {
-  setup.burette_acid != 0.0 and setup.flask_base != 0.0
-}
-
-spec fn has_pka(setup: Setup, pka: F64) -> Bool {
-  (counts_strong_base(setup) and pka == 14.0) or any acid in setup.acids {
-    acid.concentration != 0.0 and any own in acid.pkas { own == pka }
-  }
-}
-
-spec fn has_endpoint(endpoints: [Endpoint], pka: F64) -> Bool {
-  any endpoint in endpoints { endpoint.pka == pka }
-}
-
-pub spec fn Endpoint.is_in_its_stretch(self, stretches: [Stretch]) -> Bool {
-  if @stretch is some(at) {
-    at < stretches.size and stretches[at].start_ml <= @volume_ml <= stretches[at].end_ml
-  }
-}
-
-// An endpoint is said to be seen exactly when it's in a stretch, its own protons have reacted, and
-// it stands apart from each later endpoint. One that's close to it has no say.
-pub spec fn Endpoint.is_seen_rightly(
-  self,
-  endpoints: [Endpoint],
-  titrant: Titrant,
-  steep: [Stretch],
-) -> Bool {
-  is_steep = stretches.is_in_any(steep, @volume_ml)
-  (@stretch is not none)
-    == (is_steep and @has_reacted(titrant) and @stands_apart(endpoints, titrant))
-}
-
-spec fn Endpoint.has_reacted(self, titrant: Titrant) -> Bool {
-  if titrant == :base { @pka <= @ph } else { @ph < @pka }
-}
-
-spec fn Endpoint.stands_apart(self, endpoints: [Endpoint], titrant: Titrant) -> Bool {
-  every other in endpoints {
-    if titrant.is_before(@pka, other.pka) and not @is_close_to(other) {
-      if titrant == :base {
-        @ph < other.pka and @pka + 1.0 <= other.pka
-      } else {
-        other.pka <= @ph and other.pka <= @pka - 1.0
-      }
-    }
-  }
-}
-
-// Whether two endpoints' volumes differ by at most 0.5% of the larger.
-pub spec fn Endpoint.is_close_to(self, other: Endpoint) -> Bool {
-  (@volume_ml - other.volume_ml).abs() <= 0.005 * max(@volume_ml, other.volume_ml)
-}
+fn counts_strong_base(setup: Setup) -> Bool { setup.titrant() == :acid and setup.flask_base != 0.0 }
 
 // Returns the pKa of each proton that's present, in the order that the titrant meets them.
 fn in_reacting_order(setup: Setup) -> List<F64> {
   proved require every acid in setup.acids { acid.pkas.all(pka => pka.is_finite()) }
 
-  claim every pka in result { pka.is_finite() and has_pka(setup, pka) }
+  claim every pka in result { pka.is_finite() and rules.has_pka(setup, pka) }
   claim every acid in setup.acids {
     acid.concentration == 0.0 or every pka in acid.pkas {
       any listed in result { listed == pka }
     }
   }
 
-  claim if counts_strong_base(setup) {
+  claim if rules.counts_strong_base(setup) {
     any listed in result { listed == 14.0 }
   }
 
@@ -255,7 +177,7 @@ fn in_reacting_order(setup: Setup) -> List<F64> {
     if acid.concentration != 0.0 { pkas.extend(acid.pkas) }
   }
 
-  if has_water_pka(setup) { pkas.push(water_pka) }
+  if counts_strong_base(setup) { pkas.push(water_pka) }
   pkas.sort_by(pka => pka)
   if setup.titrant() == :acid { pkas.reverse() }
   pkas
