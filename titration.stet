@@ -51,7 +51,9 @@ export fn Experiment.new(setup: Setup) -> Experiment fails Problem {
     }
   }
 
-  claim if succeeds { endpoint_rules.are_all_listed(result.all_endpoints(), setup) }
+  claim if succeeds {
+    endpoint_rules.are_all_listed(endpoint_rules.points_of(result.all_endpoints()), setup)
+  }
 
   claim if succeeds {
     every endpoint in result.all_endpoints() {

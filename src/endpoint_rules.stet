@@ -5,35 +5,41 @@
 // the same name, they answer the same question. Only the sums `shortfall` and `gone` are taken from
 // the code, so those are just tested.
 
-import ./endpoints { Endpoint, gone, shortfall }
+import ./endpoints { Endpoint, Equivalence, gone, shortfall }
 import ./setup { Setup }
 import ./stretches { Stretch }
 import ./titrant { Titrant }
 
+pub spec fn points_of(listed: [Endpoint]) -> [Equivalence] {
+  listed.map(endpoint => point_of(endpoint))
+}
+
+spec fn point_of(endpoint: Endpoint) -> Equivalence {
+  Equivalence { pka: endpoint.pka, volume_ml: endpoint.volume_ml, ph: endpoint.ph }
+}
+
 // ---- Which endpoints are listed ----
 
-// Whether there's one endpoint for each different pKa that's still ahead, from the lowest up with
+// Whether there's one point for each different pKa that's still ahead, from the lowest up with
 // base, and from the highest down with acid.
-pub spec fn are_all_listed(listed: [Endpoint], setup: Setup) -> Bool {
-  (every endpoint in listed {
-    has_pka(setup, endpoint.pka) and is_ahead(setup, endpoint.pka)
-  })
-    and are_in_order(listed, setup.titrant())
-    and (if counts_strong_base(setup) { is_reached(setup, 14.0) or is_listed(listed, 14.0) })
+pub spec fn are_all_listed(points: [Equivalence], setup: Setup) -> Bool {
+  (every point in points { has_pka(setup, point.pka) and is_ahead(setup, point.pka) })
+    and are_in_order(points, setup.titrant())
+    and (if counts_strong_base(setup) { is_reached(setup, 14.0) or is_listed(points, 14.0) })
     and every acid in setup.acids {
       acid.concentration == 0.0
-        or every pka in acid.pkas { is_reached(setup, pka) or is_listed(listed, pka) }
+        or every pka in acid.pkas { is_reached(setup, pka) or is_listed(points, pka) }
     }
 }
 
-pub spec fn are_in_order(listed: [Endpoint], titrant: Titrant) -> Bool {
-  every later in 0..listed.size {
-    every k in 0..later { titrant.is_before(listed[k].pka, listed[later].pka) }
+pub spec fn are_in_order(points: [Equivalence], titrant: Titrant) -> Bool {
+  every later in 0..points.size {
+    every k in 0..later { titrant.is_before(points[k].pka, points[later].pka) }
   }
 }
 
-pub spec fn is_listed(listed: [Endpoint], pka: F64) -> Bool {
-  any endpoint in listed { endpoint.pka == pka }
+pub spec fn is_listed(points: [Equivalence], pka: F64) -> Bool {
+  any point in points { point.pka == pka }
 }
 
 pub spec fn has_pka(setup: Setup, pka: F64) -> Bool {
@@ -72,20 +78,21 @@ pub spec fn is_seen_rightly(
   steep: [Stretch],
 ) -> Bool {
   (endpoint.stretch is not none)
-    == (stretches.is_in_any(steep, endpoint.volume_ml) and stands_apart(endpoint, listed, titrant))
+    == (stretches.is_in_any(steep, endpoint.volume_ml)
+      and stands_apart(point_of(endpoint), points_of(listed), titrant))
 }
 
-// Whether an endpoint's own protons have reacted, and each later endpoint's haven't, and have a pKa
-// that's at least 1 from its own. One that's close to it has no say.
-pub spec fn stands_apart(endpoint: Endpoint, listed: [Endpoint], titrant: Titrant) -> Bool {
-  (if titrant == :base { endpoint.pka <= endpoint.ph } else { endpoint.ph < endpoint.pka })
-    and every other in listed {
-      if titrant.is_before(endpoint.pka, other.pka)
-          and not are_close(endpoint.volume_ml, other.volume_ml) {
+// Whether a point's own protons have reacted, and each later point's haven't, and have a pKa that's
+// at least 1 from its own. One that's close to it has no say.
+pub spec fn stands_apart(point: Equivalence, points: [Equivalence], titrant: Titrant) -> Bool {
+  (if titrant == :base { point.pka <= point.ph } else { point.ph < point.pka })
+    and every other in points {
+      if titrant.is_before(point.pka, other.pka)
+          and not are_close(point.volume_ml, other.volume_ml) {
         if titrant == :base {
-          endpoint.ph < other.pka and endpoint.pka + 1.0 <= other.pka
+          point.ph < other.pka and point.pka + 1.0 <= other.pka
         } else {
-          other.pka <= endpoint.ph and other.pka <= endpoint.pka - 1.0
+          other.pka <= point.ph and other.pka <= point.pka - 1.0
         }
       }
     }

@@ -20,6 +20,9 @@ pub data Endpoint {
   stretch: Size?,
 }
 
+// Where an endpoint lies, before it's been decided whether it can be seen.
+pub data Equivalence { pka: F64, volume_ml: F64, ph: F64 }
+
 // An endpoint that's short by at most this part of what's gone is only rounding. That allows for a
 // caller whose numbers were floats, which are good to about 1e-7.
 const shortfall_allowance = 1e-6
@@ -37,7 +40,7 @@ const water_pka = 14.0
 pub fn find(setup: Setup, curve: Curve, stretches: [Stretch]) -> List<Endpoint> {
   proved require every acid in setup.acids { acid.pkas.all(pka => pka.is_finite()) }
 
-  claim rules.are_all_listed(result, setup)
+  claim rules.are_all_listed(rules.points_of(result), setup)
   claim every endpoint in result { identical(endpoint.ph, curve.ph_at(endpoint.volume_ml)) }
   claim every endpoint in result { rules.is_in_its_stretch(endpoint, stretches) }
   claim every endpoint in result {
@@ -45,44 +48,40 @@ pub fn find(setup: Setup, curve: Curve, stretches: [Stretch]) -> List<Endpoint> 
   }
 
   ahead = still_ahead(setup, curve)
-  found = ahead.map(endpoint => Endpoint {
-    ..endpoint,
-    stretch: if endpoint.stands_apart(ahead, setup.titrant()) {
-      stretches.find_where(steep => steep.has_volume(endpoint.volume_ml))
+  found = ahead.map(point => Endpoint {
+    pka: point.pka,
+    volume_ml: point.volume_ml,
+    ph: point.ph,
+    stretch: if stands_apart(point, ahead, setup.titrant()) {
+      stretches.find_where(steep => steep.has_volume(point.volume_ml))
     } else {
       none
     },
   })
 
-  prove every at, endpoint in ahead {
-    rules.stands_apart(found[at], found, setup.titrant())
-      == rules.stands_apart(endpoint, ahead, setup.titrant())
-  } by {
-    prove every k in 0..ahead.size {
-      identical(found[k].pka, ahead[k].pka)
-        and identical(found[k].volume_ml, ahead[k].volume_ml)
-        and identical(found[k].ph, ahead[k].ph)
-    }
-  }
-
+  prove identical(rules.points_of(found), ahead)
   found
 }
 
 // A trace of acid can have its endpoint inside another acid's jump without reacting there. So most
 // of these protons must have reacted, and most of the next must not, nor be much like them. A trace
 // can't spoil a jump either, so the next are those of the first later endpoint that isn't close.
-fn Endpoint.stands_apart(self, endpoints: [Endpoint], titrant: Titrant) -> Bool {
-  proved require rules.are_in_order(endpoints, titrant)
+fn stands_apart(point: Equivalence, points: [Equivalence], titrant: Titrant) -> Bool {
+  proved require rules.are_in_order(points, titrant)
 
-  claim result == rules.stands_apart(self, endpoints, titrant)
+  claim result == rules.stands_apart(point, points, titrant)
 
-  if not titrant.has_passed(@ph, @pka) { return false }
-  next = endpoints.first_where(
-    other => titrant.forward(@pka) < titrant.forward(other.pka)
-      and not are_close(@volume_ml, other.volume_ml)
+  if not titrant.has_passed(point.ph, point.pka) { return false }
+  next = points.first_where(
+    other => titrant.forward(point.pka) < titrant.forward(other.pka)
+      and not are_close(point.volume_ml, other.volume_ml)
   ) else return true
-  if titrant.has_passed(@ph, next.pka) { return false }
-  if titrant == :base { @pka + min_pka_gap <= next.pka } else { next.pka <= @pka - min_pka_gap }
+  if titrant.has_passed(point.ph, next.pka) { return false }
+  if titrant == :base {
+    point.pka + min_pka_gap <= next.pka
+  } else {
+    next.pka <= point.pka - min_pka_gap
+  }
 }
 
 // Whether two endpoints' volumes are too near each other for a class to tell apart.
@@ -90,30 +89,30 @@ pub fn are_close(one_ml: F64, other_ml: F64) -> Bool {
   (one_ml - other_ml).abs() <= closeness * max(one_ml, other_ml)
 }
 
-// Returns the endpoints, with none yet marked as seen.
-fn still_ahead(setup: Setup, curve: Curve) -> List<Endpoint> {
+// Returns a point for each different pKa that the flask hasn't reached, in order of volume.
+fn still_ahead(setup: Setup, curve: Curve) -> List<Equivalence> {
   proved require every acid in setup.acids { acid.pkas.all(pka => pka.is_finite()) }
 
   claim rules.are_all_listed(result, setup)
-  claim every endpoint in result { identical(endpoint.ph, curve.ph_at(endpoint.volume_ml)) }
+  claim every point in result { identical(point.ph, curve.ph_at(point.volume_ml)) }
 
   titrant = setup.titrant()
   pkas = in_reacting_order(setup)
-  var endpoints = List<Endpoint>()
+  var points = List<Equivalence>()
   for at, pka in pkas {
-    invariant every endpoint in endpoints {
-      rules.has_pka(setup, endpoint.pka) and rules.is_ahead(setup, endpoint.pka)
+    invariant every point in points {
+      rules.has_pka(setup, point.pka) and rules.is_ahead(setup, point.pka)
     }
 
-    invariant rules.are_in_order(endpoints, titrant)
+    invariant rules.are_in_order(points, titrant)
     invariant if at < pkas.size {
-      every endpoint in endpoints { titrant.is_before(endpoint.pka, pkas[at]) }
+      every point in points { titrant.is_before(point.pka, pkas[at]) }
     }
 
     invariant every k in 0..at {
       (at < pkas.size and pkas[k] == pkas[at])
         or rules.is_reached(setup, pkas[k])
-        or rules.is_listed(endpoints, pkas[k])
+        or rules.is_listed(points, pkas[k])
     }
 
     if pkas.get(at + 1) == pka { continue }
@@ -122,10 +121,10 @@ fn still_ahead(setup: Setup, curve: Curve) -> List<Endpoint> {
     if not needed > shortfall_allowance * gone(setup).value() { continue }
 
     volume_ml = curve.sample_ml * needed / curve.titrant_concentration
-    endpoints.push(Endpoint { pka, volume_ml, ph: curve.ph_at(volume_ml), stretch: none })
+    points.push(Equivalence { pka, volume_ml, ph: curve.ph_at(volume_ml) })
   }
 
-  endpoints
+  points
 }
 
 // Returns the moles that a liter of the sample needs from the burette to reach this pKa's endpoint.
