@@ -49,7 +49,7 @@ pub spec fn are_windows_of(windows: [Window], chart: Chart) -> Bool {
 }
 
 // A window is right if it holds just the dyes that suit its endpoint.
-spec fn is_right(window: Window, chart: Chart) -> Bool {
+pub spec fn is_right(window: Window, chart: Chart) -> Bool {
   chart.endpoints.get(window.endpoint) is some(endpoint)
     and endpoint.stretch == window.stretch
     and identical(window.endpoint_ml, endpoint.volume_ml)
@@ -88,7 +88,7 @@ pub spec fn is_passed_over(dye: Dye, endpoint: Endpoint, chart: Chart) -> Bool {
     suits(dye, other, chart)
       and not endpoint_rules.are_close(endpoint.volume_ml, other.volume_ml)
       and Change(dye, chart.curve) returns _
-      and error_of(dye, other, chart) < error_of(dye, endpoint, chart)
+      and error_of(Change(dye, chart.curve), other) < error_of(Change(dye, chart.curve), endpoint)
   }
 }
 
@@ -111,8 +111,8 @@ pub spec fn is_best_for(
     and every at, dye in shelf {
       if is_candidate(dye, endpoint, chart) {
         Change(dye, chart.curve) returns _
-          and not error_of(dye, endpoint, chart) < best.error_ml
-          and (at >= best.dye or error_of(dye, endpoint, chart) != best.error_ml)
+          and not error_of(Change(dye, chart.curve), endpoint) < best.error_ml
+          and (at >= best.dye or error_of(Change(dye, chart.curve), endpoint) != best.error_ml)
       }
     }
 }
@@ -122,14 +122,12 @@ spec fn describes(best: Recommendation, dye: Dye, endpoint: Endpoint, chart: Cha
   Change(dye, chart.curve) returns _
     and identical((best.start_ml, best.end_ml), Change(dye, chart.curve).near(endpoint.volume_ml))
     and not best.end_ml < best.start_ml
-    and identical(best.error_ml, error_of(dye, endpoint, chart))
+    and identical(best.error_ml, error_of(Change(dye, chart.curve), endpoint))
 }
 
 // The distance from an endpoint to the further of a dye's two volumes.
-spec fn error_of(dye: Dye, endpoint: Endpoint, chart: Chart) -> F64 {
-  require Change(dye, chart.curve) returns _
-
-  (start_ml, end_ml) = Change(dye, chart.curve).near(endpoint.volume_ml)
+pub spec fn error_of(change: Change, endpoint: Endpoint) -> F64 {
+  (start_ml, end_ml) = change.near(endpoint.volume_ml)
   max((start_ml - endpoint.volume_ml).abs(), (end_ml - endpoint.volume_ml).abs())
 }
 
@@ -158,7 +156,9 @@ spec fn best_suited(dye: Dye, count: Int, chart: Chart) -> Int? {
   claim if result is some(at) { 0 <= at < count and suits(dye, listed[at], chart) }
   claim every k in 0..count {
     if suits(dye, listed[k], chart) {
-      result is some(at) and not error_of(dye, listed[k], chart) < error_of(dye, listed[at], chart)
+      result is some(at)
+        and not error_of(Change(dye, chart.curve), listed[k])
+          < error_of(Change(dye, chart.curve), listed[at])
     }
   }
 
@@ -168,9 +168,6 @@ spec fn best_suited(dye: Dye, count: Int, chart: Chart) -> Int? {
   earlier = best_suited(dye, last, chart)
   if not suits(dye, endpoints[last], chart) { return earlier }
   at = earlier else return last
-  if error_of(dye, endpoints[last], chart) < error_of(dye, endpoints[at], chart) {
-    last
-  } else {
-    at
-  }
+  change = Change(dye, chart.curve)
+  if error_of(change, endpoints[last]) < error_of(change, endpoints[at]) { last } else { at }
 }

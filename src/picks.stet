@@ -4,6 +4,7 @@ import ./chart { Chart }
 import ./curve { Curve }
 import ./dye_rules as rules
 import ./dyes { Dye, Window }
+import ./endpoint_rules
 import ./endpoints
 
 // The dye that marks an endpoint most closely.
@@ -36,9 +37,12 @@ pub fn best_for(chart: Chart, windows: [Window], endpoint: Size, shelf: [Dye]) -
 
     if not dye.suits(window) { continue }
 
+    prove rules.suits(dye, chart.endpoints[endpoint], chart)
     change = Change(dye, chart.curve)
     error_ml = change.error_near(window.endpoint_ml)
     if best is some(earlier) and not error_ml < earlier.error_ml { continue }
+
+    proof passes_over_rightly(dye, window, windows, chart)
     if is_passed_over(dye, change, window, windows) { continue }
 
     (start_ml, end_ml) = change.near(window.endpoint_ml)
@@ -78,4 +82,27 @@ pub fn Change.near(self, endpoint_ml: F64) -> (F64, F64) {
 fn Change.error_near(self, endpoint_ml: F64) -> F64 {
   (start_ml, end_ml) = @near(endpoint_ml)
   max((start_ml - endpoint_ml).abs(), (end_ml - endpoint_ml).abs())
+}
+
+// Looking through the windows passes over the same dyes as the rule, which looks through the
+// endpoints.
+proof fn passes_over_rightly(dye: Dye, own: Window, windows: [Window], chart: Chart) {
+  require rules.are_windows_of(windows, chart), rules.is_right(own, chart)
+  require Change(dye, chart.curve) returns _
+
+  claim is_passed_over(dye, Change(dye, chart.curve), own, windows)
+    == rules.is_passed_over(dye, chart.endpoints[own.endpoint], chart)
+
+  change = Change(dye, chart.curve)
+  prove identical(
+    change.error_near(own.endpoint_ml),
+    rules.error_of(change, chart.endpoints[own.endpoint]),
+  )
+  prove every other in windows {
+    endpoint = chart.endpoints[other.endpoint]
+    dye.suits(other) == rules.suits(dye, endpoint, chart)
+      and identical(change.error_near(other.endpoint_ml), rules.error_of(change, endpoint))
+      and endpoints.are_close(own.endpoint_ml, other.endpoint_ml)
+        == endpoint_rules.are_close(chart.endpoints[own.endpoint].volume_ml, endpoint.volume_ml)
+  }
 }
