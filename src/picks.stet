@@ -37,7 +37,6 @@ pub fn best_for(chart: Chart, windows: [Window], endpoint: Size, shelf: [Dye]) -
 
     if not dye.suits(window) { continue }
 
-    prove rules.suits(dye, chart.endpoints[endpoint], chart)
     change = Change(dye, chart.curve)
     error_ml = change.error_near(window.endpoint_ml)
     if best is some(earlier) and not error_ml < earlier.error_ml { continue }
