@@ -8,6 +8,7 @@
 #include "titration_fill.h"
 
 #define EXPECT(condition) expect(condition, #condition, __LINE__)
+#define COUNT(array) (sizeof(array) / sizeof *(array))
 
 enum { MAX_ACIDS = 6, MAX_PKAS = 8, THREADS = 4 };
 
@@ -31,6 +32,16 @@ static void expect(bool is_true, const char *condition, int line) {
 }
 
 static double between(double low, double high) { return low + (high - low) * drand48(); }
+
+// A test tries every mix of some choices by counting, with one digit of the count for each choice.
+// This takes the next digit. If any is left after the last choice, every mix has been tried.
+static size_t next_choice(size_t *digits, size_t options) {
+  size_t choice = *digits % options;
+  *digits /= options;
+  return choice;
+}
+
+#define CHOOSE(digits, options) ((options)[next_choice(digits, COUNT(options))])
 
 static titration_Experiment prepare(const titration_Setup *setup) {
   titration_ExperimentOrProblem made = titration_Experiment_new(setup);
@@ -219,21 +230,26 @@ static bool is_refused_as_ka(const titration_Setup *setup, int64_t acid) {
          made.failed.kind == titration_Problem_looks_like_ka && made.failed.looks_like_ka == acid;
 }
 
+// Draws one of `count` free acids, which have at most `strongest` mol/L of protons between them.
+// It keeps its pKas in `pkas`, and each is at most `widest_gap` above the one before.
+static titration_Acid draw_acid(double *pkas, double widest_gap, size_t count, double strongest,
+                                double decades) {
+  size_t protons = 1 + lrand48() % MAX_PKAS;
+  double pka = between(-15, 10), spread = between(0, widest_gap);
+  for (size_t k = 0; k < protons; k++) pkas[k] = pka += between(0, spread);
+  return (titration_Acid){
+    .concentration = strongest * pow(10, -between(0, decades)) / (count * protons),
+    .pkas = {pkas, protons},
+  };
+}
+
 // Tries mixtures whose numbers span this many powers of ten, down from the strongest allowed.
 static void test_random_mixtures(double decades) {
   for (int round = 0; round < 150; round++) {
     double pkas[MAX_ACIDS][MAX_PKAS];
     titration_Acid acids[MAX_ACIDS];
     size_t count = 1 + lrand48() % MAX_ACIDS;
-    for (size_t i = 0; i < count; i++) {
-      size_t protons = 1 + lrand48() % MAX_PKAS;
-      double pka = between(-15, 10), spread = between(0, 12);
-      for (size_t k = 0; k < protons; k++) pkas[i][k] = pka += between(0, spread);
-      acids[i] = (titration_Acid){
-        .concentration = 100 * pow(10, -between(0, decades)) / (count * protons),
-        .pkas = {pkas[i], protons},
-      };
-    }
+    for (size_t i = 0; i < count; i++) acids[i] = draw_acid(pkas[i], 12, count, 100, decades);
 
     titration_Setup setup = {.acids = {acids, count}};
     setup.sample_ml = pow(10, between(-decades, decades));
@@ -260,14 +276,10 @@ static void test_random_salts(double decades) {
     titration_Acid acids[MAX_ACIDS];
     size_t count = 1 + lrand48() % MAX_ACIDS;
     for (size_t i = 0; i < count; i++) {
-      size_t protons = 1 + lrand48() % MAX_PKAS;
-      double pka = between(-15, 10), spread = between(0, 24);
-      for (size_t k = 0; k < protons; k++) pkas[i][k] = floor(10 * (pka += between(0, spread))) / 10;
-      acids[i] = (titration_Acid){
-        .concentration = 49 * pow(10, -between(0, decades)) / (count * protons),
-        .pkas = {pkas[i], protons},
-        .protons_removed = lrand48() % 4 ? lrand48() % (protons + 1) : between(0, protons),
-      };
+      acids[i] = draw_acid(pkas[i], 24, count, 49, decades);
+      size_t protons = acids[i].pkas.size;
+      for (size_t k = 0; k < protons; k++) pkas[i][k] = floor(10 * pkas[i][k]) / 10;
+      acids[i].protons_removed = lrand48() % 4 ? lrand48() % (protons + 1) : between(0, protons);
       gone += acids[i].concentration * acids[i].protons_removed;
     }
 
@@ -288,33 +300,37 @@ static void test_random_salts(double decades) {
 static void test_the_limits(void) {
   const double scales[] = {1e-100, 1e100}, bases[] = {1e-100, 100};
   const double concentrations[] = {5e-324, 100}, pkas[] = {-300, 4.76, 7, 300};
-  for (int i = 0; i < 64; i++) {
-    titration_Acid acid = {.concentration = concentrations[i % 2], .pkas = {&pkas[i / 2 % 4], 1}};
-    check_curve(&(titration_Setup){
-      .acids = {&acid, 1},
-      .sample_ml = scales[i / 8 % 2],
-      .base_concentration = bases[i / 16 % 2],
-      .steep_slope = scales[i / 32],
-    });
+  for (size_t mix = 0;; mix++) {
+    size_t digits = mix;
+    titration_Acid acid = {.concentration = CHOOSE(&digits, concentrations)};
+    acid.pkas = (titration_F64Slice){&CHOOSE(&digits, pkas), 1};
+    titration_Setup setup = {.acids = {&acid, 1}};
+    setup.sample_ml = CHOOSE(&digits, scales);
+    setup.base_concentration = CHOOSE(&digits, bases);
+    setup.steep_slope = CHOOSE(&digits, scales);
+    if (digits > 0) break;
+
+    check_curve(&setup);
   }
 }
 
 static void test_the_limits_of_salts(void) {
   const double scales[] = {1e-100, 1e100}, strengths[] = {1e-100, 100};
   const double concentrations[] = {5e-324, 50}, pkas[] = {-300, -7, 7, 300};
-  for (int i = 0; i < 128; i++) {
-    double concentration = concentrations[i % 2];
-    bool is_by_base = i / 64;
-    titration_Acid acid = {
-      .concentration = concentration, .pkas = {&pkas[i / 2 % 4], 1}, .protons_removed = !is_by_base,
-    };
-    titration_Setup setup = {
-      .acids = {&acid, 1},
-      .sample_ml = scales[i / 8 % 2],
-      .steep_slope = scales[i / 16 % 2],
-      .flask_base = is_by_base ? concentration : 0,
-    };
-    check_both_liquids(setup, strengths[i / 32 % 2]);
+  for (size_t mix = 0;; mix++) {
+    size_t digits = mix;
+    titration_Acid acid = {.concentration = CHOOSE(&digits, concentrations)};
+    acid.pkas = (titration_F64Slice){&CHOOSE(&digits, pkas), 1};
+    titration_Setup setup = {.acids = {&acid, 1}};
+    setup.sample_ml = CHOOSE(&digits, scales);
+    setup.steep_slope = CHOOSE(&digits, scales);
+    double strength = CHOOSE(&digits, strengths);
+    bool is_by_base = next_choice(&digits, 2);
+    if (digits > 0) break;
+
+    acid.protons_removed = is_by_base ? 0 : 1;
+    setup.flask_base = is_by_base ? acid.concentration : 0;
+    check_both_liquids(setup, strength);
   }
 }
 
@@ -428,7 +444,7 @@ static void test_every_refusal_prints_its_own_words(void) {
   for (int kind = 0; kind <= titration_Problem_bad_shelf_dye; kind++) {
     bool holds_any_size =
       titration_Problem_wrong_ph_size <= kind && kind <= titration_Problem_wrong_is_steep_size;
-    for (size_t i = 0; i < sizeof numbers / sizeof *numbers; i++) {
+    for (size_t i = 0; i < COUNT(numbers); i++) {
       if (numbers[i] < 0 && !holds_any_size) continue;
 
       // Every reason's number is in the same place.
@@ -616,7 +632,7 @@ static void test_a_lecture_goes_on_after_a_wrong_size(void) {
     {520, POINTS, CELLS, "ph must have a size of 520"},
     {POINTS, POINTS, CELLS, NULL},
   };
-  for (size_t i = 0; i < sizeof calls / sizeof *calls; i++) {
+  for (size_t i = 0; i < COUNT(calls); i++) {
     EXPECT(memcmp(&before, &arrays, sizeof arrays) == 0);
     titration_NothingOrProblem filled = titration_fill(
       &experiment, (titration_F64Slice){arrays.volumes_ml, calls[i].volumes},
