@@ -340,6 +340,12 @@ static const titration_Setup vinegar = {
   .acids = {&acetic, 1}, .sample_ml = 25, .base_concentration = 0.1, .steep_slope = 0.5,
 };
 
+static const double phosphoric_pkas[] = {2.15, 7.20, 12.35};
+static const titration_Acid phosphoric_acid = {.concentration = 0.1, .pkas = {phosphoric_pkas, 3}};
+static const titration_Setup phosphoric = {
+  .acids = {&phosphoric_acid, 1}, .sample_ml = 25, .base_concentration = 0.1, .steep_slope = 0.5,
+};
+
 static const titration_Setup water = {
   .acids = {NULL, 0}, .sample_ml = 25, .base_concentration = 0.1, .steep_slope = 0.5,
 };
@@ -459,10 +465,7 @@ static void test_every_refusal_prints_its_own_words(void) {
 }
 
 static void test_a_refusal_prints_with_the_right_number(void) {
-  const double pkas[] = {2.15, 7.20, 12.35};
-  titration_Setup setup = vinegar;
-  setup.acids = (titration_AcidSlice){&(titration_Acid){.concentration = 0.1, .pkas = {pkas, 3}}, 1};
-  titration_Experiment experiment = prepare(&setup);
+  titration_Experiment experiment = prepare(&phosphoric);
 
   titration_RecommendationOrNoneOrProblem picked =
     titration_Experiment_recommend(&experiment, 3, (titration_DyeSlice){NULL, 0});
@@ -514,11 +517,30 @@ static void test_a_refusal_names_the_endpoint_or_the_dye(void) {
   titration_drop_Experiment(&experiment);
 }
 
+enum { POINTS = 65, CELLS = 4 * POINTS };
+
+// The demo's arrays for phosphoric acid, side by side, so that too large a size reaches the next.
+typedef struct {
+  double volumes_ml[POINTS], ph[POINTS], shares[CELLS];
+  bool is_steep[POINTS];
+} Arrays;
+
+// Sets the volumes, and gives every other byte a value that would show if it were overwritten.
+static void set_out(Arrays *arrays) {
+  memset(arrays, 0xab, sizeof *arrays);
+  for (int i = 0; i < POINTS; i++) arrays->volumes_ml[i] = i * 1.25;
+}
+
+static bool are_untouched(const Arrays *arrays) {
+  Arrays before;
+  set_out(&before);
+  return memcmp(&before, arrays, sizeof before) == 0;
+}
+
 static void test_a_refused_fill_leaves_every_byte(void) {
   titration_Experiment experiment = prepare(&vinegar);
-  struct { double ph[2], shares[4]; bool is_steep[2]; } arrays, before;
-  memset(&arrays, 0xab, sizeof arrays);
-  memcpy(&before, &arrays, sizeof arrays);
+  Arrays arrays;
+  set_out(&arrays);
 
   double volumes_ml[] = {1, NAN};
   titration_NothingOrProblem filled = titration_Experiment_fill(
@@ -527,27 +549,35 @@ static void test_a_refused_fill_leaves_every_byte(void) {
     (titration_MutableBoolSlice){arrays.is_steep, 2});
   EXPECT(filled.kind == titration_NothingOrProblem_failed);
   EXPECT(filled.failed.kind == titration_Problem_bad_volume && filled.failed.bad_volume == 1);
-  EXPECT(memcmp(&before, &arrays, sizeof arrays) == 0);
+  EXPECT(are_untouched(&arrays));
   titration_drop_Experiment(&experiment);
 }
 
-// When sizes disagree, any of them may be larger than its array. So this tries each mix of sizes on
-// memory that can't be read or written, where touching a single item ends the test.
-static void test_sizes_that_disagree_touch_no_array(void) {
-  enum { SIZES = 5, ROOM = 1024 };
-  const size_t sizes[SIZES] = {0, 3, 4, 6, 48};
-  double *memory =
-    mmap(NULL, 4 * ROOM * sizeof(double), PROT_NONE, MAP_PRIVATE | MAP_ANONYMOUS, -1, 0);
+enum { UNTOUCHABLE_BYTES = 4096 * sizeof(double) };
+
+// Returns memory that can't be read or written, so that touching a single item ends the test.
+static double *map_untouchable(void) {
+  double *memory = mmap(NULL, UNTOUCHABLE_BYTES, PROT_NONE, MAP_PRIVATE | MAP_ANONYMOUS, -1, 0);
   EXPECT(memory != MAP_FAILED);
+  return memory;
+}
+
+// When sizes disagree, any of them may be larger than its array. So this tries each mix of sizes on
+// memory that can't be touched.
+static void test_sizes_that_disagree_touch_no_array(void) {
+  enum { ROOM = UNTOUCHABLE_BYTES / sizeof(double) / 4 };
+  const size_t sizes[] = {0, 3, 4, 6, 48};
+  double *memory = map_untouchable();
 
   titration_Experiment experiment = prepare(&vinegar);
-  for (int i = 0; i < SIZES * SIZES * SIZES * SIZES; i++) {
-    titration_F64Slice volumes_ml = {memory, sizes[i % SIZES]};
-    titration_MutableF64Slice ph = {memory + ROOM, sizes[i / SIZES % SIZES]};
-    titration_MutableF64Slice shares = {memory + 2 * ROOM, sizes[i / SIZES / SIZES % SIZES]};
-    titration_MutableBoolSlice is_steep = {
-      (bool *)(memory + 3 * ROOM), sizes[i / SIZES / SIZES / SIZES],
-    };
+  for (size_t mix = 0;; mix++) {
+    size_t digits = mix;
+    titration_F64Slice volumes_ml = {memory, CHOOSE(&digits, sizes)};
+    titration_MutableF64Slice ph = {memory + ROOM, CHOOSE(&digits, sizes)};
+    titration_MutableF64Slice shares = {memory + 2 * ROOM, CHOOSE(&digits, sizes)};
+    titration_MutableBoolSlice is_steep = {(bool *)(memory + 3 * ROOM), CHOOSE(&digits, sizes)};
+    if (digits > 0) break;
+
     size_t count = volumes_ml.size;
     if (ph.size == count && shares.size == 2 * count && is_steep.size == count) continue;
 
@@ -559,7 +589,7 @@ static void test_sizes_that_disagree_touch_no_array(void) {
                                                              : titration_Problem_wrong_is_steep_size));
   }
   titration_drop_Experiment(&experiment);
-  munmap(memory, 4 * ROOM * sizeof(double));
+  munmap(memory, UNTOUCHABLE_BYTES);
 }
 
 // Unless these sizes agree, expects the first wrong one to be named, with the size that it needs.
@@ -588,41 +618,36 @@ static void check_sizes(const titration_Experiment *experiment, titration_F64Sli
 // The arrays lie in every order, side by side or on top of each other, in memory that can't be
 // touched. Some of the sizes wrap around when they're multiplied by the forms or by an item's bytes.
 static void test_sizes_that_disagree_are_refused_however_large(const titration_Setup *setup) {
-  enum { SIZES = 12, ROOM = 4 };
-  const size_t sizes[SIZES] = {
+  enum { PLACES = 4, ROOM = 4 };
+  const size_t sizes[] = {
     0, 2, 4, 8, 520, 1ull << 56, (1ull << 56) + 1, 1ull << 62, 1ull << 63, (1ull << 63) + 2,
     SIZE_MAX - 1, SIZE_MAX,
   };
-  double *memory =
-    mmap(NULL, 4 * ROOM * sizeof(double), PROT_NONE, MAP_PRIVATE | MAP_ANONYMOUS, -1, 0);
-  EXPECT(memory != MAP_FAILED);
+  double *memory = map_untouchable();
 
   titration_Experiment experiment = prepare(setup);
-  for (int layout = 0; layout < 4 * 4 * 4 * 4; layout++) {
+  for (size_t mix = 0;; mix++) {
+    size_t digits = mix, size[4];
     double *at[4];
-    for (int k = 0; k < 4; k++) at[k] = memory + (layout >> 2 * k) % 4 * ROOM;
-    for (int i = 0; i < SIZES * SIZES * SIZES * SIZES; i++) {
-      check_sizes(&experiment, (titration_F64Slice){at[0], sizes[i % SIZES]},
-                  (titration_MutableF64Slice){at[1], sizes[i / SIZES % SIZES]},
-                  (titration_MutableF64Slice){at[2], sizes[i / SIZES / SIZES % SIZES]},
-                  (titration_MutableBoolSlice){(bool *)at[3], sizes[i / SIZES / SIZES / SIZES]});
+    for (int k = 0; k < 4; k++) {
+      at[k] = memory + next_choice(&digits, PLACES) * ROOM;
+      size[k] = CHOOSE(&digits, sizes);
     }
+    if (digits > 0) break;
+
+    check_sizes(&experiment, (titration_F64Slice){at[0], size[0]},
+                (titration_MutableF64Slice){at[1], size[1]},
+                (titration_MutableF64Slice){at[2], size[2]},
+                (titration_MutableBoolSlice){(bool *)at[3], size[3]});
   }
   titration_drop_Experiment(&experiment);
-  munmap(memory, 4 * ROOM * sizeof(double));
+  munmap(memory, UNTOUCHABLE_BYTES);
 }
 
 static void test_a_lecture_goes_on_after_a_wrong_size(void) {
-  enum { POINTS = 65, CELLS = 4 * POINTS };
-  const double pkas[] = {2.15, 7.20, 12.35};
-  titration_Setup setup = vinegar;
-  setup.acids = (titration_AcidSlice){&(titration_Acid){.concentration = 0.1, .pkas = {pkas, 3}}, 1};
-  titration_Experiment experiment = prepare(&setup);
-
-  struct { double volumes_ml[POINTS], ph[POINTS], shares[CELLS]; bool is_steep[POINTS]; } arrays, before;
-  memset(&arrays, 0xab, sizeof arrays);
-  for (int i = 0; i < POINTS; i++) arrays.volumes_ml[i] = i * 1.25;
-  memcpy(&before, &arrays, sizeof arrays);
+  titration_Experiment experiment = prepare(&phosphoric);
+  Arrays arrays;
+  set_out(&arrays);
 
   const struct { size_t volumes, ph, shares; const char *refusal; } calls[] = {
     {POINTS, 67, CELLS, "ph must have a size of 65"},
@@ -633,7 +658,7 @@ static void test_a_lecture_goes_on_after_a_wrong_size(void) {
     {POINTS, POINTS, CELLS, NULL},
   };
   for (size_t i = 0; i < COUNT(calls); i++) {
-    EXPECT(memcmp(&before, &arrays, sizeof arrays) == 0);
+    EXPECT(are_untouched(&arrays));
     titration_NothingOrProblem filled = titration_fill(
       &experiment, (titration_F64Slice){arrays.volumes_ml, calls[i].volumes},
       (titration_MutableF64Slice){arrays.ph, calls[i].ph},
@@ -642,26 +667,25 @@ static void test_a_lecture_goes_on_after_a_wrong_size(void) {
     EXPECT((filled.kind == titration_NothingOrProblem_ok) == (calls[i].refusal == NULL));
     if (calls[i].refusal) EXPECT(says(&filled.failed, calls[i].refusal));
   }
-  for (int i = 0; i < POINTS; i++) EXPECT(balances(&setup, arrays.volumes_ml[i], arrays.ph[i]));
+  for (int i = 0; i < POINTS; i++) EXPECT(balances(&phosphoric, arrays.volumes_ml[i], arrays.ph[i]));
   titration_drop_Experiment(&experiment);
 }
 
 // A caller that doesn't use titration_fill has this call stopped by the generated header.
 static void test_a_size_that_reaches_the_next_array_can_be_survived(void) {
-  titration_Experiment experiment = prepare(&vinegar);
-  struct { double ph[2], shares[4]; bool is_steep[2]; } arrays, before;
-  memset(&arrays, 0xab, sizeof arrays);
-  memcpy(&before, &arrays, sizeof arrays);
+  titration_Experiment experiment = prepare(&phosphoric);
+  Arrays arrays;
+  set_out(&arrays);
 
-  double volumes_ml[] = {1, 2};
   titration_TryStatus status = titration_TRY(NULL, titration_Experiment_fill(
-    &experiment, (titration_F64Slice){volumes_ml, 2}, (titration_MutableF64Slice){arrays.ph, 3},
-    (titration_MutableF64Slice){arrays.shares, 4},
-    (titration_MutableBoolSlice){arrays.is_steep, 2}));
+    &experiment, (titration_F64Slice){arrays.volumes_ml, POINTS},
+    (titration_MutableF64Slice){arrays.ph, POINTS + 1},
+    (titration_MutableF64Slice){arrays.shares, CELLS},
+    (titration_MutableBoolSlice){arrays.is_steep, POINTS}));
   EXPECT(status != titration_RETURNED && strstr(titration_stopped(), "overlaps") != NULL);
-  EXPECT(memcmp(&before, &arrays, sizeof arrays) == 0);
+  EXPECT(are_untouched(&arrays));
 
-  check_point(&vinegar, &experiment, 25);
+  check_point(&phosphoric, &experiment, 25);
   titration_drop_Experiment(&experiment);
 }
 
