@@ -180,11 +180,11 @@ export fn Experiment.judge(self, dye: Dye) -> Verdict fails Problem {
   verdicts.judge(dye, @chart.stretches, @windows)
 }
 
-// Picks the dye on the shelf that marks one endpoint with the smallest error, or the earliest if
-// several tie. `endpoint` is an index into `all_endpoints`. Only a dye that changes within that
-// endpoint's steep stretch, and within 5% of its volume, can be picked, so there may be none. A dye
-// is passed over if it would do for another endpoint too, more than 0.5% away, with a smaller
-// error.
+// Picks the dye on the shelf with the smallest error for one endpoint, or the earliest if several
+// tie. `endpoint` is an index into `all_endpoints`. Only a dye that suits it can be picked, so
+// there may be none. To suit it, a dye must change within its steep stretch, and within 5% of its
+// volume. A dye is passed over if it has a smaller error for another endpoint that it suits, more
+// than 0.5% away.
 export fn Experiment.recommend(self, endpoint: Int, shelf: [Dye]) -> Recommendation? fails Problem {
   spec is_listed = 0 <= endpoint < @all_endpoints().size
 

@@ -7,7 +7,7 @@ import ./dyes { Dye, Window }
 import ./endpoint_rules
 import ./endpoints
 
-// The dye that marks an endpoint most closely.
+// The dye that's picked for an endpoint.
 pub data Recommendation {
   // Its index in the caller's array.
   dye: Size,

@@ -87,7 +87,8 @@ fn Setup.unchecked_curve(self) -> Curve {
   }
 }
 
-// The limits that NOTES.md gives. They're written out, so that they can't drift with the constants.
+// The limits that README.md and NOTES.md give. They're written out, so that they can't drift with
+// the constants.
 pub spec fn Setup.is_allowed(self) -> Bool {
   1e-100 <= @sample_ml <= 1e100
     and ((1e-100 <= @base_concentration <= 100.0 and @burette_acid == 0.0)
