@@ -2,8 +2,8 @@
 //
 // They're kept apart from dyes.stet, verdicts.stet and picks.stet on purpose, and write out their
 // own numbers, so that one slip can't change both the code and what checks it. Where a rule and a
-// function of the code have the same name, they answer the same question. Only a dye's two volumes
-// are taken from the code, so those are just tested.
+// function of the code have the same name, they answer the same question. They take the curve's pHs
+// and a dye's two volumes from the code, so those are only tested.
 
 import ./chart { Chart }
 import ./dyes { Dye, Window }

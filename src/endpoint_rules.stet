@@ -2,8 +2,8 @@
 //
 // They're kept apart from endpoints.stet on purpose, and write out their own numbers, so that one
 // slip can't change both the code and what checks it. Where a rule and a function of the code have
-// the same name, they answer the same question. Only the sums `shortfall` and `gone` are taken from
-// the code, so those are just tested.
+// the same name, they answer the same question. They take the sums `shortfall` and `gone` from the
+// code, so those are only tested.
 
 import ./endpoints { Endpoint, Equivalence, gone, shortfall }
 import ./setup { Setup }
